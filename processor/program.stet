@@ -1,0 +1,265 @@
+// Programs, and the calls that build them.
+
+import ../registers { Register }
+import ./instruction { Instruction, Opcode, slot_of, zero_slot }
+
+// Names a subroutine. Use it only with the Builder that declared it, and that builder's Program.
+pub type Subroutine { internal number: u32 }
+
+// Names a place in one subroutine's code.
+pub type Label { owner: u32, number: u32 }
+
+// How a branch compares two words. They're unsigned unless the name says otherwise.
+pub type Condition =
+  | equal
+  | not_equal
+  | less
+  | at_most
+  | greater
+  | at_least
+  | signed_less
+  | signed_at_least
+
+// Each case has the name of the subroutine that's at fault.
+pub type BuildError =
+  | never_defined(Text)
+  | defined_twice(Text)
+  | label_never_placed(Text)
+  | label_placed_twice(Text)
+  | foreign_label(Text)
+  | constant_too_wide(Text, Int)
+
+BuildError is Shown {
+  fn text(self) -> Text {
+    match self {
+      :never_defined(name) => "{name} is declared but never defined"
+      :defined_twice(name) => "{name} is defined twice"
+      :label_never_placed(name) => "{name} branches to a label that it never places"
+      :label_placed_twice(name) => "{name} places a label twice"
+      :foreign_label(name) => "{name} uses another subroutine's label"
+      :constant_too_wide(name, constant) => "{name} uses {constant}, which doesn't fit in 32 bits"
+    }
+  }
+}
+
+// An instruction's last operand: a Register, or a constant from -2^31 to 2^32 - 1.
+pub trait Operand { source(self) -> Source }
+
+pub type Source = register(Register) | constant(Int)
+
+pub Register is Operand {
+  fn source(self) -> Source { :register(self) }
+}
+
+pub Int is Operand {
+  fn source(self) -> Source { :constant(self) }
+}
+
+pub u32 is Operand {
+  fn source(self) -> Source { :constant(self) }
+}
+
+// Code is kept apart from memory and can't change, so it's never one of a call's inputs.
+pub type Program { internal code: List<Instruction>, internal routines: List<Routine> }
+
+internal data Routine { name: Text, is_marked: Bool, entry: u32 }
+
+pub type Builder { code: List<Instruction>, declarations: List<Declaration> }
+
+type Declaration { name: Text, is_marked: Bool, entry: u32? }
+
+pub fn Builder.new() -> Builder { Builder { code: [], declarations: [] } }
+
+// Declares a subroutine, so that code can call it before it's defined. Only calls of a marked
+// subroutine are recorded and reused.
+pub fn Builder.declare(edit self, name: Str, marked: Bool = false) -> Subroutine {
+  @declarations.push(Declaration { name, is_marked: marked, entry: none })
+  Subroutine { number: u32(@declarations.size - 1) }
+}
+
+// Gives a subroutine the code that `write` adds, followed by a return. If it fails, the builder is
+// left as it was.
+pub fn Builder.define<E>(edit self, subroutine: Subroutine, write: fn(edit Code) fails E)
+    fails E | BuildError {
+  edit declaration = @declarations[subroutine.number]
+  if declaration.entry is not none { fail BuildError.defined_twice(declaration.name) }
+
+  var code = Code { name: declaration.name, owner: subroutine.number, entry: @code.size }
+  write(edit code)
+  code.leave()
+  if code.mistake is some(mistake) { fail mistake }
+  code.resolve_branches()
+  declaration.entry = u32(@code.size)
+  @code.extend(code.instructions)
+}
+
+pub fn Builder.finish(self) -> Program fails BuildError {
+  var routines = List<Routine>()
+  for declaration in @declarations {
+    entry = declaration.entry else fail :never_defined(declaration.name)
+    routines.push(Routine { name: declaration.name, is_marked: declaration.is_marked, entry })
+  }
+
+  Program { code: @code, routines }
+}
+
+// The body of one subroutine. Each method adds one instruction, apart from `label` and `place`.
+// Arithmetic is on unsigned words, and wraps. No method fails: `define` reports the first mistake.
+pub type Code {
+  name: Text,
+  owner: u32,
+  entry: Size,
+  instructions: List<Instruction> = [],
+  label_addresses: List<u32?> = [],
+  branches: List<Size> = [],  // These instructions have a label's number as their target, for now.
+  mistake: BuildError? = none,
+}
+
+pub fn Code.move(edit self, to: Register, value: any Operand) {
+  @emit(Instruction { opcode: :add, to: slot_of(to) }, value.source())
+}
+
+pub fn Code.add(edit self, to: Register, left: Register, right: any Operand) {
+  @compute(:add, to, left, right.source())
+}
+
+pub fn Code.subtract(edit self, to: Register, left: Register, right: any Operand) {
+  @compute(:subtract, to, left, right.source())
+}
+
+pub fn Code.multiply(edit self, to: Register, left: Register, right: any Operand) {
+  @compute(:multiply, to, left, right.source())
+}
+
+// Dividing by 0 is a fault, here and in `remainder`.
+pub fn Code.divide(edit self, to: Register, left: Register, right: any Operand) {
+  @compute(:divide, to, left, right.source())
+}
+
+pub fn Code.remainder(edit self, to: Register, left: Register, right: any Operand) {
+  @compute(:remainder, to, left, right.source())
+}
+
+pub fn Code.bit_and(edit self, to: Register, left: Register, right: any Operand) {
+  @compute(:bit_and, to, left, right.source())
+}
+
+pub fn Code.bit_or(edit self, to: Register, left: Register, right: any Operand) {
+  @compute(:bit_or, to, left, right.source())
+}
+
+pub fn Code.bit_xor(edit self, to: Register, left: Register, right: any Operand) {
+  @compute(:bit_xor, to, left, right.source())
+}
+
+// The three shifts use only the low five bits of `right`.
+pub fn Code.shift_left(edit self, to: Register, left: Register, right: any Operand) {
+  @compute(:shift_left, to, left, right.source())
+}
+
+pub fn Code.shift_right(edit self, to: Register, left: Register, right: any Operand) {
+  @compute(:shift_right, to, left, right.source())
+}
+
+pub fn Code.shift_right_signed(edit self, to: Register, left: Register, right: any Operand) {
+  @compute(:shift_right_signed, to, left, right.source())
+}
+
+// Reads the word at `address + offset`. Addresses count words, and the sum wraps.
+pub fn Code.load(edit self, to: Register, address: any Operand, offset: Int = 0) {
+  @emit(Instruction { opcode: :load, to: slot_of(to) }, address.source(), offset)
+}
+
+// Writes `from` to the word at `address + offset`.
+pub fn Code.store(edit self, from: Register, address: any Operand, offset: Int = 0) {
+  @emit(Instruction { opcode: :store, left: slot_of(from) }, address.source(), offset)
+}
+
+// Makes a label, which branches can use before or after it's placed.
+pub fn Code.label(edit self) -> Label {
+  @label_addresses.push(none)
+  Label { owner: @owner, number: u32(@label_addresses.size - 1) }
+}
+
+// Makes a label stand for the next instruction.
+pub fn Code.place(edit self, label: Label) {
+  if not @owns(label) {
+    @refuse(:foreign_label(@name))
+  } else if @label_addresses[label.number] is not none {
+    @refuse(:label_placed_twice(@name))
+  } else {
+    @label_addresses[label.number] = u32(@entry + @instructions.size)
+  }
+}
+
+// Goes to a label if a comparison holds, as in `branch(r0, :less, 2, done)`.
+pub fn Code.branch(edit self, left: Register, condition: Condition, right: any Operand, to: Label) {
+  @emit_branch(
+    Instruction { opcode: opcode_for(condition), left: slot_of(left) },
+    right.source(),
+    to,
+  )
+}
+
+pub fn Code.jump(edit self, to: Label) {
+  @emit_branch(Instruction { opcode: :branch_equal }, :constant(0), to)
+}
+
+pub fn Code.call(edit self, subroutine: Subroutine) {
+  @instructions.push(Instruction { opcode: :call, target: subroutine.number })
+}
+
+// Returns from the subroutine early.
+pub fn Code.leave(edit self) { @instructions.push(Instruction { opcode: :leave }) }
+
+table opcode_for(condition: Condition) -> Opcode {
+  :equal           => :branch_equal
+  :not_equal       => :branch_not_equal
+  :less            => :branch_less
+  :at_most         => :branch_at_most
+  :greater         => :branch_greater
+  :at_least        => :branch_at_least
+  :signed_less     => :branch_signed_less
+  :signed_at_least => :branch_signed_at_least
+}
+
+fn Code.compute(edit self, opcode: Opcode, to: Register, left: Register, right: Source) {
+  @emit(Instruction { opcode, to: slot_of(to), left: slot_of(left) }, right)
+}
+
+fn Code.emit_branch(edit self, instruction: Instruction, right: Source, to: Label) {
+  if not @owns(to) { @refuse(:foreign_label(@name)) }
+  @emit(Instruction { ..instruction, target: to.number }, right)
+  @branches.push(@instructions.size - 1)
+}
+
+// Gives an instruction its right operand, and adds it.
+fn Code.emit(edit self, instruction: Instruction, source: Source, offset: Int = 0) {
+  (right, constant) = match source {
+    :register(register) => (slot_of(register), @word(offset))
+    :constant(number) => (u8(zero_slot), @word(number) +% @word(offset))
+  }
+
+  @instructions.push(Instruction { ..instruction, right, constant })
+}
+
+// A negative number stands for its two's complement.
+fn Code.word(edit self, number: Int) -> u32 {
+  if not i32.min_value() <= number <= u32.max_value() { @refuse(:constant_too_wide(@name, number)) }
+  u32.wrap(number)
+}
+
+fn Code.owns(self, label: Label) -> Bool {
+  label.owner == @owner and label.number < @label_addresses.size
+}
+
+fn Code.refuse(edit self, take mistake: BuildError) {
+  if @mistake is none { @mistake = mistake }
+}
+
+fn Code.resolve_branches(edit self) fails BuildError {
+  for at in @branches {
+    edit branch = @instructions[at]
+    branch.target = @label_addresses[branch.target] else fail :label_never_placed(@name)
+  }
+}
