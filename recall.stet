@@ -3,7 +3,16 @@
 
 pub module
 
+import ./processor/core
 import ./processor/program
+import ./processor/report
+import ./processor/state
+
+pub type Depth = core.Depth
+
+pub type MemorySize = state.MemorySize
+
+pub type Cycles = core.Cycles
 
 pub type Builder = program.Builder
 pub type BuildError = program.BuildError
@@ -12,3 +21,10 @@ pub type Condition = program.Condition
 pub type Label = program.Label
 pub type Program = program.Program
 pub type Subroutine = program.Subroutine
+
+pub type Core = core.Core
+pub type Options = core.Options
+
+pub type Fault = report.Fault
+pub type FaultReason = report.FaultReason
+pub type Report = report.Report
