@@ -3,16 +3,11 @@
 
 pub module
 
-import ./processor/core
+import ./devices { Devices }
+import ./processor/machine { Machine }
 import ./processor/program
 import ./processor/report
 import ./processor/state
-
-pub type Depth = core.Depth
-
-pub type MemorySize = state.MemorySize
-
-pub type Cycles = core.Cycles
 
 pub type Builder = program.Builder
 pub type BuildError = program.BuildError
@@ -22,9 +17,37 @@ pub type Label = program.Label
 pub type Program = program.Program
 pub type Subroutine = program.Subroutine
 
-pub type Core = core.Core
-pub type Options = core.Options
-
 pub type Fault = report.Fault
 pub type FaultReason = report.FaultReason
 pub type Report = report.Report
+
+pub type Cycles = machine.Cycles
+pub type Depth = machine.Depth
+pub type MemorySize = state.MemorySize
+pub type Options = machine.Options
+
+// Its registers and memory start at 0, and last from one run to the next.
+pub type Core { inside: Machine }
+
+pub fn Core.new(take to_run: Program, options: Options = Options {}) -> Core {
+  Core { inside: Machine.new(to_run, options) }
+}
+
+// The shared registers, r0 to r15. They may be changed between runs, and so may memory.
+pub fn Core.registers(self) -> edit [u32] { @inside.registers() }
+
+pub fn Core.memory(self) -> edit [u32] { @inside.memory() }
+
+// Puts the arguments in r0, r1 and so on, and calls a subroutine. After a fault the registers and
+// memory are as the program left them, and the core can run again.
+pub fn Core.run(
+  edit self,
+  subroutine: Subroutine,
+  arguments: [u32] = [],
+  max_cycles: Cycles = Int.max_value(),
+) -> Report fails Fault uses Devices {
+  require arguments.size <= 16
+
+  @registers()[..arguments.size].copy_from(arguments)
+  @inside.run(subroutine, max_cycles)
+}

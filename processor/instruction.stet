@@ -25,6 +25,8 @@ internal table Opcode    | cycles: u8 {
   shift_right_signed     | 1
   load                   | 1
   store                  | 1
+  input                  | 10
+  output                 | 10
   branch_equal           | 1
   branch_not_equal       | 1
   branch_less            | 1

@@ -175,6 +175,16 @@ pub fn Code.store(edit self, from: Register, address: any Operand, offset: Int =
   @emit(Instruction { opcode: :store, left: slot_of(from) }, address.source(), offset)
 }
 
+// Reads a word from a device.
+pub fn Code.input(edit self, to: Register, channel: any Operand) {
+  @emit(Instruction { opcode: :input, to: slot_of(to) }, channel.source())
+}
+
+// Writes `from` to a device.
+pub fn Code.output(edit self, from: Register, channel: any Operand) {
+  @emit(Instruction { opcode: :output, left: slot_of(from) }, channel.source())
+}
+
 // Makes a label, which branches can use before or after it's placed.
 pub fn Code.label(edit self) -> Label {
   @label_addresses.push(none)

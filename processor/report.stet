@@ -5,7 +5,7 @@ pub data Report {
   plain_cycles: Int,  // What the run takes on a core that remembers nothing.
 }
 
-pub type FaultReason = bad_address(u32) | divide_by_zero | too_deep | out_of_cycles
+pub type FaultReason = bad_address(u32) | no_device(u32) | divide_by_zero | too_deep | out_of_cycles
 
 // The run stopped before an instruction, which has changed nothing.
 pub data Fault {
@@ -19,6 +19,7 @@ pub Fault is Shown {
   fn text(self) -> Text {
     problem = match @reason {
       :bad_address(address) => "address {address} is outside memory_size"
+      :no_device(channel) => "no device answers on channel {channel}"
       :divide_by_zero => "division by zero"
       :too_deep => "calls are nested deeper than max_depth"
       :out_of_cycles => "the run needs more than max_cycles"

@@ -1,3 +1,4 @@
+import ../devices { Devices }
 import ../recall { Builder, Code, Core, Options, Subroutine }
 
 // Declares and defines a subroutine that doesn't call itself.
@@ -9,4 +10,20 @@ pub fn plain(edit builder: Builder, name: Str, write: fn(edit Code)) -> Subrouti
 
 pub fn small_core(builder: Builder) -> Core {
   Core.new(builder.finish(), Options { memory_size: 64 })
+}
+
+// Channel 0 reads as 1, 2, 3 and so on, and logs what's written to it. There are no others.
+pub data Counter { count: u32 = 0, written: List<u32> = [] }
+
+pub Counter is Devices {
+  fn input(edit self, channel: u32) -> u32? {
+    if channel != 0 { return none }
+    @count += 1
+    @count
+  }
+
+  fn output(edit self, channel: u32, value: u32) -> Bool {
+    if channel == 0 { @written.push(value) }
+    channel == 0
+  }
 }

@@ -1,6 +1,7 @@
+import ../devices { Devices }
 import ../recall { Builder, Code, Condition, Core, Fault, Options, Report }
 import ../registers { r0, r1, r15, t0, t7 }
-import ./helpers { plain, small_core }
+import ./helpers { Counter, plain, small_core }
 
 fn run(arguments: [u32], write: fn(edit Code)) -> Report {
   var builder = Builder.new()
@@ -147,4 +148,20 @@ test "an endless loop stops at max_cycles" {
   var core = small_core(builder)
   expect core.run(f, max_cycles: 10) fails Fault { reason: :out_of_cycles, instruction: 0, .. }
   expect core.registers()[0] == 5
+}
+
+test "a program reads and writes its host's devices" with Devices = Counter {} {
+  report = run([], (edit code) => {
+    code.input(r1, 0)
+    code.input(r1, 0)
+    code.output(r1, r0)
+  })
+
+  expect Devices.written == [2] and report.plain_cycles == 3 * 10 + 2
+  expect run([], (edit code) => code.input(r0, 1)) fails Fault { reason: :no_device(1), .. }
+}
+
+test "there are no devices until the host attaches some" {
+  expect run([], (edit code) => code.input(r0, 0)) fails Fault { reason: :no_device(0), .. }
+  expect run([], (edit code) => code.output(r0, 0)) fails Fault { reason: :no_device(0), .. }
 }

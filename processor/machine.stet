@@ -1,5 +1,6 @@
-// The core, which runs a program.
+// The inside of a Core, which runs a program.
 
+import ../devices { Devices }
 import ./instruction { local_count, shared_count }
 import ./program { Program, Subroutine }
 import ./report { Fault, FaultReason, Report }
@@ -13,32 +14,20 @@ pub data Options {
   max_depth: Depth = 10_000,  // How many calls may be under way, counting the one that `run` makes.
 }
 
-// Its registers and memory start at 0, and last from one run to the next.
-pub type Core { program: Program, max_depth: Depth, state: State, frames: List<Frame> = [] }
+pub type Machine { program: Program, max_depth: Depth, state: State, frames: List<Frame> = [] }
 
 // A call that's under way.
 type Frame { routine: u32, return_to: Int, caller_locals: Locals }
 
-pub fn Core.new(take program: Program, options: Options = Options {}) -> Core {
-  Core { program, max_depth: options.max_depth, state: State.new(options.memory_size) }
+pub fn Machine.new(take program: Program, options: Options) -> Machine {
+  Machine { program, max_depth: options.max_depth, state: State.new(options.memory_size) }
 }
 
-// The shared registers, r0 to r15. They may be changed between runs, and so may memory.
-pub fn Core.registers(self) -> edit [u32] { @state.registers[..shared_count] }
+pub fn Machine.registers(self) -> edit [u32] { @state.registers[..shared_count] }
 
-pub fn Core.memory(self) -> edit [u32] { @state.memory[..] }
+pub fn Machine.memory(self) -> edit [u32] { @state.memory[..] }
 
-// Puts the arguments in r0, r1 and so on, and calls a subroutine. After a fault the registers and
-// memory are as the program left them, and the core can run again.
-pub fn Core.run(
-  edit self,
-  subroutine: Subroutine,
-  arguments: [u32] = [],
-  max_cycles: Cycles = Int.max_value(),
-) -> Report fails Fault {
-  require arguments.size <= shared_count
-
-  @state.registers[..arguments.size].copy_from(arguments)
+pub fn Machine.run(edit self, subroutine: Subroutine, max_cycles: Cycles) -> Report fails Fault {
   @frames.clear()
   stop = @execute(subroutine.number, max_cycles)
   report = Report { result: @state.registers[0], plain_cycles: max_cycles - stop.cycles_left }
@@ -51,7 +40,7 @@ pub fn Core.run(
 
 type Stop { fault: FaultReason?, at: Int, cycles_left: Int }
 
-fn Core.execute(edit self, routine: u32, max_cycles: Cycles) -> Stop {
+fn Machine.execute(edit self, routine: u32, max_cycles: Cycles) -> Stop {
   var cycles_left: Int = max_cycles
   var at = @enter(routine, return_to: 0)
   loop {
@@ -81,6 +70,13 @@ fn Core.execute(edit self, routine: u32, max_cycles: Cycles) -> Stop {
       }
       :load => @state.registers[to] = @state.memory[right]
       :store => @state.memory[right] = left
+      :input => {
+        value = Devices.input(right) else return Stop { fault: :no_device(right), at, cycles_left }
+        @state.registers[to] = value
+      }
+      :output => if not Devices.output(right, left) {
+        return Stop { fault: :no_device(right), at, cycles_left }
+      }
       :branch_equal => if left == right { next = instruction.target }
       :branch_not_equal => if left != right { next = instruction.target }
       :branch_less => if left < right { next = instruction.target }
@@ -107,13 +103,13 @@ fn Core.execute(edit self, routine: u32, max_cycles: Cycles) -> Stop {
 }
 
 // Starts a call, and returns the address of its first instruction.
-fn Core.enter(edit self, routine: u32, return_to: Int) -> Int {
+fn Machine.enter(edit self, routine: u32, return_to: Int) -> Int {
   @frames.push(Frame { routine, return_to, caller_locals: @state.swap_locals([0; local_count]) })
   @program.routines[routine].entry
 }
 
 // Ends the running call, and returns the address where its caller goes on.
-fn Core.leave(edit self) -> Int {
+fn Machine.leave(edit self) -> Int {
   frame = @frames.pop() else panic("only a running call can return")
   _ = @state.swap_locals(frame.caller_locals)
   frame.return_to
