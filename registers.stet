@@ -1,4 +1,4 @@
-// The processor's registers, each of which holds a 32-bit word.
+// The processor's registers, each of which holds a 32-bit word, and its other operands.
 
 pub module
 
@@ -57,3 +57,20 @@ pub const t4: Register = :t4
 pub const t5: Register = :t5
 pub const t6: Register = :t6
 pub const t7: Register = :t7
+
+// An instruction's last operand: a Register, or a constant from -2^31 to 2^32 - 1.
+pub trait Operand { source(self) -> Source }
+
+pub type Source = register(Register) | constant(Int)
+
+pub Register is Operand {
+  fn source(self) -> Source { :register(self) }
+}
+
+pub Int is Operand {
+  fn source(self) -> Source { :constant(self) }
+}
+
+pub u32 is Operand {
+  fn source(self) -> Source { :constant(self) }
+}

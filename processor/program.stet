@@ -1,6 +1,6 @@
 // Programs, and the calls that build them.
 
-import ../registers { Register }
+import ../registers { Operand, Register, Source }
 import ./instruction { Instruction, Opcode, slot_of, zero_slot }
 
 // Names a subroutine. Use it only with the Builder that declared it, and that builder's Program.
@@ -40,23 +40,6 @@ BuildError is Shown {
       :constant_too_wide(name, constant) => "{name} uses {constant}, which doesn't fit in 32 bits"
     }
   }
-}
-
-// An instruction's last operand: a Register, or a constant from -2^31 to 2^32 - 1.
-pub trait Operand { source(self) -> Source }
-
-pub type Source = register(Register) | constant(Int)
-
-pub Register is Operand {
-  fn source(self) -> Source { :register(self) }
-}
-
-pub Int is Operand {
-  fn source(self) -> Source { :constant(self) }
-}
-
-pub u32 is Operand {
-  fn source(self) -> Source { :constant(self) }
 }
 
 // Code is kept apart from memory and can't change, so it's never one of a call's inputs.

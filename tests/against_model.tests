@@ -1,0 +1,59 @@
+// Runs random programs on the core and on the model, and compares all that a host can see.
+
+import random
+import ../devices { Devices }
+import ../recall { Builder, Core, Options, Report, Subroutine }
+import ./helpers { Counter }
+import ./model { Model, Stopped }
+import ./programs { assemble, memory_size, pick, random_program, random_shared_register }
+
+fn run(edit core: Core, subroutine: Subroutine, max_cycles: Int) -> (Report, Stopped?) {
+  report = core.run(subroutine, max_cycles: max_cycles) catch fault {
+    routine = fault.subroutine.to_int() else panic("routines are named by their numbers")
+    return (fault.report, Stopped { reason: fault.reason, routine, at: fault.instruction })
+  }
+
+  (report, none)
+}
+
+// Changes up to three registers or words, as a host might between runs.
+fn disturb(edit rng: random.Rng, edit core: Core, edit model: Model) {
+  for _ in 0..rng.below(4) {
+    value = u32(rng.below(3))
+    if rng.chance(0.5) {
+      number = Int(random_shared_register(edit rng))
+      core.registers()[number] = value
+      model.registers[number] = value
+    } else {
+      address = rng.below(memory_size)
+      core.memory()[address] = value
+      model.memory[address] = value
+    }
+  }
+}
+
+fn compare(edit rng: random.Rng) {
+  program = random_program(edit rng)
+  options = Options { memory_size, max_depth: pick(edit rng, [2, 3, 4, 20]) }
+  var builder = Builder.new(), device = Counter {}
+  subroutines = assemble(edit builder, program)
+  var core = Core.new(builder.finish(), options), model = Model { max_depth: options.max_depth }
+  for _ in 0..40 {
+    disturb(edit rng, edit core, edit model)
+    routine = rng.below(program.size)
+    max_cycles = if rng.chance(0.85) { 400 } else { rng.below(30) }
+    (report, stopped) = with Devices = edit device {
+      run(edit core, subroutines[routine], max_cycles)
+    }
+
+    expect stopped == model.run(program, routine, max_cycles)
+    expect core.registers() == model.registers and core.memory() == model.memory
+    expect device.count == model.device_count and device.written == model.device_log
+    expect report.result == model.registers[0] and report.plain_cycles == model.cycles
+  }
+}
+
+test "the core agrees with the model on random programs" (seed: u64) {
+  var rng = random.new(seed)
+  for _ in 0..5 { compare(edit rng) }
+}
