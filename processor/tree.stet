@@ -1,0 +1,145 @@
+// The bounded tree of past calls.
+//
+// A subroutine that has read the same values so far always reads the same location next, so its
+// calls form a tree that forks only on values. Each answer is a branch of that tree. It holds the
+// inputs from where it leaves its parent to its end, side by side, and so a search is a linear scan
+// with one hash lookup for each fork that it takes.
+
+import ./state { Access, Location, PastCall, State }
+
+// In entries. A call takes one, one for each output, and one for each input after those that it
+// shares with an earlier call.
+pub type TreeSize = Int where 0 <= it < 1 << 32
+
+internal type AnswerId = u32
+
+internal type Tree {
+  capacity: TreeSize,
+  roots: List<AnswerId?>,  // For each subroutine, the answer that its searches start from.
+  answers: List<Answer> = [],
+  cells: List<Access> = [],           // Each answer's own inputs, and then its outputs.
+  forks: Map<u64, AnswerId> = Map(),  // See fork_key.
+}
+
+internal data Answer {
+  parent: AnswerId,    // Only if it shares some inputs.
+  shared_inputs: u32,  // Its first inputs are the same as this many of its parent's.
+  start: u32,
+  outputs_start: u32,
+  end: u32,
+  nesting: Int,
+  cycles: Int,
+}
+
+// How far a search got.
+internal data Search {
+  last: AnswerId?,  // The last answer that it looked at. It's none if the subroutine has none.
+  is_match: Bool,   // Whether all of that answer's inputs matched.
+  compared: Size,   // How many inputs it looked at. Only the last of them can have differed.
+}
+
+internal fn Tree.new(subroutine_count: Size, capacity: TreeSize) -> Tree {
+  Tree { capacity, roots: List.filled(subroutine_count, none) }
+}
+
+internal fn Tree.size(self) -> Int { @answers.size + @cells.size }
+
+internal fn Tree.answer(self, id: AnswerId) -> read Answer { @answers[id] }
+
+internal fn Tree.outputs(self, id: AnswerId) -> [Access] {
+  answer = @answers[id]
+  @cells[answer.outputs_start..answer.end]
+}
+
+// Replaces `inputs` with all of an answer's, in the order they were read.
+internal fn Tree.gather_inputs(self, id: AnswerId, edit inputs: List<Access>) {
+  var answer = @answers[id]
+  var missing = Int(answer.shared_inputs) + Int(answer.outputs_start - answer.start)
+  inputs.clear()
+  inputs.grow_to(missing, Access { location: 0, value: 0 })
+  while missing > 0 {
+    own = missing - answer.shared_inputs
+    inputs[answer.shared_inputs..missing].copy_from(@cells[answer.start..Int(answer.start) + own])
+    missing = answer.shared_inputs
+    if missing > 0 { answer = @answers[answer.parent] }
+  }
+}
+
+// Looks for a past call of a subroutine whose inputs all have the values that they have now.
+internal fn Tree.search(self, routine: u32, state: State) -> Search {
+  @follow(routine, (_, location) => state.get(location))
+}
+
+// `value_at` is given an input's position in the order of reading, and its location.
+fn Tree.follow(self, routine: u32, value_at: fn(Int, Location) -> u32) -> Search {
+  var id = @roots[routine] else return Search { last: none, is_match: false, compared: 0 }
+  var at: Int = @answers[id].start, end: Int = @answers[id].outputs_start, compared = 0
+  while at < end {
+    cell = @cells[at]
+    value = value_at(compared, cell.location)
+    compared += 1
+    if value != cell.value {
+      id = @forks.get(fork_key(at, value))
+        else return Search { last: id, is_match: false, compared }
+      at = @answers[id].start
+      end = @answers[id].outputs_start
+    }
+
+    at += 1
+  }
+
+  Search { last: id, is_match: true, compared }
+}
+
+// Stands for finding `value` at the location of the input in a cell that has some other value.
+fn fork_key(cell: Int, value: u32) -> u64 { (u64(cell) << 32) | u64(value) }
+
+// Adds a call that matches none in the tree, after making room if need be. Returns false, and
+// changes nothing, if it's too large even for an empty tree.
+internal fn Tree.store(edit self, routine: u32, call: PastCall) -> Bool {
+  if 1 + call.inputs.size + call.outputs.size > @capacity { return false }
+  while not @insert(routine, call) { @make_room() }
+  true
+}
+
+fn Tree.make_room(edit self) {
+  @roots.fill(none)
+  @answers.clear()
+  @cells.clear()
+  @forks.clear()
+}
+
+// Returns false if there's no room.
+fn Tree.insert(edit self, routine: u32, call: PastCall) -> Bool {
+  search = @follow(routine, (position, _) => call.inputs[position].value)
+  if search.is_match {
+    panic("a call that matches is skipped, or else never returns")
+  }
+
+  shared = if search.last is none { 0 } else { search.compared - 1 }
+  own_inputs = call.inputs[shared..]
+  if @size() + 1 + own_inputs.size + call.outputs.size > @capacity { return false }
+
+  id = u32(@answers.size)
+  if search.last is some(parent) {
+    cell = Int(@answers[parent].start) + shared - @answers[parent].shared_inputs
+    @forks[fork_key(cell, own_inputs[0].value)] = id
+  } else {
+    @roots[routine] = id
+  }
+
+  start = @cells.size
+  @cells.extend(own_inputs)
+  @cells.extend(call.outputs)
+  @answers.push(Answer {
+    parent: search.last else id,
+    shared_inputs: u32(shared),
+    start: u32(start),
+    outputs_start: u32(start + own_inputs.size),
+    end: u32(@cells.size),
+    nesting: call.nesting,
+    cycles: call.cycles,
+  })
+
+  true
+}

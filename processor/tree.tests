@@ -1,0 +1,76 @@
+// The state that these tests search with has just four registers in use, each 0, 1 or 2.
+type Digit = u32 where it < 3
+
+fn state_of(values: [u32]) -> State {
+  var state = State.new(0)
+  state.registers[..values.size].copy_from(values)
+  state
+}
+
+// The call of a made-up subroutine, in which the values read decide what's read next, and when it
+// stops. Its output is a number that has those values as its digits.
+fn call_on(state: State) -> PastCall {
+  var call = PastCall {}, unread: List<u32> = [0, 1, 2, 3], next = 0, output: u32 = 1
+  while next < unread.size {
+    location = unread.remove(next)
+    value = state.get(location)
+    call.inputs.push(Access { location, value })
+    output = output * 10 + value
+    next = value
+  }
+
+  call.outputs.push(Access { location: 9, value: output })
+  call
+}
+
+fn Tree.remember(edit self, values: [u32]) { _ = @store(0, call_on(state_of(values))) }
+fn Tree.knows(self, values: [u32]) -> Bool { @search(0, state_of(values)).is_match }
+
+test "a search finds exactly the calls that were stored" (states: List<[Digit; 4]>) {
+  var tree = Tree.new(2, 1000), stored = List<PastCall>(), inputs = List<Access>()
+  for values in states {
+    state = state_of(values.map(digit => u32(digit)))
+    call = call_on(state)
+    search = tree.search(1, state)
+    expect search.is_match == stored.has(call)
+    expect tree.search(0, state).last is none
+    if search.is_match and search.last is some(id) {
+      tree.gather_inputs(id, edit inputs)
+      expect inputs == call.inputs and tree.outputs(id) == call.outputs
+      expect search.compared == call.inputs.size
+    } else {
+      expect tree.store(1, call)
+      stored.push(call)
+    }
+  }
+}
+
+test "calls share the inputs that they begin with" {
+  var tree = Tree.new(1, 100)
+  tree.remember([0, 0, 0, 0])
+  expect tree.size() == 1 + 4 + 1
+  tree.remember([0, 0, 0, 1])
+  expect tree.size() == 6 + 1 + 1 + 1
+}
+
+test "a call with no inputs always matches" {
+  var tree = Tree.new(1, 1)
+  expect tree.store(0, PastCall {}) and tree.knows([7])
+}
+
+test "the tree stays within its bound, and has the newest call" (states: List<[Digit; 4]>) {
+  capacity = each(6, 7, 20)
+  var tree = Tree.new(1, capacity)
+  for digits in states {
+    values = digits.map(digit => u32(digit))
+    if not tree.knows(values) { tree.remember(values) }
+    expect tree.size() <= capacity and tree.knows(values)
+  }
+}
+
+test "a call that's larger than the whole tree is refused, and evicts nothing" {
+  var tree = Tree.new(1, 5)
+  tree.remember([2, 0, 0, 2])
+  expect not tree.store(0, call_on(state_of([0, 0, 0, 0])))
+  expect tree.knows([2, 0, 0, 2])
+}
