@@ -8,6 +8,7 @@ import ./processor/machine { Machine }
 import ./processor/program
 import ./processor/report
 import ./processor/state
+import ./processor/tree
 
 pub type Builder = program.Builder
 pub type BuildError = program.BuildError
@@ -17,6 +18,7 @@ pub type Label = program.Label
 pub type Program = program.Program
 pub type Subroutine = program.Subroutine
 
+pub type Counts = report.Counts
 pub type Fault = report.Fault
 pub type FaultReason = report.FaultReason
 pub type Report = report.Report
@@ -25,8 +27,9 @@ pub type Cycles = machine.Cycles
 pub type Depth = machine.Depth
 pub type MemorySize = state.MemorySize
 pub type Options = machine.Options
+pub type TreeSize = tree.TreeSize
 
-// Its registers and memory start at 0, and last from one run to the next.
+// Its registers and memory start at 0. They last from one run to the next, as its past calls do.
 pub type Core { inside: Machine }
 
 pub fn Core.new(take to_run: Program, options: Options = Options {}) -> Core {
@@ -40,6 +43,8 @@ pub fn Core.memory(self) -> edit [u32] { @inside.memory() }
 
 // Puts the arguments in r0, r1 and so on, and calls a subroutine. After a fault the registers and
 // memory are as the program left them, and the core can run again.
+//
+// Skipped cycles count toward `max_cycles`, so a run stops just where it would without reuse.
 pub fn Core.run(
   edit self,
   subroutine: Subroutine,

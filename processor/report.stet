@@ -1,8 +1,48 @@
 // What a run tells its caller.
 
+import ./program { Subroutine }
+
 pub data Report {
-  result: u32,        // What's in r0.
-  plain_cycles: Int,  // What the run takes on a core that remembers nothing.
+  result: u32,                  // What's in r0.
+  plain_cycles: Int,            // What the run takes on a core that remembers nothing.
+  by_subroutine: List<Counts>,  // In the order they were declared.
+}
+
+// What became of a run's marked calls. Each one that returns is counted in exactly one of the four
+// ways. The calls inside a skipped call never happen, so they aren't counted.
+pub data Counts {
+  calls: Int = 0,
+  reused: Int = 0,
+  recorded: Int = 0,
+  touched_device: Int = 0,
+  overflowed: Int = 0,
+  skipped_cycles: Int = 0,   // What the reused calls would have taken.
+  overhead_cycles: Int = 0,  // Spent searching the tree, and applying saved writes.
+}
+
+// It's negative if remembering cost more than it saved.
+pub fn Counts.net_cycles_saved(self) -> Int { @skipped_cycles - @overhead_cycles }
+
+pub fn Report.net_cycles_saved(self) -> Int { @total().net_cycles_saved() }
+
+// What the run took on this core.
+pub fn Report.cycles(self) -> Int { @plain_cycles - @net_cycles_saved() }
+
+pub fn Report.counts(self, subroutine: Subroutine) -> Counts { @by_subroutine[subroutine.number] }
+
+pub fn Report.total(self) -> Counts {
+  var total = Counts {}
+  for counts in @by_subroutine {
+    total.calls += counts.calls
+    total.reused += counts.reused
+    total.recorded += counts.recorded
+    total.touched_device += counts.touched_device
+    total.overflowed += counts.overflowed
+    total.skipped_cycles += counts.skipped_cycles
+    total.overhead_cycles += counts.overhead_cycles
+  }
+
+  total
 }
 
 pub type FaultReason = bad_address(u32) | no_device(u32) | divide_by_zero | too_deep | out_of_cycles

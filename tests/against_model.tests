@@ -34,7 +34,13 @@ fn disturb(edit rng: random.Rng, edit core: Core, edit model: Model) {
 
 fn compare(edit rng: random.Rng) {
   program = random_program(edit rng)
-  options = Options { memory_size, max_depth: pick(edit rng, [2, 3, 4, 20]) }
+  options = Options {
+    memory_size,
+    max_depth: pick(edit rng, [2, 3, 4, 20]),
+    recording_size: pick(edit rng, [0, 2, 3, 5, 8, 8]),
+    tree_size: pick(edit rng, [0, 5, 20, 60, 100_000, 100_000]),
+  }
+
   var builder = Builder.new(), device = Counter {}
   subroutines = assemble(edit builder, program)
   var core = Core.new(builder.finish(), options), model = Model { max_depth: options.max_depth }

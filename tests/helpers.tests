@@ -8,6 +8,12 @@ pub fn plain(edit builder: Builder, name: Str, write: fn(edit Code)) -> Subrouti
   subroutine
 }
 
+pub fn marked(edit builder: Builder, name: Str, write: fn(edit Code)) -> Subroutine {
+  subroutine = builder.declare(name, marked: true)
+  builder.define(subroutine, write)
+  subroutine
+}
+
 pub fn small_core(builder: Builder) -> Core {
   Core.new(builder.finish(), Options { memory_size: 64 })
 }
