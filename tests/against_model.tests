@@ -2,7 +2,7 @@
 
 import random
 import ../devices { Devices }
-import ../recall { Builder, Core, Options, Report, Subroutine }
+import ../recall { Builder, Core, Counts, Options, Report, Subroutine }
 import ./helpers { Counter }
 import ./model { Model, Stopped }
 import ./programs { assemble, memory_size, pick, random_program, random_shared_register }
@@ -32,18 +32,23 @@ fn disturb(edit rng: random.Rng, edit core: Core, edit model: Model) {
   }
 }
 
-fn compare(edit rng: random.Rng) {
+// No program here can fill a tree of this size.
+const roomy = 100_000
+
+// Returns the counts of all of its runs.
+fn compare(edit rng: random.Rng) -> List<Counts> {
   program = random_program(edit rng)
   options = Options {
     memory_size,
     max_depth: pick(edit rng, [2, 3, 4, 20]),
     recording_size: pick(edit rng, [0, 2, 3, 5, 8, 8]),
-    tree_size: pick(edit rng, [0, 5, 20, 60, 100_000, 100_000]),
+    tree_size: pick(edit rng, [0, 5, 20, 60, roomy, roomy, roomy]),
   }
 
   var builder = Builder.new(), device = Counter {}
   subroutines = assemble(edit builder, program)
-  var core = Core.new(builder.finish(), options), model = Model { max_depth: options.max_depth }
+  var core = Core.new(builder.finish(), options), totals = List<Counts>()
+  var model = Model { max_depth: options.max_depth, recording_size: options.recording_size }
   for _ in 0..40 {
     disturb(edit rng, edit core, edit model)
     routine = rng.below(program.size)
@@ -56,10 +61,23 @@ fn compare(edit rng: random.Rng) {
     expect core.registers() == model.registers and core.memory() == model.memory
     expect device.count == model.device_count and device.written == model.device_log
     expect report.result == model.registers[0] and report.plain_cycles == model.cycles
+    if options.tree_size == roomy { expect report.by_subroutine == model.counts }
+    totals.push(report.total())
   }
+
+  totals
 }
 
 test "the core agrees with the model on random programs" (seed: u64) {
   var rng = random.new(seed)
-  for _ in 0..5 { compare(edit rng) }
+  for _ in 0..5 { _ = compare(edit rng) }
+}
+
+test "random programs often reach each thing that can become of a call" {
+  var rng = random.new(1), totals = List<Counts>()
+  for _ in 0..500 { totals.extend(compare(edit rng)) }
+  expect totals.count(total => total.reused > 0) > 2000
+  expect totals.count(total => total.reused > 0 and total.recorded > 0) > 100
+  expect totals.count(total => total.touched_device > 0) > 500
+  expect totals.count(total => total.overflowed > 0) > 500
 }

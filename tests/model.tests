@@ -1,6 +1,9 @@
 // A slow and plain processor, which runs every call. It calls none of the package's code.
+//
+// It also says what the core should have counted. For that it lists every past call, never forgets
+// one, and tells each call under way of every access.
 
-import ../recall { Condition, FaultReason }
+import ../recall { Condition, Counts, FaultReason }
 import ../registers { Register }
 import ./programs { Operation, Routine, Step, Value, memory_size }
 
@@ -9,9 +12,26 @@ const word_count = 1 << 32
 pub type Place = register(Int) | memory(Int)
 pub data Stopped { reason: FaultReason, routine: Int, at: Int }
 
+// One call, as the model saw it.
+pub data Call {
+  routine: Int,
+  reads: List<(Place, u32)> = [],
+  writes: List<Place> = [],
+  has_touched_device: Bool = false,
+}
+
+fn Call.has_touched(self, place: Place) -> Bool {
+  @writes.has(place) or @reads.any(input => input.0 == place)
+}
+
+fn Call.place_count(self) -> Int {
+  @writes.size + @reads.count(input => not @writes.has(input.0))
+}
+
 // Its device is like helpers.Counter.
 pub data Model {
   max_depth: Int,
+  recording_size: Int,
   registers: List<u32> = List.filled(16, u32(0)),
   memory: List<u32> = List.filled(memory_size, u32(0)),
   device_count: u32 = 0,
@@ -19,17 +39,58 @@ pub data Model {
   max_cycles: Int = 0,
   cycles: Int = 0,
   locals: List<[u32; 8]> = [],  // For each call that's under way.
+  under_way: List<Call> = [],
+  past: List<Call> = [],
+  counts: List<Counts> = [],
 }
 
 pub fn Model.run(edit self, program: [Routine], routine: Int, max_cycles: Int) -> Stopped? {
   @max_cycles = max_cycles
   @cycles = 0
   @locals = []
+  @under_way = []
+  @counts = List.filled(program.size, Counts {})
   @call(program, routine) catch stopped { return stopped }
   none
 }
 
 fn Model.call(edit self, program: [Routine], routine: Int) fails Stopped {
+  if not program[routine].is_marked { return @run_steps(program, routine) }
+
+  var compared = 0, is_repeat = false
+  for past in @past {
+    if past.routine != routine { continue }
+    difference = past.reads.find_where(((place, value)) => @peek(place) != value)
+    compared = max(compared, if difference is some(at) { at + 1 } else { past.reads.size })
+    if difference is none { is_repeat = true }
+  }
+
+  @counts[routine].calls += 1
+  @counts[routine].overhead_cycles += 1 + compared
+  counts_before = copy @counts
+  cycles_before = @cycles
+  @under_way.push(Call { routine })
+  @run_steps(program, routine)
+  call = @under_way.pop() else panic("it was pushed above")
+
+  // The core never sees the calls inside one that it skips.
+  if is_repeat { @counts = counts_before }
+  edit counts = @counts[routine]
+  if is_repeat {
+    counts.reused += 1
+    counts.skipped_cycles += @cycles - cycles_before
+    counts.overhead_cycles += call.writes.size
+  } else if call.has_touched_device {
+    counts.touched_device += 1
+  } else if call.place_count() > @recording_size {
+    counts.overflowed += 1
+  } else {
+    counts.recorded += 1
+    @past.push(call)
+  }
+}
+
+fn Model.run_steps(edit self, program: [Routine], routine: Int) fails Stopped {
   @locals.push([0; 8])
   var at = 0
   loop {
@@ -129,6 +190,7 @@ fn holds(condition: Condition, left: Int, right: Int) -> Bool {
 fn Model.select_device(edit self, channel: Value) fails FaultReason {
   number = @value_of(channel)
   if number != 0 { fail :no_device(number) }
+  for edit call in @under_way { call.has_touched_device = true }
 }
 
 fn Model.address(edit self, base: Value, offset: Int) -> u32 fails FaultReason {
@@ -159,6 +221,15 @@ fn Model.set(edit self, register: Register, value: u32) {
 }
 
 fn Model.read(edit self, place: Place) -> u32 {
+  value = @peek(place)
+  for edit call in @under_way {
+    if not call.has_touched(place) { call.reads.push((place, value)) }
+  }
+
+  value
+}
+
+fn Model.peek(self, place: Place) -> u32 {
   match place {
     :register(number) => @registers[number]
     :memory(address) => @memory[address]
@@ -166,6 +237,7 @@ fn Model.read(edit self, place: Place) -> u32 {
 }
 
 fn Model.write(edit self, place: Place, value: u32) {
+  for edit call in @under_way { call.writes.push_unique(place) }
   match place {
     :register(number) => @registers[number] = value
     :memory(address) => @memory[address] = value
