@@ -19,3 +19,11 @@
 5. The tree of past calls never outgrows its bound.
 6. A call that repeats one still in the tree is skipped, and the counts and cycles that I'm given
    are what really happened.
+
+## Other rules
+- A full tree is emptied, except for the calls that were reused since it was last full. Those may
+  keep half of it, the costliest first. Making room costs no cycles.
+- A call that's too large for the whole tree counts as overflowed, and evicts nothing.
+- A call that both touches a device and overflows counts as having touched a device.
+- A call that faults is never recorded. It counts in `calls`, and in none of the four outcomes.
+- A store of the value that's already there is still an output.

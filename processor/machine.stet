@@ -190,7 +190,9 @@ fn Machine.try_to_skip(edit self, routine: u32, now: Int) -> Int? {
   counts.reused += 1
   counts.overhead_cycles += outputs.size
   counts.skipped_cycles += answer.cycles
-  answer.cycles
+  cycles = answer.cycles
+  @tree.note_reuse(id)
+  cycles
 }
 
 // Starts a call, and returns the address of its first instruction.

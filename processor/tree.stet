@@ -22,6 +22,7 @@ internal type Tree {
 }
 
 internal data Answer {
+  routine: u32,
   parent: AnswerId,    // Only if it shares some inputs.
   shared_inputs: u32,  // Its first inputs are the same as this many of its parent's.
   start: u32,
@@ -29,7 +30,10 @@ internal data Answer {
   end: u32,
   nesting: Int,
   cycles: Int,
+  was_reused: Bool = false,  // Since the tree was last full.
 }
+
+fn Answer.input_count(self) -> Int { Int(@shared_inputs) + (@outputs_start - @start) }
 
 // How far a search got.
 internal data Search {
@@ -46,6 +50,8 @@ internal fn Tree.size(self) -> Int { @answers.size + @cells.size }
 
 internal fn Tree.answer(self, id: AnswerId) -> read Answer { @answers[id] }
 
+internal fn Tree.note_reuse(edit self, id: AnswerId) { @answers[id].was_reused = true }
+
 internal fn Tree.outputs(self, id: AnswerId) -> [Access] {
   answer = @answers[id]
   @cells[answer.outputs_start..answer.end]
@@ -54,7 +60,7 @@ internal fn Tree.outputs(self, id: AnswerId) -> [Access] {
 // Replaces `inputs` with all of an answer's, in the order they were read.
 internal fn Tree.gather_inputs(self, id: AnswerId, edit inputs: List<Access>) {
   var answer = @answers[id]
-  var missing = Int(answer.shared_inputs) + Int(answer.outputs_start - answer.start)
+  var missing = answer.input_count()
   inputs.clear()
   inputs.grow_to(missing, Access { location: 0, value: 0 })
   while missing > 0 {
@@ -98,15 +104,40 @@ fn fork_key(cell: Int, value: u32) -> u64 { (u64(cell) << 32) | u64(value) }
 // changes nothing, if it's too large even for an empty tree.
 internal fn Tree.store(edit self, routine: u32, call: PastCall) -> Bool {
   if 1 + call.inputs.size + call.outputs.size > @capacity { return false }
+
+  // This goes round at most twice, since a second clearing keeps nothing.
   while not @insert(routine, call) { @make_room() }
   true
 }
 
+// Empties the tree, except for calls that have been reused since it was last full. Those may fill
+// half of it, the costliest first. Otherwise a stream of calls that never repeat would keep wiping
+// out the ones that do.
 fn Tree.make_room(edit self) {
+  var reused = List<AnswerId>()
+  for id, answer in @answers {
+    if answer.was_reused { reused.push(u32(id)) }
+  }
+
+  reused.sort_by_int(id => -@answers[id].cycles)
+  var kept = List<(u32, PastCall)>(), room = @capacity / 2
+  for id in reused {
+    answer = @answers[id]
+    size = 1 + answer.input_count() + @outputs(id).size
+    if size > room { continue }
+    room -= size
+    var call = PastCall { outputs: @outputs(id), cycles: answer.cycles, nesting: answer.nesting }
+    @gather_inputs(id, edit call.inputs)
+    kept.push((answer.routine, call))
+  }
+
   @roots.fill(none)
   @answers.clear()
   @cells.clear()
   @forks.clear()
+  for (routine, call) in kept {
+    if not @insert(routine, call) { panic("the calls that are kept fit in half of the tree") }
+  }
 }
 
 // Returns false if there's no room.
@@ -132,6 +163,7 @@ fn Tree.insert(edit self, routine: u32, call: PastCall) -> Bool {
   @cells.extend(own_inputs)
   @cells.extend(call.outputs)
   @answers.push(Answer {
+    routine,
     parent: search.last else id,
     shared_inputs: u32(shared),
     start: u32(start),

@@ -24,6 +24,12 @@ fn call_on(state: State) -> PastCall {
 }
 
 fn Tree.remember(edit self, values: [u32]) { _ = @store(0, call_on(state_of(values))) }
+
+fn Tree.reuse(edit self, values: [u32]) {
+  search = @search(0, state_of(values))
+  if search.is_match and search.last is some(id) { @note_reuse(id) }
+}
+
 fn Tree.knows(self, values: [u32]) -> Bool { @search(0, state_of(values)).is_match }
 
 test "a search finds exactly the calls that were stored" (states: List<[Digit; 4]>) {
@@ -63,7 +69,7 @@ test "the tree stays within its bound, and has the newest call" (states: List<[D
   var tree = Tree.new(1, capacity)
   for digits in states {
     values = digits.map(digit => u32(digit))
-    if not tree.knows(values) { tree.remember(values) }
+    if tree.knows(values) { tree.reuse(values) } else { tree.remember(values) }
     expect tree.size() <= capacity and tree.knows(values)
   }
 }
@@ -73,4 +79,46 @@ test "a call that's larger than the whole tree is refused, and evicts nothing" {
   tree.remember([2, 0, 0, 2])
   expect not tree.store(0, call_on(state_of([0, 0, 0, 0])))
   expect tree.knows([2, 0, 0, 2])
+}
+
+// A call of a second subroutine, which reads r0 and takes two entries.
+fn small_call(value: u32, cycles: Int = 0) -> PastCall {
+  PastCall { inputs: [Access { location: 0, value }], cycles }
+}
+
+test "a call that's reused outlives the one that it shared its inputs with" {
+  var tree = Tree.new(2, 20), inputs = List<Access>()
+  tree.remember([0, 0, 0, 0])
+  tree.remember([0, 0, 0, 1])
+  for value in 0..100 {
+    tree.reuse([0, 0, 0, 1])
+    _ = tree.store(1, small_call(u32(value)))
+  }
+
+  expect tree.knows([0, 0, 0, 1]) and not tree.knows([0, 0, 0, 0])
+  id = tree.roots[0] else panic("it's known")
+  tree.gather_inputs(id, edit inputs)
+  expect PastCall { inputs, outputs: tree.outputs(id) } == call_on(state_of([0, 0, 0, 1]))
+
+  // It goes too, once it's no longer used.
+  for value in 100..120 { _ = tree.store(1, small_call(u32(value))) }
+  expect not tree.knows([0, 0, 0, 1])
+}
+
+test "when too many calls were reused, the costliest are kept" {
+  var tree = Tree.new(1, 8)
+  for value, cycles in [5, 90, 7, 80, 1] {
+    _ = tree.store(0, small_call(u32(value), cycles))
+    tree.reuse([u32(value)])
+  }
+
+  expect [u32(0), 1, 2, 3, 4].filter(value => tree.knows([value])) == [1, 3, 4]
+}
+
+test "a call that needs the whole tree gets it" {
+  var tree = Tree.new(2, 6)
+  _ = tree.store(1, small_call(0))
+  tree.note_reuse(0)
+  tree.remember([0, 0, 0, 0])
+  expect tree.knows([0, 0, 0, 0]) and tree.size() == 6
 }

@@ -1,4 +1,4 @@
-import ../recall { Builder, Counts, Fault }
+import ../recall { Builder, Core, Counts, Fault, Options }
 import ../registers { r0, r1, r2, t0, t1 }
 import ./helpers { marked, plain, small_core }
 
@@ -108,4 +108,18 @@ test "recursive Fibonacci runs each different call once" {
 
   // This would take more cycles than an Int can count.
   expect core.run(fib, [200]) fails Fault { reason: :out_of_cycles, .. }
+}
+
+test "calls that never repeat don't push out one that does" {
+  var builder = Builder.new()
+  square = marked(edit builder, "square", (edit code) => code.multiply(r0, r0, r0))
+  var core = Core.new(builder.finish(), Options { tree_size: 30 })
+  for _ in 0..2 { _ = core.run(square, [12]) }
+  for other in 100..200 {
+    _ = core.run(square, [u32(other)])
+    report = core.run(square, [12])
+    expect report.result == 144 and report.total().reused == 1
+  }
+
+  expect core.run(square, [100]).total().reused == 0
 }
