@@ -48,4 +48,17 @@ internal data Instruction {
   right: Slot = zero_slot,
   constant: u32 = 0,
   target: u32 = 0,  // The address that a branch goes to, or the number of the subroutine to call.
+
+  // `decoded` works these out, so that the hot loop doesn't have to.
+  cycles: u8 = 0,
+  shared_uses: u32 = 0,  // Bit n is set if it reads rn, and bit 16 + n if it writes rn.
+}
+
+internal fn Instruction.decoded(self) -> Instruction {
+  shared_uses = shared_bit(@left) | shared_bit(@right) | (shared_bit(@to) << shared_count)
+  Instruction { ..self, cycles: @opcode.cycles, shared_uses }
+}
+
+fn shared_bit(slot: Slot) -> u32 {
+  if slot < shared_count { u32(1) << slot } else { 0 }
 }

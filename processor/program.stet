@@ -83,7 +83,7 @@ pub fn Builder.finish(self) -> Program fails BuildError {
     routines.push(Routine { name: declaration.name, is_marked: declaration.is_marked, entry })
   }
 
-  Program { code: @code, routines }
+  Program { code: @code.map(instruction => instruction.decoded()), routines }
 }
 
 // The body of one subroutine. Each method adds one instruction, apart from `label` and `place`.

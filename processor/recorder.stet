@@ -3,8 +3,9 @@
 // An access is noted only in the innermost recording, so it takes constant time however many are
 // open. When a recording ends, it's folded into the one around it.
 
-import ./instruction { shared_count }
-import ./state { Access, Location, MemorySize, PastCall, State }
+import hint
+import ./instruction { Instruction, shared_count }
+import ./state { Access, Location, MemorySize, PastCall, Registers, State }
 
 internal type Recorder {
   capacity: Size,              // How many different locations one recording may touch.
@@ -15,13 +16,19 @@ internal type Recorder {
   // For each location, 1 more than the position of its last touch in the journal, or else 0. So the
   // innermost recording has touched a location if this is greater than `start`.
   latest: List<u32>,
+
+  // The uses of registers that may be news to the innermost recording, laid out like an
+  // instruction's `shared_uses`. It's 0 if nothing is being recorded. Most instructions need no
+  // more than a test against this.
+  unseen_uses: u32 = 0,
 }
 
 type Recording {
   depth: Int,
   deepest: Int,
-  started_at: Int,  // In cycles.
+  cycles_left: Int,  // When it began.
   outer_start: Size,
+  outer_unseen_uses: u32,
 }
 
 // One recording's use of one location.
@@ -44,9 +51,39 @@ internal fn Recorder.is_recording_at(self, depth: Int) -> Bool {
   @open.last() is some(recording) and recording.depth == depth
 }
 
-internal fn Recorder.begin(edit self, depth: Int, now: Int) {
-  @open.push(Recording { depth, deepest: depth, started_at: now, outer_start: @start })
+internal fn Recorder.begin(edit self, depth: Int, cycles_left: Int) {
+  @open.push(Recording {
+    depth,
+    deepest: depth,
+    cycles_left,
+    outer_start: @start,
+    outer_unseen_uses: @unseen_uses,
+  })
+
+  @unseen_uses = u32.max_value()
   @start = @journal.size
+}
+
+// Call this before the instruction runs.
+internal inline fn Recorder.note_registers(
+  edit self,
+  instruction: Instruction,
+  registers: Registers,
+) {
+  if (instruction.shared_uses & @unseen_uses) != 0 { @note_new_registers(instruction, registers) }
+}
+
+fn Recorder.note_new_registers(edit self, instruction: Instruction, registers: Registers) {
+  hint.no_inline()
+  if instruction.left < shared_count { @note_read(instruction.left, registers[instruction.left]) }
+  if instruction.right < shared_count {
+    @note_read(instruction.right, registers[instruction.right])
+  }
+
+  if instruction.to < shared_count { @note_write(instruction.to) }
+
+  // Once a register has been written, reading it is no news either.
+  @unseen_uses &= ~(instruction.shared_uses | (instruction.shared_uses >> shared_count))
 }
 
 internal fn Recorder.note_read(edit self, location: Location, value: u32) {
@@ -81,12 +118,13 @@ internal fn Recorder.abandon(edit self) {
   @journal.clear()
   @open.clear()
   @start = 0
+  @unseen_uses = 0
 }
 
 // Ends the innermost recording, and describes its call in `call`, whose lists are reused.
-internal fn Recorder.finish(edit self, state: State, now: Int, edit call: PastCall) {
+internal fn Recorder.finish(edit self, state: State, cycles_left: Int, edit call: PastCall) {
   recording = @open.pop() else panic("only an open recording is finished")
-  call.cycles = now - recording.started_at
+  call.cycles = recording.cycles_left - cycles_left
   call.nesting = recording.deepest - recording.depth
   call.inputs.clear()
   call.outputs.clear()
@@ -103,6 +141,7 @@ internal fn Recorder.finish(edit self, state: State, now: Int, edit call: PastCa
 
   if not @is_recording() { return @abandon() }
   @note_depth(recording.deepest)
+  @unseen_uses &= recording.outer_unseen_uses
   @fold_into_outer(recording.outer_start)
 }
 

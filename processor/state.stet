@@ -5,6 +5,7 @@ import ./instruction { local_count, shared_count, zero_slot }
 // In words. The shared registers and memory together have to be numbered by a u32.
 pub type MemorySize = Int where 0 <= it <= (1 << 32) - shared_count
 
+internal type Registers = [u32; zero_slot + 1]
 internal type Locals = [u32; local_count]
 
 // A shared register's number, or shared_count plus an address in memory.
@@ -22,7 +23,7 @@ internal data PastCall {
   nesting: Int = 0,            // How many levels of calls it needs below its own.
 }
 
-internal data State { registers: [u32; zero_slot + 1], memory: List<u32> }
+internal data State { registers: Registers, memory: List<u32> }
 
 internal fn State.new(memory_size: MemorySize) -> State {
   State { registers: [0; zero_slot + 1], memory: List.filled(memory_size, u32(0)) }

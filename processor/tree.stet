@@ -5,6 +5,7 @@
 // inputs from where it leaves its parent to its end, side by side, and so a search is a linear scan
 // with one hash lookup for each fork that it takes.
 
+import hint
 import ./state { Access, Location, PastCall, State }
 
 // In entries. A call takes one, one for each output, and one for each input after those that it
@@ -73,28 +74,37 @@ internal fn Tree.gather_inputs(self, id: AnswerId, edit inputs: List<Access>) {
 
 // Looks for a past call of a subroutine whose inputs all have the values that they have now.
 internal fn Tree.search(self, routine: u32, state: State) -> Search {
+  hint.no_inline()
   @follow(routine, (_, location) => state.get(location))
 }
 
 // `value_at` is given an input's position in the order of reading, and its location.
 fn Tree.follow(self, routine: u32, value_at: fn(Int, Location) -> u32) -> Search {
   var id = @roots[routine] else return Search { last: none, is_match: false, compared: 0 }
-  var at: Int = @answers[id].start, end: Int = @answers[id].outputs_start, compared = 0
-  while at < end {
-    cell = @cells[at]
-    value = value_at(compared, cell.location)
-    compared += 1
-    if value != cell.value {
-      id = @forks.get(fork_key(at, value))
-        else return Search { last: id, is_match: false, compared }
-      at = @answers[id].start
-      end = @answers[id].outputs_start
+  var compared = 0
+  loop {
+    answer = @answers[id]
+
+    // After a fork, an answer's first input is the one that has just been compared.
+    first = Int(answer.start) + compared - answer.shared_inputs
+    inputs = @cells[first..answer.outputs_start]
+    matched = count_matching(inputs, (i, location) => value_at(compared + i, location))
+    if matched == inputs.size {
+      return Search { last: id, is_match: true, compared: compared + matched }
     }
 
-    at += 1
+    key = fork_key(first + matched, value_at(compared + matched, inputs[matched].location))
+    compared += matched + 1
+    id = @forks.get(key) else return Search { last: id, is_match: false, compared }
+  }
+}
+
+fn count_matching(inputs: [Access], value_at: fn(Int, Location) -> u32) -> Size {
+  for i, input in inputs {
+    if value_at(i, input.location) != input.value { return i }
   }
 
-  Search { last: id, is_match: true, compared }
+  inputs.size
 }
 
 // Stands for finding `value` at the location of the input in a cell that has some other value.
