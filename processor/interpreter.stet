@@ -4,7 +4,7 @@ import hint
 import ./instruction { Instruction }
 import ./recorder { Recorder }
 import ./report { FaultReason }
-import ./state { Registers, State, location_of }
+import ./state { State, location_of, memory_start }
 
 // Where a run has got to. Its cycles are counted as if nothing had been skipped.
 internal data Progress { at: Int, cycles_left: Int }
@@ -24,23 +24,9 @@ internal fn interpret(
   hint.no_inline()
   var own = progress
   pause = if recorder.is_recording() {
-    run_loop(
-      code,
-      edit state.registers,
-      edit state.memory,
-      edit recorder,
-      edit own,
-      is_watched: true,
-    )
+    run_loop(code, edit state, edit recorder, edit own, is_watched: true)
   } else {
-    run_loop(
-      code,
-      edit state.registers,
-      edit state.memory,
-      edit recorder,
-      edit own,
-      is_watched: false,
-    )
+    run_loop(code, edit state, edit recorder, edit own, is_watched: false)
   }
 
   progress = own
@@ -49,49 +35,50 @@ internal fn interpret(
 
 inline fn run_loop(
   code: [Instruction],
-  edit registers: Registers,
-  edit memory: [u32],
+  edit state: State,
   edit recorder: Recorder,
   edit progress: Progress,
   is_watched: Bool,
 ) -> Pause {
+  edit words = state.words[..]
+  memory_size = words.size - memory_start
   loop {
     instruction = code[progress.at]
     cost = Int(instruction.cycles)
     if cost > progress.cycles_left { return :fault(:out_of_cycles) }
 
-    if is_watched { recorder.note_registers(instruction, registers) }
-    left = registers[instruction.left]
-    right = registers[instruction.right] +% instruction.constant
+    if is_watched { recorder.note_registers(instruction, words) }
+    left = words[instruction.left]
+    right = words[instruction.right] +% instruction.constant
     to = instruction.to
     var next = progress.at + 1
     match instruction.opcode {
-      :add => registers[to] = left +% right
-      :subtract => registers[to] = left -% right
-      :multiply => registers[to] = left *% right
+      :add => words[to] = left +% right
+      :subtract => words[to] = left -% right
+      :multiply => words[to] = left *% right
       :divide => {
         if right == 0 { return :fault(:divide_by_zero) }
-        registers[to] = left / right
+        words[to] = left / right
       }
       :remainder => {
         if right == 0 { return :fault(:divide_by_zero) }
-        registers[to] = left % right
+        words[to] = left % right
       }
-      :bit_and => registers[to] = left & right
-      :bit_or => registers[to] = left | right
-      :bit_xor => registers[to] = left ^ right
-      :shift_left => registers[to] = left <<% (right & 31)
-      :shift_right => registers[to] = left >> (right & 31)
-      :shift_right_signed => registers[to] = u32.wrap(i32.wrap(left) >> (right & 31))
+      :bit_and => words[to] = left & right
+      :bit_or => words[to] = left | right
+      :bit_xor => words[to] = left ^ right
+      :shift_left => words[to] = left <<% (right & 31)
+      :shift_right => words[to] = left >> (right & 31)
+      :shift_right_signed => words[to] = u32.wrap(i32.wrap(left) >> (right & 31))
       :load => {
-        if right >= memory.size { return :fault(:bad_address(right)) }
-        value = memory[right]
-        registers[to] = value
+        if right >= memory_size { return :fault(:bad_address(right)) }
+        value = words[memory_start + Int(right)]
+        words[to] = value
         if is_watched { recorder.note_read(location_of(right), value) }
       }
       :store => {
-        if right >= memory.size { return :fault(:bad_address(right)) }
-        memory[right] = left
+        if right >= memory_size { return :fault(:bad_address(right)) }
+        words[memory_start + Int(right)] = left
         if is_watched { recorder.note_write(location_of(right)) }
       }
       :branch_equal => if left == right { next = instruction.target }

@@ -6,7 +6,7 @@ import ./interpreter { Progress, interpret }
 import ./program { Program, Subroutine }
 import ./recorder { Recorder }
 import ./report { Counts, Fault, FaultReason, Report }
-import ./state { Locals, MemorySize, PastCall, State }
+import ./state { Locals, MemorySize, PastCall, State, memory_start }
 import ./tree { Tree, TreeSize }
 
 pub type Depth = Size where it >= 1
@@ -48,9 +48,9 @@ pub fn Machine.new(take program: Program, options: Options) -> Machine {
   }
 }
 
-pub fn Machine.registers(self) -> edit [u32] { @state.registers[..shared_count] }
+pub fn Machine.registers(self) -> edit [u32] { @state.words[..shared_count] }
 
-pub fn Machine.memory(self) -> edit [u32] { @state.memory[..] }
+pub fn Machine.memory(self) -> edit [u32] { @state.words[memory_start..] }
 
 pub fn Machine.run(edit self, subroutine: Subroutine, max_cycles: Cycles) -> Report fails Fault {
   // A fault leaves its calls unfinished.
@@ -62,7 +62,7 @@ pub fn Machine.run(edit self, subroutine: Subroutine, max_cycles: Cycles) -> Rep
   (progress, fault) = @execute(subroutine.number, max_cycles)
   plain_cycles = max_cycles - progress.cycles_left
   by_subroutine = replace(edit @counts, [])
-  report = Report { result: @state.registers[0], plain_cycles, by_subroutine }
+  report = Report { result: @state.words[0], plain_cycles, by_subroutine }
   reason = fault else return report
 
   frame = @frames.last() else panic("only a running call can fault")
@@ -82,7 +82,7 @@ fn Machine.execute(edit self, routine: u32, max_cycles: Cycles) -> (Progress, Fa
       :call => @call(instruction.target, after)
       :leave => @leave(after.cycles_left)
       :input | :output => {
-        channel = @state.registers[instruction.right] +% instruction.constant
+        channel = @state.words[instruction.right] +% instruction.constant
         if not @use_device(instruction, channel) { return (progress, :no_device(channel)) }
         after
       }
@@ -97,10 +97,10 @@ fn Machine.use_device(edit self, instruction: Instruction, channel: u32) -> Bool
   @device_uses += 1
   @recorder.abandon()
   if instruction.opcode is :output {
-    return Devices.output(channel, @state.registers[instruction.left])
+    return Devices.output(channel, @state.words[instruction.left])
   }
 
-  @state.registers[instruction.to] = Devices.input(channel) else return false
+  @state.words[instruction.to] = Devices.input(channel) else return false
   true
 }
 
@@ -150,7 +150,7 @@ fn Machine.try_to_skip(edit self, routine: u32, cycles_left: Int) -> Int? {
   }
 
   outputs = @tree.outputs(id)
-  for output in outputs { @state.set(output.location, output.value) }
+  for output in outputs { @state.words[output.location] = output.value }
   counts.reused += 1
   counts.overhead_cycles += outputs.size
   counts.skipped_cycles += answer.cycles

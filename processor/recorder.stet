@@ -5,7 +5,7 @@
 
 import hint
 import ./instruction { Instruction, shared_count }
-import ./state { Access, Location, MemorySize, PastCall, Registers, State }
+import ./state { Access, Location, MemorySize, PastCall, State, memory_start }
 
 internal type Recorder {
   capacity: Size,              // How many different locations one recording may touch.
@@ -41,7 +41,7 @@ type Touch {
 }
 
 internal fn Recorder.new(memory_size: MemorySize, capacity: Size) -> Recorder {
-  Recorder { capacity, latest: List.filled(shared_count + memory_size, u32(0)) }
+  Recorder { capacity, latest: List.filled(memory_start + memory_size, u32(0)) }
 }
 
 internal fn Recorder.is_recording(self) -> Bool { not @open.is_empty() }
@@ -65,15 +65,11 @@ internal fn Recorder.begin(edit self, depth: Int, cycles_left: Int) {
 }
 
 // Call this before the instruction runs.
-internal inline fn Recorder.note_registers(
-  edit self,
-  instruction: Instruction,
-  registers: Registers,
-) {
+internal inline fn Recorder.note_registers(edit self, instruction: Instruction, registers: [u32]) {
   if (instruction.shared_uses & @unseen_uses) != 0 { @note_new_registers(instruction, registers) }
 }
 
-fn Recorder.note_new_registers(edit self, instruction: Instruction, registers: Registers) {
+fn Recorder.note_new_registers(edit self, instruction: Instruction, registers: [u32]) {
   hint.no_inline()
   if instruction.left < shared_count { @note_read(instruction.left, registers[instruction.left]) }
   if instruction.right < shared_count {
@@ -135,7 +131,7 @@ internal fn Recorder.finish(edit self, state: State, cycles_left: Int, edit call
     }
 
     if touch.is_output {
-      call.outputs.push(Access { location, value: state.get(location) })
+      call.outputs.push(Access { location, value: state.words[location] })
     }
   }
 

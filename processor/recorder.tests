@@ -11,17 +11,17 @@ fn pairs(accesses: [Access]) -> List<(u32, u32)> {
 test "inputs are the first reads in order, and outputs are the final values" {
   var recorder = Recorder.new(8, 8), state = State.new(8)
   recorder.begin(1, cycles_left: 100)
-  recorder.note_read(20, 7)
+  recorder.note_read(28, 7)
   recorder.note_write(3)
   recorder.note_read(3, 1)  // It wrote this itself.
   recorder.note_read(2, 5)
-  recorder.note_write(20)
-  recorder.note_read(20, 9)
-  state.set(3, 30)
-  state.set(20, 200)
+  recorder.note_write(28)
+  recorder.note_read(28, 9)
+  state.words[3] = 30
+  state.words[28] = 200
 
   call = finished(edit recorder, state, cycles_left: 70)
-  expect pairs(call.inputs) == [(20, 7), (2, 5)] and pairs(call.outputs) == [(20, 200), (3, 30)]
+  expect pairs(call.inputs) == [(28, 7), (2, 5)] and pairs(call.outputs) == [(28, 200), (3, 30)]
   expect call.cycles == 30 and call.nesting == 0 and not recorder.is_recording()
 }
 

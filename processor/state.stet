@@ -2,16 +2,18 @@
 
 import ./instruction { local_count, shared_count, zero_slot }
 
-// In words. The shared registers and memory together have to be numbered by a u32.
-pub type MemorySize = Int where 0 <= it <= (1 << 32) - shared_count
+// Memory comes straight after the register file, so that one index can reach either.
+internal const memory_start = zero_slot + 1
 
-internal type Registers = [u32; zero_slot + 1]
+// In words. Each has to have a Location.
+pub type MemorySize = Int where 0 <= it <= (1 << 32) - memory_start
+
 internal type Locals = [u32; local_count]
 
-// A shared register's number, or shared_count plus an address in memory.
+// A shared register's slot, or memory_start plus an address.
 internal type Location = u32
 
-internal fn location_of(address: u32) -> Location { address + shared_count }
+internal fn location_of(address: u32) -> Location { address + memory_start }
 
 internal data Access { location: Location, value: u32 }
 
@@ -23,27 +25,15 @@ internal data PastCall {
   nesting: Int = 0,            // How many levels of calls it needs below its own.
 }
 
-internal data State { registers: Registers, memory: List<u32> }
+internal data State { words: List<u32> } where words.size >= memory_start
 
 internal fn State.new(memory_size: MemorySize) -> State {
-  State { registers: [0; zero_slot + 1], memory: List.filled(memory_size, u32(0)) }
-}
-
-internal fn State.get(self, location: Location) -> u32 {
-  if location < shared_count { @registers[location] } else { @memory[location - shared_count] }
-}
-
-internal fn State.set(edit self, location: Location, value: u32) {
-  if location < shared_count {
-    @registers[location] = value
-  } else {
-    @memory[location - shared_count] = value
-  }
+  State { words: List.filled(memory_start + memory_size, u32(0)) }
 }
 
 // Gives the running call other registers of its own, and returns the ones that it had.
 internal fn State.swap_locals(edit self, locals: Locals) -> Locals {
   var previous = locals
-  for i in 0..local_count { swap(edit previous[i], edit @registers[shared_count + i]) }
+  for i in 0..local_count { swap(edit previous[i], edit @words[shared_count + i]) }
   previous
 }

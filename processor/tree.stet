@@ -75,7 +75,7 @@ internal fn Tree.gather_inputs(self, id: AnswerId, edit inputs: List<Access>) {
 // Looks for a past call of a subroutine whose inputs all have the values that they have now.
 internal fn Tree.search(self, routine: u32, state: State) -> Search {
   hint.no_inline()
-  @follow(routine, (_, location) => state.get(location))
+  @follow(routine, (_, location) => state.words[location])
 }
 
 // `value_at` is given an input's position in the order of reading, and its location.

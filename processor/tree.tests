@@ -3,7 +3,7 @@ type Digit = u32 where it < 3
 
 fn state_of(values: [u32]) -> State {
   var state = State.new(0)
-  state.registers[..values.size].copy_from(values)
+  state.words[..values.size].copy_from(values)
   state
 }
 
@@ -13,7 +13,7 @@ fn call_on(state: State) -> PastCall {
   var call = PastCall {}, unread: List<u32> = [0, 1, 2, 3], next = 0, output: u32 = 1
   while next < unread.size {
     location = unread.remove(next)
-    value = state.get(location)
+    value = state.words[location]
     call.inputs.push(Access { location, value })
     output = output * 10 + value
     next = value
