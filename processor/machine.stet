@@ -39,6 +39,9 @@ pub type Machine {
 type Frame { routine: u32, return_to: Int, earlier_device_uses: Int, caller_locals: Locals }
 
 pub fn Machine.new(take program: Program, options: Options) -> Machine {
+  claim result.tree.capacity == options.tree_size
+  claim result.recorder.capacity == options.recording_size
+
   Machine {
     max_depth: options.max_depth,
     state: State.new(options.memory_size),
@@ -94,6 +97,8 @@ fn Machine.execute(edit self, routine: u32, max_cycles: Cycles) -> (Progress, Fa
 
 // Returns whether a device answered.
 fn Machine.use_device(edit self, instruction: Instruction, channel: u32) -> Bool {
+  claim not @recorder.is_recording()
+
   @device_uses += 1
   @recorder.abandon()
   if instruction.opcode is :output {

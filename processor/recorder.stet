@@ -8,10 +8,10 @@ import ./instruction { Instruction, shared_count }
 import ./state { Access, Location, MemorySize, PastCall, State, memory_start }
 
 internal type Recorder {
-  capacity: Size,              // How many different locations one recording may touch.
-  open: List<Recording> = [],  // The outermost is first.
-  journal: List<Touch> = [],   // The open recordings' touches, one recording after another.
-  start: Size = 0,             // Where the innermost recording's touches begin.
+  internal readonly capacity: Size,  // How many different locations one recording may touch.
+  open: List<Recording> = [],        // The outermost is first.
+  journal: List<Touch> = [],         // The open recordings' touches, one recording after another.
+  start: Size = 0,                   // Where the innermost recording's touches begin.
 
   // For each location, 1 more than the position of its last touch in the journal, or else 0. So the
   // innermost recording has touched a location if this is greater than `start`.
@@ -22,6 +22,8 @@ internal type Recorder {
   // more than a test against this.
   unseen_uses: u32 = 0,
 }
+  claim @journal.size - @start <= @capacity
+  claim every method { @capacity == old @capacity }
 
 type Recording {
   depth: Int,
@@ -41,6 +43,8 @@ type Touch {
 }
 
 internal fn Recorder.new(memory_size: MemorySize, capacity: Size) -> Recorder {
+  claim result.capacity == capacity
+
   Recorder { capacity, latest: List.filled(memory_start + memory_size, u32(0)) }
 }
 
@@ -119,6 +123,8 @@ internal fn Recorder.abandon(edit self) {
 
 // Ends the innermost recording, and describes its call in `call`, whose lists are reused.
 internal fn Recorder.finish(edit self, state: State, cycles_left: Int, edit call: PastCall) {
+  claim call.inputs.size <= @capacity and call.outputs.size <= @capacity
+
   recording = @open.pop() else panic("only an open recording is finished")
   call.cycles = recording.cycles_left - cycles_left
   call.nesting = recording.deepest - recording.depth
@@ -158,6 +164,5 @@ fn Recorder.fold_into_outer(edit self, outer_start: Size) {
   }
 
   @journal.truncate(kept)
-  @start = outer_start
-  if kept - outer_start > @capacity { @abandon() }
+  if kept - outer_start <= @capacity { @start = outer_start } else { @abandon() }
 }

@@ -15,12 +15,14 @@ pub type TreeSize = Int where 0 <= it < 1 << 32
 internal type AnswerId = u32
 
 internal type Tree {
-  capacity: TreeSize,
+  internal readonly capacity: TreeSize,
   roots: List<AnswerId?>,  // For each subroutine, the answer that its searches start from.
   answers: List<Answer> = [],
   cells: List<Access> = [],           // Each answer's own inputs, and then its outputs.
   forks: Map<u64, AnswerId> = Map(),  // See fork_key.
 }
+  claim @answers.size + @cells.size <= @capacity and @forks.size <= @answers.size
+  claim every method { @capacity == old @capacity }
 
 internal data Answer {
   routine: u32,
@@ -44,6 +46,8 @@ internal data Search {
 }
 
 internal fn Tree.new(subroutine_count: Size, capacity: TreeSize) -> Tree {
+  claim result.capacity == capacity
+
   Tree { capacity, roots: List.filled(subroutine_count, none) }
 }
 
