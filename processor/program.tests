@@ -54,6 +54,7 @@ test "another subroutine's label is refused, and the builder can still be used" 
     code.jump(labels[0])
   }) fails :foreign_label("g")
 
+  expect builder.define(g, (edit code) => code.place(labels[0])) fails :foreign_label("g")
   builder.define(g, (edit code) => code.move(r0, 1))
   expect builder.finish().code.size == 3
 }

@@ -1,0 +1,15 @@
+import ../registers { r0 }
+import ./program { Builder }
+
+test "a fault's unfinished recording is dropped by the next run" {
+  var builder = Builder.new()
+  faulty = builder.declare("faulty", marked: true)
+  builder.define(faulty, (edit code) => code.divide(r0, r0, 0))
+  other = builder.declare("other")
+  builder.define(other, (edit code) => code.move(r0, 1))
+
+  var machine = Machine.new(builder.finish(), Options { memory_size: 0 })
+  expect machine.run(faulty, 100) fails Fault { reason: :divide_by_zero, .. }
+  _ = machine.run(other, 100)
+  expect not machine.recorder.is_recording()
+}
