@@ -3,7 +3,7 @@
 
 pub module
 
-import ./devices { Devices }
+import ./devices { Devices, NoDevices }
 import ./processor/machine { Machine }
 import ./processor/program
 import ./processor/report
@@ -50,9 +50,21 @@ pub fn Core.run(
   subroutine: Subroutine,
   arguments: [u32] = [],
   max_cycles: Cycles = Int.max_value(),
-) -> Report fails Fault uses Devices {
+) -> Report fails Fault {
+  var attached = NoDevices {}
+  @run_with(edit attached, subroutine, arguments, max_cycles)
+}
+
+// The same, for a program that uses `input` or `output`.
+pub fn Core.run_with(
+  edit self,
+  edit attached: any Devices,
+  subroutine: Subroutine,
+  arguments: [u32] = [],
+  max_cycles: Cycles = Int.max_value(),
+) -> Report fails Fault {
   require arguments.size <= 16
 
   @registers()[..arguments.size].copy_from(arguments)
-  @inside.run(subroutine, max_cycles)
+  @inside.run(edit attached, subroutine, max_cycles)
 }

@@ -88,7 +88,7 @@ fn write_firmware(edit builder: Builder) -> Firmware {
 
 fn run_day(title: Str, edit core: Core, firmware: Firmware) {
   var room = Room {}
-  report = with Devices = edit room { core.run(firmware.day) }
+  report = core.run_with(edit room, firmware.day)
   Console.print("{title}: {room.heat.with_commas()} units of heat")
   Console.print("               calls  reused  recorded  device  net cycles saved")
   print_row("control", report, firmware.control)

@@ -55,14 +55,19 @@ pub fn Machine.registers(self) -> edit [u32] { @state.words[..shared_count] }
 
 pub fn Machine.memory(self) -> edit [u32] { @state.words[memory_start..] }
 
-pub fn Machine.run(edit self, subroutine: Subroutine, max_cycles: Cycles) -> Report fails Fault {
+pub fn Machine.run(
+  edit self,
+  edit devices: any Devices,
+  subroutine: Subroutine,
+  max_cycles: Cycles,
+) -> Report fails Fault {
   // A fault leaves its calls unfinished.
   @frames.clear()
   @recorder.abandon()
   @counts = List.filled(@program.routines.size, Counts {})
   @device_uses = 0
 
-  (progress, fault) = @execute(subroutine.number, max_cycles)
+  (progress, fault) = @execute(edit devices, subroutine.number, max_cycles)
   plain_cycles = max_cycles - progress.cycles_left
   by_subroutine = replace(edit @counts, [])
   report = Report { result: @state.words[0], plain_cycles, by_subroutine }
@@ -73,7 +78,12 @@ pub fn Machine.run(edit self, subroutine: Subroutine, max_cycles: Cycles) -> Rep
   fail Fault { reason, subroutine: routine.name, instruction: progress.at - routine.entry, report }
 }
 
-fn Machine.execute(edit self, routine: u32, max_cycles: Cycles) -> (Progress, FaultReason?) {
+fn Machine.execute(
+  edit self,
+  edit devices: any Devices,
+  routine: u32,
+  max_cycles: Cycles,
+) -> (Progress, FaultReason?) {
   var progress = @call(routine, Progress { at: 0, cycles_left: max_cycles })
   while not @frames.is_empty() {
     pause = interpret(@program.code, edit @state, edit @recorder, edit progress)
@@ -86,7 +96,10 @@ fn Machine.execute(edit self, routine: u32, max_cycles: Cycles) -> (Progress, Fa
       :leave => @leave(after.cycles_left)
       :input | :output => {
         channel = @state.words[instruction.right] +% instruction.constant
-        if not @use_device(instruction, channel) { return (progress, :no_device(channel)) }
+        if not @use_device(edit devices, instruction, channel) {
+          return (progress, :no_device(channel))
+        }
+
         after
       }
     }
@@ -96,16 +109,21 @@ fn Machine.execute(edit self, routine: u32, max_cycles: Cycles) -> (Progress, Fa
 }
 
 // Returns whether a device answered.
-fn Machine.use_device(edit self, instruction: Instruction, channel: u32) -> Bool {
+fn Machine.use_device(
+  edit self,
+  edit devices: any Devices,
+  instruction: Instruction,
+  channel: u32,
+) -> Bool {
   claim not @recorder.is_recording()
 
   @device_uses += 1
   @recorder.abandon()
   if instruction.opcode is :output {
-    return Devices.output(channel, @state.words[instruction.left])
+    return devices.output(channel, @state.words[instruction.left])
   }
 
-  @state.words[instruction.to] = Devices.input(channel) else return false
+  @state.words[instruction.to] = devices.input(channel) else return false
   true
 }
 

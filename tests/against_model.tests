@@ -1,14 +1,18 @@
 // Runs random programs on the core and on the model, and compares all that a host can see.
 
 import random
-import ../devices { Devices }
 import ../recall { Builder, Core, Counts, Options, Report, Subroutine }
 import ./helpers { Counter }
 import ./model { Model, Stopped }
 import ./programs { assemble, memory_size, pick, random_program, random_shared_register }
 
-fn run(edit core: Core, subroutine: Subroutine, max_cycles: Int) -> (Report, Stopped?) {
-  report = core.run(subroutine, max_cycles: max_cycles) catch fault {
+fn run(
+  edit core: Core,
+  edit device: Counter,
+  subroutine: Subroutine,
+  max_cycles: Int,
+) -> (Report, Stopped?) {
+  report = core.run_with(edit device, subroutine, max_cycles: max_cycles) catch fault {
     routine = fault.subroutine.to_int() else panic("routines are named by their numbers")
     return (fault.report, Stopped { reason: fault.reason, routine, at: fault.instruction })
   }
@@ -53,9 +57,7 @@ fn compare(edit rng: random.Rng) -> List<Counts> {
     disturb(edit rng, edit core, edit model)
     routine = rng.below(program.size)
     max_cycles = if rng.chance(0.85) { 400 } else { rng.below(30) }
-    (report, stopped) = with Devices = edit device {
-      run(edit core, subroutines[routine], max_cycles)
-    }
+    (report, stopped) = run(edit core, edit device, subroutines[routine], max_cycles)
 
     expect stopped == model.run(program, routine, max_cycles)
     expect core.registers() == model.registers and core.memory() == model.memory

@@ -1,4 +1,3 @@
-import ../devices { Devices }
 import ../recall { Builder, Code, Condition, Core, Fault, Options, Report }
 import ../registers { r0, r1, r15, t0, t7 }
 import ./helpers { Counter, plain, small_core }
@@ -150,15 +149,17 @@ test "an endless loop stops at max_cycles" {
   expect core.registers()[0] == 5
 }
 
-test "a program reads and writes its host's devices" with Devices = Counter {} {
-  report = run([], (edit code) => {
-    code.input(r1, 0)
+test "a program reads and writes its host's devices" {
+  var builder = Builder.new(), device = Counter {}
+  echo = plain(edit builder, "echo", (edit code) => {
+    code.input(r1, r0)
     code.input(r1, 0)
     code.output(r1, r0)
   })
 
-  expect Devices.written == [2] and report.plain_cycles == 3 * 10 + 2
-  expect run([], (edit code) => code.input(r0, 1)) fails Fault { reason: :no_device(1), .. }
+  var core = small_core(builder)
+  expect core.run_with(edit device, echo).plain_cycles == 3 * 10 + 2 and device.written == [2]
+  expect core.run_with(edit device, echo, [1]) fails Fault { reason: :no_device(1), .. }
 }
 
 test "there are no devices until the host attaches some" {

@@ -1,12 +1,11 @@
 // The calls that have to run, even though their inputs repeat.
 
-import ../devices { Devices }
 import ../recall { Builder, Core, Fault, Options, Subroutine }
 import ../registers { r0, r1, t0, t1 }
 import ./helpers { Counter, marked, plain, small_core }
 
-test "a device spoils each call around it, and no other" with Devices = Counter {} {
-  var builder = Builder.new()
+test "a device spoils each call around it, and no other" {
+  var builder = Builder.new(), counter = Counter {}
   seven = marked(edit builder, "seven", (edit code) => code.move(r1, 7))
   eight = marked(edit builder, "eight", (edit code) => code.move(r1, 8))
   is_input = each(false, true)
@@ -20,15 +19,15 @@ test "a device spoils each call around it, and no other" with Devices = Counter 
 
   outer = marked(edit builder, "outer", (edit code) => code.call(inner))
   var core = small_core(builder)
-  _ = core.run(outer)
-  report = core.run(outer)
-  expect Int(Devices.count) + Devices.written.size == 2
+  _ = core.run_with(edit counter, outer)
+  report = core.run_with(edit counter, outer)
+  expect Int(counter.count) + counter.written.size == 2
   expect report.counts(outer).touched_device == 1 and report.counts(inner).touched_device == 1
   expect report.counts(seven).reused == 1 and report.counts(eight).reused == 1
 }
 
-test "a subroutine's calls that avoid its device are still reused" with Devices = Counter {} {
-  var builder = Builder.new()
+test "a subroutine's calls that avoid its device are still reused" {
+  var builder = Builder.new(), counter = Counter {}
   warn = marked(edit builder, "warn", (edit code) => {
     done = code.label()
     code.branch(r0, :less, 10, done)
@@ -37,8 +36,11 @@ test "a subroutine's calls that avoid its device are still reused" with Devices 
   })
 
   var core = small_core(builder), reused = List<Int>()
-  for level in [u32(10), 3, 10, 3] { reused.push(core.run(warn, [level]).total().reused) }
-  expect reused == [0, 0, 0, 1] and Devices.written == [10, 10]
+  for level in [u32(10), 3, 10, 3] {
+    reused.push(core.run_with(edit counter, warn, [level]).total().reused)
+  }
+
+  expect reused == [0, 0, 0, 1] and counter.written == [10, 10]
 }
 
 // It reads r0 and then that many words, or writes them.
