@@ -106,5 +106,5 @@ wrong code.
 
 ## Speed
 bench/main.stet times long runs. On one core of a modest server, an instruction takes about 2 ns, or
-3.5 ns while it's being recorded. A short call takes about 35 ns if it's skipped, and 100 ns if it's
+4 ns while it's being recorded. A short call takes about 35 ns if it's skipped, and 100 ns if it's
 recorded. Skipping a call with 200 inputs takes about 200 ns.

@@ -1,6 +1,5 @@
 // The hot loop, which runs the instructions between one call, return or device and the next.
 
-import hint
 import ./instruction { Instruction }
 import ./recorder { Recorder }
 import ./report { FaultReason }
@@ -19,9 +18,7 @@ internal fn interpret(
   edit recorder: Recorder,
   edit progress: Progress,
 ) -> Pause {
-  // The loop keeps its variables in the host's registers only if it has a function to itself. It
-  // has two copies, so that code that isn't being recorded pays nothing for the recorder.
-  hint.no_inline()
+  // The loop has two copies, so that code that isn't being recorded pays nothing for the recorder.
   var own = progress
   pause = if recorder.is_recording() {
     run_loop(code, edit state, edit recorder, edit own, is_watched: true)

@@ -3,7 +3,6 @@
 // An access is noted only in the innermost recording, so it takes constant time however many are
 // open. When a recording ends, it's folded into the one around it.
 
-import hint
 import ./instruction { Instruction, shared_count }
 import ./state { Access, Location, MemorySize, PastCall, State, memory_start }
 
@@ -74,7 +73,6 @@ internal inline fn Recorder.note_registers(edit self, instruction: Instruction, 
 }
 
 fn Recorder.note_new_registers(edit self, instruction: Instruction, registers: [u32]) {
-  hint.no_inline()
   if instruction.left < shared_count { @note_read(instruction.left, registers[instruction.left]) }
   if instruction.right < shared_count {
     @note_read(instruction.right, registers[instruction.right])

@@ -5,7 +5,6 @@
 // inputs from where it leaves its parent to its end, side by side, and so a search is a linear scan
 // with one hash lookup for each fork that it takes.
 
-import hint
 import ./state { Access, Location, PastCall, State }
 
 // In entries. A call takes one, one for each output, and one for each input after those that it
@@ -78,7 +77,6 @@ internal fn Tree.gather_inputs(self, id: AnswerId, edit inputs: List<Access>) {
 
 // Looks for a past call of a subroutine whose inputs all have the values that they have now.
 internal fn Tree.search(self, routine: u32, state: State) -> Search {
-  hint.no_inline()
   @follow(routine, (_, location) => state.words[location])
 }
 
