@@ -4,7 +4,7 @@ import random
 import ../recall { Builder, Core, Counts, Options, Report, Subroutine }
 import ./helpers { Counter }
 import ./model { Model, Stopped }
-import ./programs { assemble, memory_size, pick, random_program, random_shared_register }
+import ./programs { Palette, assemble, memory_size, pick, random_palette, random_program }
 
 fn run(
   edit core: Core,
@@ -21,11 +21,11 @@ fn run(
 }
 
 // Changes up to three registers or words, as a host might between runs.
-fn disturb(edit rng: random.Rng, edit core: Core, edit model: Model) {
+fn disturb(edit rng: random.Rng, palette: Palette, edit core: Core, edit model: Model) {
   for _ in 0..rng.below(4) {
     value = u32(rng.below(3))
     if rng.chance(0.5) {
-      number = Int(random_shared_register(edit rng))
+      number = Int(pick(edit rng, palette.shared))
       core.registers()[number] = value
       model.registers[number] = value
     } else {
@@ -41,7 +41,8 @@ const roomy = 100_000
 
 // Returns the counts of all of its runs.
 fn compare(edit rng: random.Rng) -> List<Counts> {
-  program = random_program(edit rng)
+  palette = random_palette(edit rng)
+  program = random_program(edit rng, palette)
   options = Options {
     memory_size,
     max_depth: pick(edit rng, [2, 3, 4, 20]),
@@ -54,7 +55,7 @@ fn compare(edit rng: random.Rng) -> List<Counts> {
   var core = Core.new(builder.finish(), options), totals = List<Counts>()
   var model = Model { max_depth: options.max_depth, recording_size: options.recording_size }
   for _ in 0..40 {
-    disturb(edit rng, edit core, edit model)
+    disturb(edit rng, palette, edit core, edit model)
     routine = rng.below(program.size)
     max_cycles = if rng.chance(0.85) { 400 } else { rng.below(30) }
     (report, stopped) = run(edit core, edit device, subroutines[routine], max_cycles)

@@ -34,9 +34,18 @@ pub data Routine { is_marked: Bool, steps: List<Step> }
 
 // There are few places and few values, so that calls often repeat or nearly repeat each other.
 pub const memory_size = 4
-const shared: List<Register> = [:r0, :r1, :r2, :r15]
 
-pub fn random_program(edit rng: random.Rng) -> List<Routine> {
+// The registers that one program uses. Each program has its own, so that every register gets used.
+pub data Palette { shared: List<Register>, locals: List<Register> }
+
+pub fn random_palette(edit rng: random.Rng) -> Palette {
+  var shared = copy Register.all[..16], locals = copy Register.all[16..]
+  rng.shuffle(edit shared)
+  rng.shuffle(edit locals)
+  Palette { shared: shared[..4], locals: locals[..2] }
+}
+
+pub fn random_program(edit rng: random.Rng, palette: Palette) -> List<Routine> {
   count = 1 + rng.below(5)
   var routines = List<Routine>()
   for number in 0..count {
@@ -51,7 +60,7 @@ pub fn random_program(edit rng: random.Rng) -> List<Routine> {
         if callee < count and rng.chance(0.3) {
           :call(callee)
         } else {
-          random_step(edit rng, target)
+          random_step(edit rng, palette, target)
         }
       )
     }
@@ -62,10 +71,10 @@ pub fn random_program(edit rng: random.Rng) -> List<Routine> {
   routines
 }
 
-fn random_step(edit rng: random.Rng, target: Int) -> Step {
-  first = random_register(edit rng)
-  second = random_register(edit rng)
-  value = random_value(edit rng)
+fn random_step(edit rng: random.Rng, palette: Palette, target: Int) -> Step {
+  first = random_register(edit rng, palette)
+  second = random_register(edit rng, palette)
+  value = random_value(edit rng, palette)
   address: Value = if rng.chance(0.7) { :constant(rng.below(memory_size)) } else { value }
   offset = if rng.chance(0.9) { 0 } else { rng.below(3) - 1 }
   channel: Value = if rng.chance(0.7) { :constant(0) } else { value }
@@ -81,18 +90,12 @@ fn random_step(edit rng: random.Rng, target: Int) -> Step {
   }
 }
 
-pub fn random_shared_register(edit rng: random.Rng) -> Register { pick(edit rng, shared) }
-
-fn random_register(edit rng: random.Rng) -> Register {
-  if rng.chance(0.7) {
-    random_shared_register(edit rng)
-  } else {
-    pick(edit rng, [Register.t0, :t7])
-  }
+fn random_register(edit rng: random.Rng, palette: Palette) -> Register {
+  if rng.chance(0.7) { pick(edit rng, palette.shared) } else { pick(edit rng, palette.locals) }
 }
 
-fn random_value(edit rng: random.Rng) -> Value {
-  if rng.chance(0.5) { return :register(random_register(edit rng)) }
+fn random_value(edit rng: random.Rng, palette: Palette) -> Value {
+  if rng.chance(0.5) { return :register(random_register(edit rng, palette)) }
   :constant(pick(edit rng, [0, 1, 1, 2, 3, 33, -1]))
 }
 
