@@ -22,7 +22,9 @@
 
 ## Other rules
 - A full tree is emptied, except for the calls that were reused since it was last full. Those may
-  keep half of it, the costliest first. Making room costs no cycles.
+  keep half of it, the costliest first and in the order they were stored if they tie. Each is
+  measured as if it shared no inputs, and one that doesn't fit is passed over. If the new call still
+  has no room, they go too. Making room costs no cycles.
 - A call that's too large for the whole tree counts as overflowed, and evicts nothing.
 - A call that both touches a device and overflows counts as having touched a device.
 - A call that faults is never recorded. It counts in `calls`, and in none of the four outcomes.

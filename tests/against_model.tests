@@ -3,7 +3,7 @@
 import random
 import ../recall { Builder, Core, Counts, Options, Report, Subroutine }
 import ./helpers { Counter }
-import ./model { Model, Stopped }
+import ./model { Eviction, Model, Stopped }
 import ./programs { Palette, assemble, memory_size, pick, random_palette, random_program }
 
 fn run(
@@ -36,25 +36,56 @@ fn disturb(edit rng: random.Rng, palette: Palette, edit core: Core, edit model: 
   }
 }
 
+fn expect_totals(report: Report, model: Model) {
+  total = Counts {
+    calls: model.counts.sum(counts => counts.calls),
+    reused: model.counts.sum(counts => counts.reused),
+    recorded: model.counts.sum(counts => counts.recorded),
+    touched_device: model.counts.sum(counts => counts.touched_device),
+    overflowed: model.counts.sum(counts => counts.overflowed),
+    skipped_cycles: model.counts.sum(counts => counts.skipped_cycles),
+    overhead_cycles: model.counts.sum(counts => counts.overhead_cycles),
+  }
+
+  expect report.total() == total
+  expect report.cycles() == model.cycles - total.skipped_cycles + total.overhead_cycles
+  expect report.net_cycles_saved() == model.cycles - report.cycles()
+}
+
 // No program here can fill a tree of this size.
 const roomy = 100_000
 
-// Returns the counts of all of its runs.
-fn compare(edit rng: random.Rng) -> List<Counts> {
-  palette = random_palette(edit rng)
-  program = random_program(edit rng, palette)
-  options = Options {
+// What the comparisons so far have come across.
+type Reached { totals: List<Counts> = [], evictions: List<Eviction> = [] }
+
+fn any_options(edit rng: random.Rng) -> Options {
+  Options {
     memory_size,
     max_depth: pick(edit rng, [2, 3, 4, 20]),
     recording_size: pick(edit rng, [0, 2, 3, 5, 8, 8]),
     tree_size: pick(edit rng, [0, 5, 20, 60, roomy, roomy, roomy]),
   }
+}
 
+// No call overflows its recording, and the tree holds only a few.
+fn crowded_options(edit rng: random.Rng) -> Options {
+  max_depth = pick(edit rng, [2, 3, 20])
+  Options { memory_size, max_depth, recording_size: 8, tree_size: 1 + rng.below(50) }
+}
+
+fn compare(edit rng: random.Rng, options: Options, runs: Int, edit reached: Reached) {
+  palette = random_palette(edit rng)
+  program = random_program(edit rng, palette)
   var builder = Builder.new(), device = Counter {}
   subroutines = assemble(edit builder, program)
-  var core = Core.new(builder.finish(), options), totals = List<Counts>()
-  var model = Model { max_depth: options.max_depth, recording_size: options.recording_size }
-  for _ in 0..40 {
+  var core = Core.new(builder.finish(), options)
+  var model = Model {
+    max_depth: options.max_depth,
+    recording_size: options.recording_size,
+    tree_size: options.tree_size,
+  }
+
+  for _ in 0..runs {
     disturb(edit rng, palette, edit core, edit model)
     routine = rng.below(program.size)
     max_cycles = if rng.chance(0.85) { 400 } else { rng.below(30) }
@@ -64,23 +95,44 @@ fn compare(edit rng: random.Rng) -> List<Counts> {
     expect core.registers() == model.registers and core.memory() == model.memory
     expect device.count == model.device_count and device.written == model.device_log
     expect report.result == model.registers[0] and report.plain_cycles == model.cycles
-    if options.tree_size == roomy { expect report.by_subroutine == model.counts }
-    totals.push(report.total())
+    expect report.by_subroutine == model.counts
+    expect_totals(report, model)
+    reached.totals.push(report.total())
   }
 
-  totals
+  reached.evictions.extend(model.evictions)
 }
 
 test "the core agrees with the model on random programs" (seed: u64) {
-  var rng = random.new(seed)
-  for _ in 0..5 { _ = compare(edit rng) }
+  var rng = random.new(seed), reached = Reached {}
+  for _ in 0..5 { compare(edit rng, any_options(edit rng), 40, edit reached) }
+}
+
+test "the core agrees with the model while its tree fills again and again" (seed: u64) {
+  var rng = random.new(seed), reached = Reached {}
+  for _ in 0..3 {
+    compare(edit rng, crowded_options(edit rng), 150, edit reached)
+  }
 }
 
 test "random programs often reach each thing that can become of a call" {
-  var rng = random.new(1), totals = List<Counts>()
-  for _ in 0..500 { totals.extend(compare(edit rng)) }
+  var rng = random.new(1), reached = Reached {}
+  for _ in 0..500 { compare(edit rng, any_options(edit rng), 40, edit reached) }
+  totals = reached.totals
   expect totals.count(total => total.reused > 0) > 2000
   expect totals.count(total => total.reused > 0 and total.recorded > 0) > 100
   expect totals.count(total => total.touched_device > 0) > 500
   expect totals.count(total => total.overflowed > 0) > 500
+}
+
+test "a crowded tree often has to choose among the calls that were reused" {
+  var rng = random.new(1), reached = Reached {}
+  for _ in 0..200 {
+    compare(edit rng, crowded_options(edit rng), 150, edit reached)
+  }
+
+  evictions = reached.evictions
+  expect evictions.count(eviction => eviction.kept == 0) > 500
+  expect evictions.count(eviction => eviction.kept > 1) > 200
+  expect evictions.count(eviction => eviction.kept > 0 and eviction.dropped > 0) > 200
 }

@@ -1,7 +1,7 @@
 // A slow and plain processor, which runs every call. It calls none of the package's code.
 //
-// It also says what the core should have counted. For that it lists every past call, never forgets
-// one, and tells each call under way of every access.
+// It also says what the core should have counted. For that it tells each call under way of every
+// access, and keeps the past calls in a flat list, which it thins out by the rules in NOTES.md.
 
 import ../recall { Condition, Counts, FaultReason }
 import ../registers { Register }
@@ -12,12 +12,17 @@ const word_count = 1 << 32
 pub type Place = register(Int) | memory(Int)
 pub data Stopped { reason: FaultReason, routine: Int, at: Int }
 
+// What became of the reused calls, one time that the tree was full.
+pub data Eviction { kept: Int, dropped: Int }
+
 // One call, as the model saw it.
 pub data Call {
   routine: Int,
   reads: List<(Place, u32)> = [],
   writes: List<Place> = [],
   has_touched_device: Bool = false,
+  cycles: Int = 0,
+  was_reused: Bool = false,
 }
 
 fn Call.has_touched(self, place: Place) -> Bool {
@@ -28,10 +33,21 @@ fn Call.place_count(self) -> Int {
   @writes.size + @reads.count(input => not @writes.has(input.0))
 }
 
+// What it would take up in a tree by itself.
+fn Call.entry_count(self) -> Int { 1 + @reads.size + @writes.size }
+
+fn Call.shared_reads(self, other: Call) -> Int {
+  if @routine != other.routine { return 0 }
+  var count = 0
+  while count < @reads.size and other.reads.get(count) == @reads[count] { count += 1 }
+  count
+}
+
 // Its device is like helpers.Counter.
 pub data Model {
   max_depth: Int,
   recording_size: Int,
+  tree_size: Int,
   registers: List<u32> = List.filled(16, u32(0)),
   memory: List<u32> = List.filled(memory_size, u32(0)),
   device_count: u32 = 0,
@@ -41,7 +57,9 @@ pub data Model {
   locals: List<[u32; 8]> = [],  // For each call that's under way.
   under_way: List<Call> = [],
   past: List<Call> = [],
+  entries_used: Int = 0,
   counts: List<Counts> = [],
+  evictions: List<Eviction> = [],
 }
 
 pub fn Model.run(edit self, program: [Routine], routine: Int, max_cycles: Int) -> Stopped? {
@@ -57,37 +75,64 @@ pub fn Model.run(edit self, program: [Routine], routine: Int, max_cycles: Int) -
 fn Model.call(edit self, program: [Routine], routine: Int) fails Stopped {
   if not program[routine].is_marked { return @run_steps(program, routine) }
 
-  var compared = 0, is_repeat = false
-  for past in @past {
+  var compared = 0, repeated: Int? = none
+  for position, past in @past {
     if past.routine != routine { continue }
     difference = past.reads.find_where(((place, value)) => @peek(place) != value)
     compared = max(compared, if difference is some(at) { at + 1 } else { past.reads.size })
-    if difference is none { is_repeat = true }
+    if difference is none { repeated = position }
   }
 
   @counts[routine].calls += 1
   @counts[routine].overhead_cycles += 1 + compared
-  counts_before = copy @counts
-  cycles_before = @cycles
+  before = copy self
   @under_way.push(Call { routine })
   @run_steps(program, routine)
-  call = @under_way.pop() else panic("it was pushed above")
+  var call = @under_way.pop() else panic("it was pushed above")
+  call.cycles = @cycles - before.cycles
 
-  // The core never sees the calls inside one that it skips.
-  if is_repeat { @counts = counts_before }
-  edit counts = @counts[routine]
-  if is_repeat {
-    counts.reused += 1
-    counts.skipped_cycles += @cycles - cycles_before
-    counts.overhead_cycles += call.writes.size
+  if repeated is some(position) {
+    // The core never sees the calls inside one that it skips.
+    @counts = before.counts
+    @past = before.past
+    @entries_used = before.entries_used
+    @evictions = before.evictions
+
+    @past[position].was_reused = true
+    @counts[routine].reused += 1
+    @counts[routine].skipped_cycles += call.cycles
+    @counts[routine].overhead_cycles += call.writes.size
   } else if call.has_touched_device {
-    counts.touched_device += 1
-  } else if call.place_count() > @recording_size {
-    counts.overflowed += 1
+    @counts[routine].touched_device += 1
+  } else if call.place_count() > @recording_size or call.entry_count() > @tree_size {
+    @counts[routine].overflowed += 1
   } else {
-    counts.recorded += 1
-    @past.push(call)
+    @counts[routine].recorded += 1
+    while @entries_used + @entries_needed(call) > @tree_size { @evict() }
+    @add_past(call)
   }
+}
+
+fn Model.entries_needed(self, call: Call) -> Int {
+  call.entry_count() - (@past.map(past => call.shared_reads(past)).max() else 0)
+}
+
+fn Model.add_past(edit self, call: Call) {
+  @entries_used += @entries_needed(call)
+  @past.push(Call { ..call, was_reused: false })
+}
+
+fn Model.evict(edit self) {
+  reused = @past.filter(call => call.was_reused).sorted_by(call => -call.cycles)
+  @past = []
+  @entries_used = 0
+  for call in reused {
+    if @past.sum(kept => kept.entry_count()) + call.entry_count() <= @tree_size / 2 {
+      @add_past(call)
+    }
+  }
+
+  @evictions.push(Eviction { kept: @past.size, dropped: reused.size - @past.size })
 }
 
 fn Model.run_steps(edit self, program: [Routine], routine: Int) fails Stopped {

@@ -108,6 +108,19 @@ test "skipping doesn't hide calls that are nested too deep" {
   expect core.run(top) fails Fault { reason: :too_deep, subroutine: "middle", .. }
 }
 
+test "a call that outlives a full tree still knows how deep it goes" {
+  var builder = Builder.new()
+  leaf = plain(edit builder, "leaf", (edit code) => code.move(r0, 1))
+  middle = marked(edit builder, "middle", (edit code) => code.call(leaf))
+  top = plain(edit builder, "top", (edit code) => code.call(middle))
+  filler = marked(edit builder, "filler", (edit code) => code.move(t0, r0))
+  var core = Core.new(builder.finish(), Options { max_depth: 2, tree_size: 8 })
+  for _ in 0..2 { _ = core.run(middle) }
+  for value in 0..4 { _ = core.run(filler, [u32(value)]) }
+  expect core.run(filler, [0]).total().reused == 0 and core.run(middle).total().reused == 1
+  expect core.run(top) fails Fault { reason: :too_deep, subroutine: "middle", .. }
+}
+
 test "skipping doesn't carry a run past max_cycles" {
   var builder = Builder.new()
   f = marked(edit builder, "f", (edit code) => code.move(r0, 1))
