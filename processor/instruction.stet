@@ -11,32 +11,32 @@ internal type Slot = u8 where it <= zero_slot
 
 internal fn slot_of(register: Register) -> Slot { u8(Int(register)) }
 
-internal table Opcode    | cycles: u8 {
-  add                    | 1
-  subtract               | 1
-  multiply               | 3
-  divide                 | 20
-  remainder              | 20
-  bit_and                | 1
-  bit_or                 | 1
-  bit_xor                | 1
-  shift_left             | 1
-  shift_right            | 1
-  shift_right_signed     | 1
-  load                   | 1
-  store                  | 1
-  input                  | 10
-  output                 | 10
-  branch_equal           | 1
-  branch_not_equal       | 1
-  branch_less            | 1
-  branch_at_most         | 1
-  branch_greater         | 1
-  branch_at_least        | 1
-  branch_signed_less     | 1
-  branch_signed_at_least | 1
-  call                   | 2
-  leave                  | 2
+internal table Opcode    | cycles: u8 | has_result: Bool {
+  add                    | 1          | true
+  subtract               | 1          | true
+  multiply               | 3          | true
+  divide                 | 20         | true
+  remainder              | 20         | true
+  bit_and                | 1          | true
+  bit_or                 | 1          | true
+  bit_xor                | 1          | true
+  shift_left             | 1          | true
+  shift_right            | 1          | true
+  shift_right_signed     | 1          | true
+  load                   | 1          | true
+  store                  | 1          | false
+  input                  | 10         | true
+  output                 | 10         | false
+  branch_equal           | 1          | false
+  branch_not_equal       | 1          | false
+  branch_less            | 1          | false
+  branch_at_most         | 1          | false
+  branch_greater         | 1          | false
+  branch_at_least        | 1          | false
+  branch_signed_less     | 1          | false
+  branch_signed_at_least | 1          | false
+  call                   | 2          | false
+  leave                  | 2          | false
 }
 
 // The right operand is always a register plus a constant, so that one opcode serves for both kinds
@@ -53,8 +53,22 @@ internal data Instruction {
   cycles: u8 = 0,
   shared_uses: u32 = 0,  // Bit n is set if it reads rn, and bit 16 + n if it writes rn.
 }
+  where opcode.has_result == (to != zero_slot),
+    opcode is not :call | :leave or (left == zero_slot and right == zero_slot)
+
+internal spec fn has_bit(bits: u32, n: Int) -> Bool { 0 <= n < 32 and ((bits >> n) & 1) == 1 }
+
+internal spec fn Instruction.is_decoded(self) -> Bool {
+  @cycles == @opcode.cycles and every n in 0..shared_count {
+    has_bit(@shared_uses, n) == (@left == n or @right == n)
+      and has_bit(@shared_uses, shared_count + n) == (@to == n)
+  }
+}
 
 internal fn Instruction.decoded(self) -> Instruction {
+  claim result.is_decoded()
+  claim result == Instruction { ..self, cycles: result.cycles, shared_uses: result.shared_uses }
+
   shared_uses = shared_bit(@left) | shared_bit(@right) | (shared_bit(@to) << shared_count)
   Instruction { ..self, cycles: @opcode.cycles, shared_uses }
 }

@@ -43,7 +43,8 @@ BuildError is Shown {
 }
 
 // Code is kept apart from memory and can't change, so it's never one of a call's inputs.
-pub type Program { internal code: List<Instruction>, internal routines: List<Routine> }
+pub type Program { internal readonly code: List<Instruction>, internal routines: List<Routine> }
+  claim every instruction in @code { instruction.is_decoded() }
 
 internal data Routine { name: Text, is_marked: Bool, entry: u32 }
 

@@ -31,8 +31,22 @@ internal fn State.new(memory_size: MemorySize) -> State {
   State { words: List.filled(memory_start + memory_size, u32(0)) }
 }
 
+internal spec fn locals_of(words: [u32]) -> [u32] {
+  require words.size >= memory_start
+
+  words[shared_count..zero_slot]
+}
+
+internal spec fn with_locals(words: [u32], locals: [u32]) -> [u32] {
+  require words.size >= memory_start
+
+  words[..shared_count] + locals + words[zero_slot..]
+}
+
 // Gives the running call other registers of its own, and returns the ones that it had.
 internal fn State.swap_locals(edit self, locals: Locals) -> Locals {
+  claim @words == with_locals(old @words, locals) and result == locals_of(old @words)
+
   var previous = locals
   for i in 0..local_count { swap(edit previous[i], edit @words[shared_count + i]) }
   previous
