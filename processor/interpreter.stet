@@ -1,9 +1,11 @@
 // The hot loop, which runs the instructions between one call, return or device and the next.
 
-import ./instruction { Instruction }
-import ./recorder { Recorder }
+import ./instruction { Instruction, zero_slot }
+import ./plain { PlainCore, Point, accesses, computed, fault_of, is_taken, right_of }
+import ./recorder { Recorder, has_noted }
 import ./report { FaultReason }
 import ./state { State, location_of, memory_start }
+import ./trace { Event }
 
 // Where a run has got to. Its cycles are counted as if nothing had been skipped.
 internal data Progress { at: Int, cycles_left: Int }
@@ -12,22 +14,67 @@ internal data Progress { at: Int, cycles_left: Int }
 // that its registers are noted.
 internal type Pause = call | leave | input | output | fault(FaultReason)
 
+internal spec fn Progress.point(self, words: [u32], depth: Int) -> Point {
+  require words.size >= memory_start
+
+  Point { words, at: @at, cycles_left: @cycles_left, depth }
+}
+
+// Why the loop has to stop at a point, if it does.
+internal spec fn pause_of(instruction: Instruction, point: Point) -> Pause? {
+  if point.cycles_left < instruction.opcode.cycles { return Pause.fault(:out_of_cycles) }
+  if fault_of(instruction, point.words) is some(reason) { return Pause.fault(reason) }
+  match instruction.opcode {
+    :call => :call
+    :leave => :leave
+    :input => :input
+    :output => :output
+    else => none
+  }
+}
+
+// The last three parameters are only for the claims. `trace` is set to the accesses that it made.
 internal fn interpret(
   code: [Instruction],
   edit state: State,
   edit recorder: Recorder,
   edit progress: Progress,
+  plain: ProofOnly<PlainCore>,
+  depth: ProofOnly<Int>,
+  edit trace: ProofOnly<List<Event>>,
 ) -> Pause {
+  proved require code == plain.program.code and state.words.size == recorder.location_count()
+  claim state.words.size == old state.words.size
+    and state.words[zero_slot] == old state.words[zero_slot]
+  claim recorder.capacity == old recorder.capacity and recorder.location_count() == state.words.size
+  claim code.get(progress.at) is some(next)
+    and result == pause_of(next, progress.point(state.words, depth))
+
+  // It does what the plain processor does, and tells the recorder of it all.
+  claim plain.run((old progress).point(old state.words, depth))
+    == plain.run(progress.point(state.words, depth)).after(trace, depth)
+  claim if result is :call | :leave {
+    has_noted((old recorder).watch(), recorder.watch(), trace, 0)
+  }
+
   // The loop has two copies, so that code that isn't being recorded pays nothing for the recorder.
   var own = progress
   pause = if recorder.is_recording() {
-    run_loop(code, edit state, edit recorder, edit own, is_watched: true)
+    run_loop(code, edit state, edit recorder, edit own, plain, depth, edit trace, is_watched: true)
   } else {
-    run_loop(code, edit state, edit recorder, edit own, is_watched: false)
+    run_loop(code, edit state, edit recorder, edit own, plain, depth, edit trace, is_watched: false)
   }
 
   progress = own
   pause
+}
+
+proof fn step_once(plain: PlainCore, point: Point, instruction: Instruction) {
+  require plain.program.code.get(point.at) == instruction, pause_of(instruction, point) is none
+  claim plain.run(point)
+    == plain.run(point.stepped(instruction)).after(accesses(instruction, point.words), point.depth)
+
+  unfold plain.run(point)
 }
 
 inline fn run_loop(
@@ -35,64 +82,125 @@ inline fn run_loop(
   edit state: State,
   edit recorder: Recorder,
   edit progress: Progress,
+  plain: ProofOnly<PlainCore>,
+  depth: ProofOnly<Int>,
+  edit trace: ProofOnly<List<Event>>,
   is_watched: Bool,
 ) -> Pause {
-  edit words = state.words[..]
-  memory_size = words.size - memory_start
-  loop {
-    instruction = code[progress.at]
-    cost = Int(instruction.cycles)
-    if cost > progress.cycles_left { return :fault(:out_of_cycles) }
+  proved require code == plain.program.code and state.words.size == recorder.location_count()
+  proved require is_watched or recorder.watch() is none
+  claim state.words.size == old state.words.size
+    and state.words[zero_slot] == old state.words[zero_slot]
+  claim recorder.capacity == old recorder.capacity and recorder.location_count() == state.words.size
+  claim code.get(progress.at) is some(next)
+    and result == pause_of(next, progress.point(state.words, depth))
+  claim plain.run((old progress).point(old state.words, depth))
+    == plain.run(progress.point(state.words, depth)).after(trace, depth)
+  claim if result is :call | :leave {
+    has_noted((old recorder).watch(), recorder.watch(), trace, 0)
+  }
 
-    if is_watched { recorder.note_registers(instruction, words) }
-    left = words[instruction.left]
-    right = words[instruction.right] +% instruction.constant
-    to = instruction.to
-    var next = progress.at + 1
-    match instruction.opcode {
-      :add => words[to] = left +% right
-      :subtract => words[to] = left -% right
-      :multiply => words[to] = left *% right
-      :divide => {
-        if right == 0 { return :fault(:divide_by_zero) }
-        words[to] = left / right
-      }
-      :remainder => {
-        if right == 0 { return :fault(:divide_by_zero) }
-        words[to] = left % right
-      }
-      :bit_and => words[to] = left & right
-      :bit_or => words[to] = left | right
-      :bit_xor => words[to] = left ^ right
-      :shift_left => words[to] = left <<% (right & 31)
-      :shift_right => words[to] = left >> (right & 31)
-      :shift_right_signed => words[to] = u32.wrap(i32.wrap(left) >> (right & 31))
-      :load => {
-        if right >= memory_size { return :fault(:bad_address(right)) }
-        value = words[memory_start + Int(right)]
-        words[to] = value
-        if is_watched { recorder.note_read(location_of(right), value) }
-      }
-      :store => {
-        if right >= memory_size { return :fault(:bad_address(right)) }
-        words[memory_start + Int(right)] = left
-        if is_watched { recorder.note_write(location_of(right)) }
-      }
-      :branch_equal => if left == right { next = instruction.target }
-      :branch_not_equal => if left != right { next = instruction.target }
-      :branch_less => if left < right { next = instruction.target }
-      :branch_at_most => if left <= right { next = instruction.target }
-      :branch_greater => if left > right { next = instruction.target }
-      :branch_at_least => if left >= right { next = instruction.target }
-      :branch_signed_less => if i32.wrap(left) < i32.wrap(right) { next = instruction.target }
-      :branch_signed_at_least => if i32.wrap(left) >= i32.wrap(right) { next = instruction.target }
-      :input => return :input
-      :output => return :output
-      :call => return :call
-      :leave => return :leave
+  trace = proof_only([])
+  edit words = state.words[..]
+  loop {
+    invariant words.size == old state.words.size and words[zero_slot] == old state.words[zero_slot]
+    invariant recorder.capacity == old recorder.capacity and recorder.location_count() == words.size
+    invariant plain.run((old progress).point(old state.words, depth))
+      == plain.run(progress.point(words, depth)).after(trace, depth)
+    invariant has_noted((old recorder).watch(), recorder.watch(), trace, 0)
+
+    spec point = progress.point(words, depth)
+    instruction = code[progress.at]
+    if step(instruction, edit words, edit recorder, edit progress, is_watched) is some(pause) {
+      return pause
     }
 
-    progress.cycles_left -= cost
-    progress.at = next
+    proof step_once(plain, point, instruction)
+    trace = proof_only(trace + accesses(instruction, point.words))
   }
+}
+
+// Runs one instruction, or says why it can't.
+inline fn step(
+  instruction: Instruction,
+  edit words: [u32],
+  edit recorder: Recorder,
+  edit progress: Progress,
+  is_watched: Bool,
+) -> Pause? {
+  spec before = (old progress).point(old words, 0)
+  proved require instruction.is_decoded() and words.size == recorder.location_count()
+  proved require is_watched or recorder.watch() is none
+  claim recorder.capacity == old recorder.capacity and recorder.location_count() == words.size
+  claim result == pause_of(instruction, before)
+  claim progress.point(words, 0)
+    == if result is none { before.stepped(instruction) } else { before }
+  claim if result is none {
+    has_noted((old recorder).watch(), recorder.watch(), accesses(instruction, old words), 0)
+  }
+
+  claim if result is some(:call | :leave) {
+    has_noted((old recorder).watch(), recorder.watch(), [], 0)
+  }
+
+  proof {
+    unfold computed(instruction.opcode, words[instruction.left], right_of(instruction, words))
+    unfold is_taken(instruction.opcode, words[instruction.left], right_of(instruction, words))
+  }
+
+  memory_size = words.size - memory_start
+  cost = Int(instruction.cycles)
+  if cost > progress.cycles_left { return :fault(:out_of_cycles) }
+
+  if is_watched { recorder.note_registers(instruction, words) }
+  left = words[instruction.left]
+  right = words[instruction.right] +% instruction.constant
+  to = instruction.to
+  var next = progress.at + 1
+  match instruction.opcode {
+    :add => words[to] = left +% right
+    :subtract => words[to] = left -% right
+    :multiply => words[to] = left *% right
+    :divide => {
+      if right == 0 { return :fault(:divide_by_zero) }
+      words[to] = left / right
+    }
+    :remainder => {
+      if right == 0 { return :fault(:divide_by_zero) }
+      words[to] = left % right
+    }
+    :bit_and => words[to] = left & right
+    :bit_or => words[to] = left | right
+    :bit_xor => words[to] = left ^ right
+    :shift_left => words[to] = left <<% (right & 31)
+    :shift_right => words[to] = left >> (right & 31)
+    :shift_right_signed => words[to] = u32.wrap(i32.wrap(left) >> (right & 31))
+    :load => {
+      if right >= memory_size { return :fault(:bad_address(right)) }
+      value = words[memory_start + Int(right)]
+      words[to] = value
+      if is_watched { recorder.note_read(location_of(right), value) }
+    }
+    :store => {
+      if right >= memory_size { return :fault(:bad_address(right)) }
+      words[memory_start + Int(right)] = left
+      if is_watched { recorder.note_write(location_of(right)) }
+    }
+    :branch_equal => if left == right { next = instruction.target }
+    :branch_not_equal => if left != right { next = instruction.target }
+    :branch_less => if left < right { next = instruction.target }
+    :branch_at_most => if left <= right { next = instruction.target }
+    :branch_greater => if left > right { next = instruction.target }
+    :branch_at_least => if left >= right { next = instruction.target }
+    :branch_signed_less => if i32.wrap(left) < i32.wrap(right) { next = instruction.target }
+    :branch_signed_at_least => if i32.wrap(left) >= i32.wrap(right) { next = instruction.target }
+    :input => return :input
+    :output => return :output
+    :call => return :call
+    :leave => return :leave
+  }
+
+  progress.cycles_left -= cost
+  progress.at = next
+  none
 }

@@ -3,10 +3,12 @@
 import ../devices { Devices }
 import ./instruction { Instruction, local_count, shared_count }
 import ./interpreter { Progress, interpret }
+import ./plain { PlainCore }
 import ./program { Program, Subroutine }
 import ./recorder { Recorder }
 import ./report { Counts, Fault, FaultReason, Report }
 import ./state { Locals, MemorySize, PastCall, State, memory_start }
+import ./trace { Event }
 import ./tree { Tree, TreeSize }
 
 pub type Depth = Size where it >= 1
@@ -34,6 +36,9 @@ pub type Machine {
   counts: List<Counts> = [],
   device_uses: Int = 0,
 }
+  claim @state.words.size == @recorder.location_count()
+
+spec fn Machine.plain(self) -> PlainCore { PlainCore { program: @program, max_depth: @max_depth } }
 
 // A call that's under way.
 type Frame { routine: u32, return_to: Int, earlier_device_uses: Int, caller_locals: Locals }
@@ -86,7 +91,16 @@ fn Machine.execute(
 ) -> (Progress, FaultReason?) {
   var progress = @call(routine, Progress { at: 0, cycles_left: max_cycles })
   while not @frames.is_empty() {
-    pause = interpret(@program.code, edit @state, edit @recorder, edit progress)
+    var trace: ProofOnly<List<Event>> = proof_only([])
+    pause = interpret(
+      @program.code,
+      edit @state,
+      edit @recorder,
+      edit progress,
+      proof_only(@plain()),
+      proof_only(@frames.size),
+      edit trace,
+    )
     instruction = @program.code[progress.at]
     after = Progress { at: progress.at + 1, cycles_left: progress.cycles_left - instruction.cycles }
     progress = match pause {

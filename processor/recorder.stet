@@ -1,28 +1,28 @@
 // Watches the marked calls that are under way, and works out their inputs and outputs.
-//
-// An access is noted only in the innermost recording, so it takes constant time however many are
-// open. When a recording ends, it's folded into the one around it.
 
-import ./instruction { Instruction, shared_count }
+import ./instruction { Instruction, has_bit, shared_count }
+import ./journal { Journal, size_counts_places }
+import ./plain { register_accesses }
 import ./state { Access, Location, MemorySize, PastCall, State, memory_start }
+import ./trace {
+  Event, Use, has_location, lists_inputs, lists_outputs, lists_writes, place_count, use_in,
+}
 
 internal type Recorder {
   internal readonly capacity: Size,  // How many different locations one recording may touch.
   open: List<Recording> = [],        // The outermost is first.
-  journal: List<Touch> = [],         // The open recordings' touches, one recording after another.
-  start: Size = 0,                   // Where the innermost recording's touches begin.
-
-  // For each location, 1 more than the position of its last touch in the journal, or else 0. So the
-  // innermost recording has touched a location if this is greater than `start`.
-  latest: List<u32>,
+  journal: Journal,
 
   // The uses of registers that may be news to the innermost recording, laid out like an
   // instruction's `shared_uses`. It's 0 if nothing is being recorded. Most instructions need no
   // more than a test against this.
   unseen_uses: u32 = 0,
 }
-  claim @journal.size - @start <= @capacity
-  claim every method { @capacity == old @capacity }
+  claim @journal.size() <= @capacity and @journal.latest.size >= memory_start
+  claim are_in_step(@open, @journal, @unseen_uses)
+  claim every method {
+    @capacity == old @capacity and @location_count() == (old self).location_count()
+  }
 
 type Recording {
   depth: Int,
@@ -32,135 +32,276 @@ type Recording {
   outer_unseen_uses: u32,
 }
 
-// One recording's use of one location.
-type Touch {
-  location: Location,
-  first_read: u32,    // Only for an input.
-  outer_latest: u32,  // What `latest` had before this touch.
-  is_input: Bool,
-  is_output: Bool,
+// An open recording as the claims see it, with every access that it has been told of.
+internal spec data Watch {
+  depth: Int,
+  deepest: Int,
+  cycles_left: Int,
+  trace: List<Event>,
+  outer: Watch?,  // As it was when this one began.
+}
+
+internal spec fn Watch.noted(self, trace: [Event], deepest: Int) -> Watch {
+  Watch { ..self, trace: @trace + trace, deepest: max(@deepest, deepest) }
+}
+
+// Whether the innermost recording has been told of a trace and a depth, or else all were dropped.
+internal spec fn has_noted(before: Watch?, after: Watch?, trace: [Event], deepest: Int) -> Bool {
+  after is none or (before is some(watch) and after == watch.noted(trace, deepest))
+}
+
+// The innermost recording.
+internal spec fn Recorder.watch(self) -> Watch? { watch_of(@open, @journal) }
+
+internal spec fn Recorder.location_count(self) -> Int { @journal.latest.size }
+
+spec fn watch_of(open: [Recording], journal: Journal) -> Watch? {
+  Recording { depth, deepest, cycles_left, .. } = try open.last()
+  outer = if journal.outer.last() is some(around) {
+    watch_of(open[..open.size - 1], around)
+  } else {
+    none
+  }
+
+  Watch { depth, deepest, cycles_left, trace: journal.trace, outer }
+}
+
+spec fn are_in_step(open: [Recording], journal: Journal, unseen_uses: u32) -> Bool {
+  recording = open.last() else return true
+  outer = journal.outer.last() else return false
+  recording.outer_start == outer.start
+    and recording.deepest >= 0
+    and has_seen_the_rest(journal.trace, unseen_uses)
+    and are_in_step(open[..open.size - 1], outer, recording.outer_unseen_uses)
+}
+
+spec fn has_seen_the_rest(trace: [Event], unseen_uses: u32) -> Bool {
+  every n in 0..shared_count {
+    (has_bit(unseen_uses, n) or use_in(trace, n).is_touched())
+      and (has_bit(unseen_uses, shared_count + n) or use_in(trace, n).is_written)
+  }
 }
 
 internal fn Recorder.new(memory_size: MemorySize, capacity: Size) -> Recorder {
-  claim result.capacity == capacity
+  claim result.capacity == capacity and result.location_count() == memory_start + memory_size
 
-  Recorder { capacity, latest: List.filled(memory_start + memory_size, u32(0)) }
+  Recorder { capacity, journal: Journal.new(memory_size) }
 }
 
-internal fn Recorder.is_recording(self) -> Bool { not @open.is_empty() }
+internal fn Recorder.is_recording(self) -> Bool {
+  claim result == (@watch() is not none)
+
+  not @open.is_empty()
+}
 
 // Whether the call at this depth has a recording that's still open. It must have no open callees.
 internal fn Recorder.is_recording_at(self, depth: Int) -> Bool {
+  claim result == (@watch() is some(watch) and watch.depth == depth)
+
   @open.last() is some(recording) and recording.depth == depth
 }
 
-internal fn Recorder.begin(edit self, depth: Int, cycles_left: Int) {
+internal fn Recorder.begin(edit self, depth: Size, cycles_left: Int) {
+  claim @watch()
+    == Watch { depth, deepest: depth, cycles_left, trace: [], outer: (old self).watch() }
+
   @open.push(Recording {
     depth,
     deepest: depth,
     cycles_left,
-    outer_start: @start,
+    outer_start: @journal.start,
     outer_unseen_uses: @unseen_uses,
   })
 
   @unseen_uses = u32.max_value()
-  @start = @journal.size
+  @journal.begin()
+  prove @open[..@open.size - 1] == old @open
 }
 
 // Call this before the instruction runs.
-internal inline fn Recorder.note_registers(edit self, instruction: Instruction, registers: [u32]) {
-  if (instruction.shared_uses & @unseen_uses) != 0 { @note_new_registers(instruction, registers) }
+internal inline fn Recorder.note_registers(edit self, instruction: Instruction, words: [u32]) {
+  proved require instruction.is_decoded() and words.size == @location_count()
+  claim has_noted((old self).watch(), @watch(), register_accesses(instruction, words), 0)
+
+  if (instruction.shared_uses & @unseen_uses) != 0 {
+    @note_new_registers(instruction, words)
+  } else {
+    proof no_common_bits(instruction.shared_uses, @unseen_uses)
+    @journal.restate(
+      proof_only(
+        if @open.is_empty() {
+          @journal.trace
+        } else {
+          @journal.trace + register_accesses(instruction, words)
+        }
+      )
+    )
+  }
 }
 
-fn Recorder.note_new_registers(edit self, instruction: Instruction, registers: [u32]) {
-  if instruction.left < shared_count { @note_read(instruction.left, registers[instruction.left]) }
-  if instruction.right < shared_count {
-    @note_read(instruction.right, registers[instruction.right])
+proof fn no_common_bits(first: u32, second: u32) {
+  require (first & second) == 0
+  claim every n in 0..32 { not (has_bit(first, n) and has_bit(second, n)) }
+}
+
+proof fn bits_of_and(first: u32, second: u32) {
+  claim every n in 0..32 {
+    has_bit(first & second, n) == (has_bit(first, n) and has_bit(second, n))
+  }
+}
+
+// Once a register has been written, reading it is no news either.
+inline fn without_uses(unseen_uses: u32, uses: u32) -> u32 {
+  claim every n in 0..shared_count {
+    has_bit(result, n)
+      == (has_bit(unseen_uses, n) and not has_bit(uses, n) and not has_bit(uses, shared_count + n))
   }
 
-  if instruction.to < shared_count { @note_write(instruction.to) }
+  claim every n in 0..shared_count {
+    has_bit(result, shared_count + n)
+      == (has_bit(unseen_uses, shared_count + n) and not has_bit(uses, shared_count + n))
+  }
 
-  // Once a register has been written, reading it is no news either.
-  @unseen_uses &= ~(instruction.shared_uses | (instruction.shared_uses >> shared_count))
+  unseen_uses & ~(uses | (uses >> shared_count))
+}
+
+fn Recorder.note_new_registers(edit self, instruction: Instruction, words: [u32]) {
+  proved require instruction.is_decoded() and words.size == @location_count()
+  claim has_noted((old self).watch(), @watch(), register_accesses(instruction, words), 0)
+
+  if instruction.left < shared_count { @note_read(instruction.left, words[instruction.left]) }
+  if instruction.right < shared_count { @note_read(instruction.right, words[instruction.right]) }
+  if instruction.to < shared_count { @note_write(instruction.to) }
+  prove has_noted((old self).watch(), @watch(), register_accesses(instruction, words), 0) by {
+    unfold register_accesses(instruction, words)
+  }
+
+  @unseen_uses = without_uses(@unseen_uses, instruction.shared_uses)
 }
 
 internal fn Recorder.note_read(edit self, location: Location, value: u32) {
-  if @is_recording() and @latest[location] <= @start { @add_touch(location, value, is_input: true) }
+  claim has_noted((old self).watch(), @watch(), [Event.read(location, value)], 0)
+
+  if not @is_recording() { return }
+  if @journal.has_touched(location) {
+    @journal.restate(proof_only(@journal.trace + [Event.read(location, value)]))
+  } else if @journal.size() == @capacity {
+    @abandon()
+  } else {
+    @journal.add(location, value, is_input: true)
+  }
 }
 
 internal fn Recorder.note_write(edit self, location: Location) {
+  claim has_noted((old self).watch(), @watch(), [Event.write(location)], 0)
+
   if not @is_recording() { return }
-  latest = @latest[location]
-  if latest > @start {
-    @journal[latest - 1].is_output = true
+  if @journal.has_touched(location) {
+    @journal.mark_written(location)
+  } else if @journal.size() == @capacity {
+    @abandon()
   } else {
-    @add_touch(location, 0, is_input: false)
+    @journal.add(location, 0, is_input: false)
   }
 }
 
 internal fn Recorder.note_depth(edit self, depth: Int) {
+  claim has_noted((old self).watch(), @watch(), [], depth)
+
   if edit @open.last() is some(recording) { recording.deepest = max(recording.deepest, depth) }
+  prove @open.is_empty() or @open[..@open.size - 1] == (old @open)[..@open.size - 1]
 }
 
-fn Recorder.add_touch(edit self, location: Location, first_read: u32, is_input: Bool) {
-  if @journal.size - @start == @capacity { return @abandon() }
-  outer_latest = @latest[location]
-  @journal.push(Touch { location, first_read, outer_latest, is_input, is_output: not is_input })
-  @latest[location] = u32(@journal.size)
+// Notes a call that's skipped, which leaves the recording as if it had been told of the whole
+// trace.
+internal fn Recorder.note_skipped(
+  edit self,
+  inputs: [Access],
+  outputs: [Access],
+  deepest: Int,
+  trace: ProofOnly<List<Event>>,
+) {
+  proved require lists_inputs(inputs, trace, @location_count())
+    and lists_writes(outputs, trace, @location_count())
+  claim has_noted((old self).watch(), @watch(), trace, deepest)
+
+  spec var told = List<Event>()
+  for done, input in inputs {
+    invariant @capacity == old @capacity and @location_count() == (old self).location_count()
+    invariant has_noted((old self).watch(), @watch(), told, 0)
+    invariant every location in 0..@location_count() {
+      use_in(told, location) == Use {
+        input: if has_location(inputs[..done], location) {
+          use_in(trace, location).input
+        } else {
+          none
+        },
+        is_written: false,
+      }
+    }
+
+    @note_read(input.location, input.value)
+    spec told += [Event.read(input.location, input.value)]
+  }
+
+  for done, output in outputs {
+    invariant @capacity == old @capacity and @location_count() == (old self).location_count()
+    invariant has_noted((old self).watch(), @watch(), told, 0)
+    invariant every location in 0..@location_count() {
+      use_in(told, location) == Use {
+        input: use_in(trace, location).input,
+        is_written: has_location(outputs[..done], location),
+      }
+    }
+
+    @note_write(output.location)
+    spec told += [Event.write(output.location)]
+  }
+
+  prove every location in 0..@location_count() { use_in(told, location) == use_in(trace, location) }
+  @journal.restate(
+    proof_only(if @open.is_empty() { @journal.trace } else { old @journal.trace + trace })
+  )
+  @note_depth(deepest)
 }
 
 // Drops every open recording. Whatever spoils one, a device or an overflow, spoils those around it
 // too, since they touch all that it touches.
 internal fn Recorder.abandon(edit self) {
-  for touch in @journal { @latest[touch.location] = 0 }
-  @journal.clear()
+  claim @watch() is none
+
   @open.clear()
-  @start = 0
   @unseen_uses = 0
+  @journal.clear()
 }
 
 // Ends the innermost recording, and describes its call in `call`, whose lists are reused.
 internal fn Recorder.finish(edit self, state: State, cycles_left: Int, edit call: PastCall) {
+  proved require state.words.size == @location_count()
   claim call.inputs.size <= @capacity and call.outputs.size <= @capacity
+  claim (old self).watch() is some(watch)
+    and lists_inputs(call.inputs, watch.trace, state.words.size)
+    and lists_outputs(call.outputs, watch.trace, state.words)
+    and place_count(watch.trace, state.words.size) <= @capacity
+    and call.cycles == watch.cycles_left - cycles_left
+    and call.nesting == watch.deepest - watch.depth
+    and has_noted(watch.outer, @watch(), watch.trace, watch.deepest)
 
   recording = @open.pop() else panic("only an open recording is finished")
+  proof size_counts_places(@journal)
+  @journal.describe(state, edit call)
   call.cycles = recording.cycles_left - cycles_left
   call.nesting = recording.deepest - recording.depth
-  call.inputs.clear()
-  call.outputs.clear()
-  for touch in @journal[@start..] {
-    location = touch.location
-    if touch.is_input {
-      call.inputs.push(Access { location, value: touch.first_read })
-    }
 
-    if touch.is_output {
-      call.outputs.push(Access { location, value: state.words[location] })
-    }
+  if not @open.is_empty() { @journal.fold_into_outer(recording.outer_start) }
+  if @open.is_empty() or @journal.size() > @capacity {
+    // This does what `abandon` does, which can't be given a journal that's too large.
+    @open.clear()
+    @unseen_uses = 0
+    @journal.clear()
+  } else {
+    proof bits_of_and(@unseen_uses, recording.outer_unseen_uses)
+    @unseen_uses &= recording.outer_unseen_uses
+    @note_depth(recording.deepest)
   }
-
-  if not @is_recording() { return @abandon() }
-  @note_depth(recording.deepest)
-  @unseen_uses &= recording.outer_unseen_uses
-  @fold_into_outer(recording.outer_start)
-}
-
-// A location that the outer recording had already touched can't become one of its inputs now. The
-// other touches become its own, in the same order.
-fn Recorder.fold_into_outer(edit self, outer_start: Size) {
-  var kept = @start
-  for at in @start..@journal.size {
-    touch = @journal[at]
-    if touch.outer_latest > outer_start {
-      @latest[touch.location] = touch.outer_latest
-      if touch.is_output { @journal[touch.outer_latest - 1].is_output = true }
-    } else {
-      @journal[kept] = touch
-      kept += 1
-      @latest[touch.location] = u32(kept)
-    }
-  }
-
-  @journal.truncate(kept)
-  if kept - outer_start <= @capacity { @start = outer_start } else { @abandon() }
 }

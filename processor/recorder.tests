@@ -51,7 +51,7 @@ test "an overflow drops the recordings around it too, and leaves nothing behind"
   recorder.note_write(1)
   expect recorder.is_recording_at(2)
   recorder.note_read(2, 0)
-  expect not recorder.is_recording() and recorder.latest.all(latest => latest == 0)
+  expect not recorder.is_recording() and recorder.journal.latest.all(latest => latest == 0)
 }
 
 test "a caller overflows when its callee's locations join its own" {

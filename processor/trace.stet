@@ -47,3 +47,48 @@ internal proof fn use_in_joined(first: [Event], second: [Event], location: Int) 
 
   if second.size > 0 { use_in_joined(first, second[..second.size - 1], location) }
 }
+
+// In these, `size` is the number of locations.
+
+internal spec fn have_same_uses(first: [Event], second: [Event], size: Int) -> Bool {
+  every location in 0..size { use_in(first, location) == use_in(second, location) }
+}
+
+// How many different locations a trace touches.
+internal spec fn place_count(trace: [Event], size: Int) -> Int {
+  opaque
+
+  require size >= 0
+
+  range_list(0, size).count(location => use_in(trace, location).is_touched())
+}
+
+internal spec fn has_location(accesses: [Access], location: Int) -> Bool {
+  any access in accesses { access.location == location }
+}
+
+// Whether these are all of a trace's inputs, and no others.
+internal spec fn lists_inputs(inputs: [Access], trace: [Event], size: Int) -> Bool {
+  (every input in inputs {
+    input.location < size and use_in(trace, input.location).input == input.value
+  })
+    and every location in 0..size {
+      use_in(trace, location).input is none or has_location(inputs, location)
+    }
+}
+
+// Whether these have all the locations that a trace writes, and no others.
+internal spec fn lists_writes(outputs: [Access], trace: [Event], size: Int) -> Bool {
+  (every output in outputs {
+    output.location < size and use_in(trace, output.location).is_written
+  })
+    and every location in 0..size {
+      not use_in(trace, location).is_written or has_location(outputs, location)
+    }
+}
+
+// The same, with the values that the trace left in `words`.
+internal spec fn lists_outputs(outputs: [Access], trace: [Event], words: [u32]) -> Bool {
+  lists_writes(outputs, trace, words.size)
+    and every output in outputs { output.value == words[output.location] }
+}
