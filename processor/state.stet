@@ -17,6 +17,12 @@ internal fn location_of(address: u32) -> Location { address + memory_start }
 
 internal data Access { location: Location, value: u32 }
 
+internal spec fn has_values(words: [u32], accesses: [Access]) -> Bool {
+  every access in accesses {
+    if access.location < words.size { words[access.location] == access.value }
+  }
+}
+
 // All that's needed to tell whether a call repeats this one, and to do what it would.
 internal data PastCall {
   inputs: List<Access> = [],   // What it read before writing it, in the order of the first reads.

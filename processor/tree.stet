@@ -5,7 +5,7 @@
 // inputs from where it leaves its parent to its end, side by side, and so a search is a linear scan
 // with one hash lookup for each fork that it takes.
 
-import ./state { Access, Location, PastCall, State }
+import ./state { Access, Location, PastCall, State, has_values }
 
 // In entries. A call takes one, one for each output, and one for each input after those that it
 // shares with an earlier call.
@@ -19,9 +19,28 @@ internal type Tree {
   answers: List<Answer> = [],
   cells: List<Access> = [],           // Each answer's own inputs, and then its outputs.
   forks: Map<u64, AnswerId> = Map(),  // See fork_key.
+
+  // The call that each answer stands for, as it was given to `store`.
+  internal readonly stored: ProofOnly<List<Stored>> = proof_only([]),
 }
   claim @answers.size + @cells.size <= @capacity and @forks.size <= @answers.size
+  claim @stored.size == @answers.size
+  claim every id, answer in @answers { answer.stands_for(@stored[id], @cells) }
+  claim every id, answer in @answers {
+    answer.shared_inputs == 0 or is_linked(@answers, @stored, id)
+  }
+  claim every later in 0..@answers.size {
+    every id in 0..later { @answers[id].end <= @answers[later].start }
+  }
+  claim every routine, root in @roots {
+    if root is some(id) {
+      id < @answers.size and @answers[id].routine == routine and @answers[id].shared_inputs == 0
+    }
+  }
+  claim every key, id in @forks { is_fork(@answers, @stored, key, id) }
   claim every method { @capacity == old @capacity }
+
+internal data Stored { routine: u32, call: PastCall }
 
 internal data Answer {
   routine: u32,
@@ -37,6 +56,40 @@ internal data Answer {
 
 fn Answer.input_count(self) -> Int { Int(@shared_inputs) + (@outputs_start - @start) }
 
+spec fn Answer.stands_for(self, stored: Stored, cells: [Access]) -> Bool {
+  call = stored.call
+  @routine == stored.routine
+    and @cycles == call.cycles
+    and @nesting == call.nesting
+    and @start <= @outputs_start <= @end <= cells.size
+    and call.inputs.size == @shared_inputs + @outputs_start - @start
+    and (every i in @shared_inputs..call.inputs.size {
+      call.inputs[i] == cells[@start + i - @shared_inputs]
+    })
+    and call.outputs == cells[@outputs_start..@end]
+}
+
+// Whether an answer leaves its parent at one of the parent's own inputs, and only by its value.
+spec fn is_linked(answers: [Answer], stored: [Stored], id: Int) -> Bool {
+  require 0 <= id < answers.size == stored.size
+
+  Answer { parent, shared_inputs, routine, .. } = answers[id]
+  if parent >= id { return false }
+  inputs = stored[id].call.inputs
+  parent_inputs = stored[parent].call.inputs
+  routine == answers[parent].routine
+    and answers[parent].shared_inputs <= shared_inputs < min(inputs.size, parent_inputs.size)
+    and inputs[shared_inputs].location == parent_inputs[shared_inputs].location
+    and every i in 0..shared_inputs { inputs[i] == parent_inputs[i] }
+}
+
+spec fn is_fork(answers: [Answer], stored: [Stored], key: u64, id: Int) -> Bool {
+  if not (0 <= id < answers.size == stored.size and is_linked(answers, stored, id)) { return false }
+  Answer { parent, shared_inputs, .. } = answers[id]
+  cell = answers[parent].start + shared_inputs - answers[parent].shared_inputs
+  key == (cell << 32) + stored[id].call.inputs[shared_inputs].value
+}
+
 // How far a search got.
 internal data Search {
   last: AnswerId?,  // The last answer that it looked at. It's none if the subroutine has none.
@@ -45,80 +98,163 @@ internal data Search {
 }
 
 internal fn Tree.new(subroutine_count: Size, capacity: TreeSize) -> Tree {
-  claim result.capacity == capacity
+  claim result.capacity == capacity and result.stored == []
 
   Tree { capacity, roots: List.filled(subroutine_count, none) }
 }
 
 internal fn Tree.size(self) -> Int { @answers.size + @cells.size }
 
-internal fn Tree.answer(self, id: AnswerId) -> read Answer { @answers[id] }
+internal fn Tree.answer(self, id: AnswerId) -> read Answer {
+  claim id < @stored.size
+    and result.cycles == @stored[id].call.cycles
+    and result.nesting == @stored[id].call.nesting
 
-internal fn Tree.note_reuse(edit self, id: AnswerId) { @answers[id].was_reused = true }
+  @answers[id]
+}
+
+internal fn Tree.note_reuse(edit self, id: AnswerId) {
+  claim @stored == old @stored
+
+  @answers[id].was_reused = true
+}
 
 internal fn Tree.outputs(self, id: AnswerId) -> [Access] {
+  claim id < @stored.size and result == @stored[id].call.outputs
+
   answer = @answers[id]
   @cells[answer.outputs_start..answer.end]
 }
 
 // Replaces `inputs` with all of an answer's, in the order they were read.
 internal fn Tree.gather_inputs(self, id: AnswerId, edit inputs: List<Access>) {
+  claim id < @stored.size and inputs == @stored[id].call.inputs
+
   var answer = @answers[id]
+  spec var ancestor = id
   var missing = answer.input_count()
   inputs.clear()
   inputs.grow_to(missing, Access { location: 0, value: 0 })
   while missing > 0 {
+    invariant inputs.size == @stored[id].call.inputs.size and 0 <= missing <= inputs.size
+    invariant every i in missing..inputs.size { inputs[i] == @stored[id].call.inputs[i] }
+    invariant ancestor < @answers.size and answer == @answers[ancestor]
+    invariant answer.shared_inputs <= missing <= @stored[ancestor].call.inputs.size
+    invariant every i in 0..missing {
+      @stored[ancestor].call.inputs[i] == @stored[id].call.inputs[i]
+    }
+
     own = missing - answer.shared_inputs
     inputs[answer.shared_inputs..missing].copy_from(@cells[answer.start..Int(answer.start) + own])
     missing = answer.shared_inputs
-    if missing > 0 { answer = @answers[answer.parent] }
+    if missing > 0 {
+      spec ancestor = answer.parent
+      answer = @answers[answer.parent]
+    }
   }
 }
 
 // Looks for a past call of a subroutine whose inputs all have the values that they have now.
 internal fn Tree.search(self, routine: u32, state: State) -> Search {
-  @follow(routine, (_, location) => state.words[location])
+  claim if result.is_match {
+    result.last is some(id)
+      and id < @stored.size
+      and @stored[id].routine == routine
+      and has_values(state.words, @stored[id].call.inputs)
+  }
+
+  @follow(routine, (_, location) => Access { location, value: state.words[location] })
 }
 
-// `value_at` is given an input's position in the order of reading, and its location.
-fn Tree.follow(self, routine: u32, value_at: fn(Int, Location) -> u32) -> Search {
+// `read_at` is given an input's position in the order of reading, and its location.
+fn Tree.follow(self, routine: u32, read_at: fn(Int, Location) -> Access) -> Search {
+  claim result.last is not none or not result.is_match
+  claim if result.last is some(last) {
+    last < @stored.size
+      and @stored[last].routine == routine
+      and result.compared <= @stored[last].call.inputs.size
+      and if result.is_match {
+        result.compared == @stored[last].call.inputs.size
+      } else {
+        result.compared > @answers[last].shared_inputs
+      }
+  }
+
+  claim if result.last is some(last) {
+    every i in 0..result.compared {
+      input = @stored[last].call.inputs[i]
+      found = read_at(i, input.location)
+      found.location == input.location
+        and (found.value == input.value) == (result.is_match or i < result.compared - 1)
+    }
+  }
+
   var id = @roots[routine] else return Search { last: none, is_match: false, compared: 0 }
   var compared = 0
   loop {
+    invariant id < @stored.size and @stored[id].routine == routine
+    invariant @answers[id].shared_inputs <= compared <= @stored[id].call.inputs.size
+    invariant every i in 0..compared {
+      input = @stored[id].call.inputs[i]
+      read_at(i, input.location) == input
+    }
+
     answer = @answers[id]
 
     // After a fork, an answer's first input is the one that has just been compared.
     first = Int(answer.start) + compared - answer.shared_inputs
     inputs = @cells[first..answer.outputs_start]
-    matched = count_matching(inputs, (i, location) => value_at(compared + i, location))
+    matched = count_matching(inputs, (i, at) => read_at(compared + i, at))
     if matched == inputs.size {
       return Search { last: id, is_match: true, compared: compared + matched }
     }
 
-    key = fork_key(first + matched, value_at(compared + matched, inputs[matched].location))
+    // A call that read some other location here would later be matched on the wrong one.
+    location = inputs[matched].location
+    found = read_at(compared + matched, location)
+    if found.location != location { panic("the values read so far decide what's read next") }
+
+    key = fork_key(first + matched, found.value)
     compared += matched + 1
     id = @forks.get(key) else return Search { last: id, is_match: false, compared }
   }
 }
 
-fn count_matching(inputs: [Access], value_at: fn(Int, Location) -> u32) -> Size {
+fn count_matching(inputs: [Access], read_at: fn(Int, Location) -> Access) -> Size {
+  claim result <= inputs.size
+  claim every i in 0..result { read_at(i, inputs[i].location) == inputs[i] }
+  claim if result < inputs.size { read_at(result, inputs[result].location) != inputs[result] }
+
   for i, input in inputs {
-    if value_at(i, input.location) != input.value { return i }
+    if read_at(i, input.location) != input { return i }
   }
 
   inputs.size
 }
 
 // Stands for finding `value` at the location of the input in a cell that has some other value.
-fn fork_key(cell: Int, value: u32) -> u64 { (u64(cell) << 32) | u64(value) }
+fn fork_key(cell: Int, value: u32) -> u64 {
+  claim result == (cell << 32) + value
+
+  (u64(cell) << 32) | u64(value)
+}
 
 // Adds a call that matches none in the tree, after making room if need be. Returns false, and
 // changes nothing, if it's too large even for an empty tree.
 internal fn Tree.store(edit self, routine: u32, call: PastCall) -> Bool {
+  claim every kept in @stored { (old @stored).has(kept) or kept == Stored { routine, call } }
+  claim result == (1 + call.inputs.size + call.outputs.size <= @capacity)
+  claim if result { @stored.last() == Stored { routine, call } } else { @stored == old @stored }
+
   if 1 + call.inputs.size + call.outputs.size > @capacity { return false }
 
   // This goes round at most twice, since a second clearing keeps nothing.
-  while not @insert(routine, call) { @make_room() }
+  while not @insert(routine, call) {
+    invariant every kept in @stored { (old @stored).has(kept) }
+
+    @make_room()
+  }
+
   true
 }
 
@@ -126,35 +262,45 @@ internal fn Tree.store(edit self, routine: u32, call: PastCall) -> Bool {
 // half of it, the costliest first. Otherwise a stream of calls that never repeat would keep wiping
 // out the ones that do.
 fn Tree.make_room(edit self) {
+  claim every survivor in @stored { (old @stored).has(survivor) }
+
   var reused = List<AnswerId>()
   for id, answer in @answers {
     if answer.was_reused { reused.push(u32(id)) }
   }
 
   reused.sort_by_int(id => -@answers[id].cycles)
-  var kept = List<(u32, PastCall)>(), room = @capacity / 2
+  var kept = List<Stored>(), room = @capacity / 2
   for id in reused {
+    invariant every survivor in kept { @stored.has(survivor) }
+
     answer = @answers[id]
     size = 1 + answer.input_count() + @outputs(id).size
     if size > room { continue }
     room -= size
     var call = PastCall { outputs: @outputs(id), cycles: answer.cycles, nesting: answer.nesting }
     @gather_inputs(id, edit call.inputs)
-    kept.push((answer.routine, call))
+    kept.push(Stored { routine: answer.routine, call })
+    prove kept[kept.size - 1] == @stored[id]
   }
 
   @roots.fill(none)
   @answers.clear()
   @cells.clear()
   @forks.clear()
-  for (routine, call) in kept {
+  @stored = proof_only([])
+  for Stored { routine, call } in kept {
+    invariant every survivor in @stored { (old @stored).has(survivor) }
+
     if not @insert(routine, call) { panic("the calls that are kept fit in half of the tree") }
   }
 }
 
 // Returns false if there's no room.
 fn Tree.insert(edit self, routine: u32, call: PastCall) -> Bool {
-  search = @follow(routine, (position, _) => call.inputs[position].value)
+  claim @stored == if result { old @stored + [Stored { routine, call }] } else { old @stored }
+
+  search = @follow(routine, (position, _) => call.inputs[position])
   if search.is_match {
     panic("a call that matches is skipped, or else never returns")
   }
@@ -185,5 +331,6 @@ fn Tree.insert(edit self, routine: u32, call: PastCall) -> Bool {
     cycles: call.cycles,
   })
 
+  @stored = proof_only(@stored + [Stored { routine, call }])
   true
 }
