@@ -3,10 +3,9 @@
 // An access is noted only in the innermost recording, so it takes constant time however many are
 // open. When a recording ends, it's folded into the one around it.
 
-import ./state { Access, Location, MemorySize, PastCall, State, memory_start }
+import ./state { Access, Location, MemorySize, PastCall, State, has_location, memory_start }
 import ./trace {
-  Event, Use, have_same_uses, lists_inputs, lists_outputs, has_location, no_use, place_count,
-  use_in,
+  Event, Use, have_same_uses, lists_inputs, lists_outputs, no_use, place_count, use_in,
 }
 
 internal type Journal {

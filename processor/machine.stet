@@ -1,15 +1,18 @@
 // The inside of a Core, which runs a program and decides which calls to skip.
 
 import ../devices { Devices }
-import ./instruction { Instruction, local_count, shared_count }
+import ./frames { Frame, advance, ahead, is_watching, popped, resumed }
+import ./instruction { Instruction, local_count, shared_count, zero_slot }
 import ./interpreter { Progress, interpret }
-import ./plain { PlainCore }
+import ./past { describes, is_entry, is_genuine, match_is_described }
+import ./plain { Ending, PlainCore }
 import ./program { Program, Subroutine }
-import ./recorder { Recorder }
+import ./recorder { Recorder, has_noted }
+import ./replay { run_is_accounted_for }
 import ./report { Counts, Fault, FaultReason, Report }
-import ./state { Locals, MemorySize, PastCall, State, memory_start }
-import ./trace { Event }
-import ./tree { Tree, TreeSize }
+import ./state { MemorySize, PastCall, State, has_values, locals_of, memory_start, with_locals }
+import ./trace { Event, lists_inputs, place_count }
+import ./tree { Stored, Tree, TreeSize }
 
 pub type Depth = Size where it >= 1
 pub type Cycles = Int where it >= 0
@@ -36,12 +39,49 @@ pub type Machine {
   counts: List<Counts> = [],
   device_uses: Int = 0,
 }
-  claim @state.words.size == @recorder.location_count()
+  claim @state.words.size == @recorder.location_count() and @state.words[zero_slot] == 0
+  // The tree has only calls that really happened. None of them touched a device or overflowed.
+  claim every stored in @tree.stored {
+    is_genuine(
+      PlainCore { program: @program, max_depth: @max_depth },
+      stored,
+      @state.words.size,
+      @recorder.capacity,
+    )
+  }
+  claim every method except [registers, memory] {
+    @plain() == (old self).plain()
+      and @state.words.size == old @state.words.size
+      and @recorder.capacity == old @recorder.capacity
+      and @tree.capacity == old @tree.capacity
+  }
 
 spec fn Machine.plain(self) -> PlainCore { PlainCore { program: @program, max_depth: @max_depth } }
 
-// A call that's under way.
-type Frame { routine: u32, return_to: Int, earlier_device_uses: Int, caller_locals: Locals }
+// How the running call would end from here, if nothing more were skipped.
+spec fn Machine.ahead(self, progress: Progress) -> Ending {
+  ahead(@plain(), progress.point(@state.words, @frames.size))
+}
+
+// How a call would end, if it were made now and run.
+spec fn Machine.plain_call(self, routine: u32, cycles_left: Int) -> Ending {
+  @plain().run(@plain().entered(routine, @state.words, cycles_left, @frames.size + 1))
+}
+
+// How the running call would end, if it made that call and then went on from `after`.
+spec fn Machine.after_calling(self, routine: u32, after: Progress) -> Ending {
+  resumed(
+    @plain(),
+    @plain_call(routine, after.cycles_left),
+    after.at,
+    locals_of(@state.words),
+    @frames.size,
+  )
+}
+
+spec fn Machine.is_watching(self, ending: Ending) -> Bool {
+  is_watching(@plain(), @frames, ending, @recorder.watch())
+}
 
 pub fn Machine.new(take program: Program, options: Options) -> Machine {
   claim result.tree.capacity == options.tree_size
@@ -89,8 +129,15 @@ fn Machine.execute(
   routine: u32,
   max_cycles: Cycles,
 ) -> (Progress, FaultReason?) {
+  proved require @frames.is_empty() and @recorder.watch() is none
+
   var progress = @call(routine, Progress { at: 0, cycles_left: max_cycles })
   while not @frames.is_empty() {
+    invariant @plain() == (old self).plain() and @state.words.size == old @state.words.size
+    invariant @recorder.capacity == old @recorder.capacity and @tree.capacity == old @tree.capacity
+    invariant @is_watching(@ahead(progress))
+
+    spec watch = @recorder.watch()
     var trace: ProofOnly<List<Event>> = proof_only([])
     pause = interpret(
       @program.code,
@@ -101,13 +148,20 @@ fn Machine.execute(
       proof_only(@frames.size),
       edit trace,
     )
+    spec point = progress.point(@state.words, @frames.size)
+    proof unfold @plain().run(point)
+    proof if pause is :call | :leave {
+      prove @plain().run(point).after(trace, @frames.size) == @plain().run(point).after(trace, 0)
+      advance(@plain(), @frames, @plain().run(point), trace, 0, watch, @recorder.watch())
+    }
+
     instruction = @program.code[progress.at]
     after = Progress { at: progress.at + 1, cycles_left: progress.cycles_left - instruction.cycles }
     progress = match pause {
       :fault(reason) => return (progress, reason)
       :call if @frames.size >= @max_depth => return (progress, :too_deep)
       :call => @call(instruction.target, after)
-      :leave => @leave(after.cycles_left)
+      :leave => @leave(Progress { ..after, at: progress.at })
       :input | :output => {
         channel = @state.words[instruction.right] +% instruction.constant
         if not @use_device(edit devices, instruction, channel) {
@@ -129,6 +183,7 @@ fn Machine.use_device(
   instruction: Instruction,
   channel: u32,
 ) -> Bool {
+  proved require instruction.opcode is :input | :output
   claim not @recorder.is_recording()
 
   @device_uses += 1
@@ -143,13 +198,35 @@ fn Machine.use_device(
 
 // Skips a call or starts it. `after` is just past the instruction that makes it.
 fn Machine.call(edit self, number: u32, after: Progress) -> Progress {
+  proved require @is_watching(@after_calling(number, after))
+  claim @is_watching(@ahead(result))
+
+  spec watch = @recorder.watch()
+  spec called = @after_calling(number, after)
+  spec start = @plain().entered(number, @state.words, after.cycles_left, @frames.size + 1)
+  spec ending = @plain().run(start)
+
   routine = @program.routines[number]
   entry = routine.entry
   depth = @frames.size + 1
   if not routine.is_marked {
     @recorder.note_depth(depth)
+    prove called.after([], depth) == called
+    proof advance(@plain(), @frames, called, [], depth, watch, @recorder.watch())
+    proof unfold is_watching(@plain(), @frames, called, watch)
   } else if @try_to_skip(number, after.cycles_left) is some(skipped) {
-    return Progress { ..after, cycles_left: after.cycles_left - skipped }
+    next = Progress { ..after, cycles_left: after.cycles_left - skipped }
+    prove called == @ahead(next).after(ending.trace, ending.deepest)
+    proof advance(
+      @plain(),
+      @frames,
+      @ahead(next),
+      ending.trace,
+      ending.deepest,
+      watch,
+      @recorder.watch(),
+    )
+    return next
   } else {
     @recorder.begin(depth, after.cycles_left)
   }
@@ -159,13 +236,51 @@ fn Machine.call(edit self, number: u32, after: Progress) -> Progress {
     return_to: after.at,
     earlier_device_uses: @device_uses,
     caller_locals: @state.swap_locals([0; local_count]),
+    start: proof_only(start),
   })
+
+  prove @frames[..@frames.size - 1] == old @frames
+  prove popped(@plain(), @frames, ending) == called
+  prove @ahead(Progress { ..after, at: entry }) == ending
+  prove @is_watching(ending) by {
+    unfold is_watching(@plain(), @frames, ending, @recorder.watch())
+  }
 
   Progress { ..after, at: entry }
 }
 
 // If a call repeats one in the tree, does what it would, and returns the cycles that it would take.
 fn Machine.try_to_skip(edit self, routine: u32, cycles_left: Int) -> Int? {
+  spec ending = (old self).plain_call(routine, cycles_left)
+  claim @frames == old @frames
+  claim if result is none {
+    @state == old @state and @recorder.watch() == (old @recorder).watch()
+  }
+
+  // Every value that the call would read, in its nested calls too, is that of a call in the tree.
+  claim if result is not none {
+    any stored in old @tree.stored {
+      stored.routine == routine
+        and lists_inputs(stored.call.inputs, ending.trace, @state.words.size)
+    }
+  }
+
+  // It would return, with no device and no fault, and wouldn't overflow the recording space.
+  claim if result is not none {
+    ending.stop == :returned and place_count(ending.trace, @state.words.size) <= @recorder.capacity
+  }
+
+  // It would leave these very registers and memory, and take this many cycles.
+  claim if result is some(cycles) {
+    @state.words == with_locals(ending.words, locals_of(old @state.words))
+      and cycles == cycles_left - ending.cycles_left
+  }
+
+  // The calls around this one depend on all that it would have read, and have all of its effects.
+  claim if result is not none {
+    has_noted((old @recorder).watch(), @recorder.watch(), ending.trace, ending.deepest)
+  }
+
   search = @tree.search(routine, @state)
   edit counts = @counts[routine]
   counts.calls += 1
@@ -178,16 +293,18 @@ fn Machine.try_to_skip(edit self, routine: u32, cycles_left: Int) -> Int? {
   deepest = @frames.size + 1 + answer.nesting
   if deepest > @max_depth or answer.cycles > cycles_left { return none }
 
-  // The calls around this one depend on all that it would have read, and have all of its effects.
-  if @recorder.is_recording() {
-    @tree.gather_inputs(id, edit @scratch.inputs)
-    for input in @scratch.inputs { @recorder.note_read(input.location, input.value) }
-    for output in @tree.outputs(id) { @recorder.note_write(output.location) }
-    @recorder.note_depth(deepest)
-  }
+  spec start = @plain().entered(routine, @state.words, cycles_left, @frames.size + 1)
+  proof match_is_described(@plain(), @tree.stored[id], start, @recorder.capacity)
+  proof run_is_accounted_for(@plain(), start)
 
   outputs = @tree.outputs(id)
-  for output in outputs { @state.words[output.location] = output.value }
+  if @recorder.is_recording() {
+    @tree.gather_inputs(id, edit @scratch.inputs)
+    @recorder.note_skipped(@scratch.inputs, outputs, deepest, proof_only(@plain().run(start).trace))
+  }
+
+  @state.apply(outputs, proof_only(@plain().run(start).words))
+  prove @state.words == with_locals(@plain().run(start).words, locals_of(old @state.words))
   counts.reused += 1
   counts.overhead_cycles += outputs.size
   counts.skipped_cycles += answer.cycles
@@ -196,18 +313,74 @@ fn Machine.try_to_skip(edit self, routine: u32, cycles_left: Int) -> Int? {
   cycles
 }
 
-fn Machine.leave(edit self, cycles_left: Int) -> Progress {
+// Returns from the running call. `last` is at the instruction that does so, which has been paid
+// for.
+fn Machine.leave(edit self, last: Progress) -> Progress {
+  proved require @is_watching(last.point(@state.words, @frames.size).stopped(:returned))
+  claim @is_watching(@ahead(result))
+
+  spec watch = @recorder.watch()
+  spec ending = last.point(@state.words, @frames.size).stopped(:returned)
+  proof unfold is_watching(@plain(), @frames, ending, watch)
+
   frame = @frames.pop() else panic("only a running call can return")
   _ = @state.swap_locals(frame.caller_locals)
-  if @program.routines[frame.routine].is_marked { @remember(frame, cycles_left) }
-  Progress { at: frame.return_to, cycles_left }
+  if @program.routines[frame.routine].is_marked { @remember(frame, last.cycles_left) }
+  next = Progress { ..last, at: frame.return_to }
+  prove popped(@plain(), old @frames, ending) == @ahead(next).after([], ending.deepest)
+  proof if watch is some(open) {
+    if open.depth == ending.deepest {
+      prove popped(@plain(), old @frames, @plain().run(frame.start))
+        == @ahead(next).after(open.trace, open.deepest)
+      advance(
+        @plain(),
+        @frames,
+        @ahead(next),
+        open.trace,
+        open.deepest,
+        open.outer,
+        @recorder.watch(),
+      )
+    } else {
+      advance(@plain(), @frames, @ahead(next), [], ending.deepest, watch, watch)
+    }
+  }
+
+  next
 }
 
 // Stores a marked call that has just returned, or counts the reason why it can't be.
 fn Machine.remember(edit self, frame: Frame, cycles_left: Int) {
+  spec whole = (old self).plain().run(frame.start)
+  proved require if @recorder.watch() is some(watch) and watch.depth == @frames.size + 1 {
+    is_entry(@plain(), frame.start, frame.routine, @state.words.size)
+      and whole.stop == :returned
+      and whole.trace == watch.trace
+      and whole.deepest == watch.deepest
+      and whole.cycles_left == cycles_left
+      and frame.start.depth == watch.depth
+      and frame.start.cycles_left == watch.cycles_left
+      and @state.words == with_locals(whole.words, frame.caller_locals)
+  }
+
+  claim @frames == old @frames and @state == old @state
+  claim if (old @recorder).watch() is some(watch) and watch.depth == @frames.size + 1 {
+    has_noted(watch.outer, @recorder.watch(), watch.trace, watch.deepest)
+  } else {
+    @recorder.watch() == (old @recorder).watch()
+  }
+
   edit counts = @counts[frame.routine]
   if @recorder.is_recording_at(@frames.size + 1) {
     @recorder.finish(@state, cycles_left, edit @scratch)
+    proof run_is_accounted_for(@plain(), frame.start)
+    prove describes(@plain(), @scratch, frame.start, @recorder.capacity)
+    prove is_genuine(
+      @plain(),
+      Stored { routine: frame.routine, call: @scratch },
+      @state.words.size,
+      @recorder.capacity,
+    )
     if @tree.store(frame.routine, @scratch) { counts.recorded += 1 } else { counts.overflowed += 1 }
   } else if @device_uses > frame.earlier_device_uses {
     counts.touched_device += 1

@@ -64,8 +64,11 @@ internal spec fn PlainCore.entered(
 ) -> Point {
   require words.size >= memory_start
 
-  at = if @program.routines.get(routine) is some(found) { Int(found.entry) } else { -1 }
-  Point { words: with_locals(words, [0; local_count]), at, cycles_left, depth }
+  Point { words: with_locals(words, [0; local_count]), at: @entry_of(routine), cycles_left, depth }
+}
+
+internal spec fn PlainCore.entry_of(self, routine: Int) -> Int {
+  if @program.routines.get(routine) is some(found) { Int(found.entry) } else { -1 }
 }
 
 // Where a caller goes on from, once its callee has returned.

@@ -3,10 +3,8 @@
 import ./instruction { Instruction, has_bit, shared_count }
 import ./journal { Journal, size_counts_places }
 import ./plain { register_accesses }
-import ./state { Access, Location, MemorySize, PastCall, State, memory_start }
-import ./trace {
-  Event, Use, has_location, lists_inputs, lists_outputs, lists_writes, place_count, use_in,
-}
+import ./state { Access, Location, MemorySize, PastCall, State, has_location, memory_start }
+import ./trace { Event, Use, lists_inputs, lists_outputs, lists_writes, place_count, use_in }
 
 internal type Recorder {
   internal readonly capacity: Size,  // How many different locations one recording may touch.

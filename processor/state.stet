@@ -17,6 +17,10 @@ internal fn location_of(address: u32) -> Location { address + memory_start }
 
 internal data Access { location: Location, value: u32 }
 
+internal spec fn has_location(accesses: [Access], location: Int) -> Bool {
+  any access in accesses { access.location == location }
+}
+
 internal spec fn has_values(words: [u32], accesses: [Access]) -> Bool {
   every access in accesses {
     if access.location < words.size { words[access.location] == access.value }
@@ -35,6 +39,29 @@ internal data State { words: List<u32> } where words.size >= memory_start
 
 internal fn State.new(memory_size: MemorySize) -> State {
   State { words: List.filled(memory_start + memory_size, u32(0)) }
+}
+
+// Writes some outputs. For the claims, they all have the values that they have in `source`.
+internal fn State.apply(edit self, outputs: [Access], source: ProofOnly<List<u32>>) {
+  proved require source.size == @words.size and has_values(source, outputs)
+  claim @words.size == source.size
+  claim every location, word in @words {
+    word == if has_location(outputs, location) { source[location] } else { (old @words)[location] }
+  }
+
+  for done, output in outputs {
+    invariant @words.size == source.size
+    invariant every location, word in @words {
+      word
+        == if has_location(outputs[..done], location) {
+          source[location]
+        } else {
+          (old @words)[location]
+        }
+    }
+
+    @words[output.location] = output.value
+  }
 }
 
 internal spec fn locals_of(words: [u32]) -> [u32] {

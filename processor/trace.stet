@@ -1,7 +1,7 @@
 // What a stretch of code reads and writes, in the terms that the claims use. None of it is built.
 
 import ./instruction { shared_count }
-import ./state { Access, memory_start }
+import ./state { Access, has_location, memory_start }
 
 // Whether a location is a shared register or a word of memory.
 internal spec fn is_shared(location: Int) -> Bool {
@@ -61,10 +61,6 @@ internal spec fn place_count(trace: [Event], size: Int) -> Int {
   require size >= 0
 
   range_list(0, size).count(location => use_in(trace, location).is_touched())
-}
-
-internal spec fn has_location(accesses: [Access], location: Int) -> Bool {
-  any access in accesses { access.location == location }
 }
 
 // Whether these are all of a trace's inputs, and no others.
