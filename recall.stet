@@ -65,6 +65,5 @@ pub fn Core.run_with(
 ) -> Report fails Fault {
   require arguments.size <= 16
 
-  @registers()[..arguments.size].copy_from(arguments)
-  @inside.run(edit attached, subroutine, max_cycles)
+  @inside.run(edit attached, subroutine, arguments, max_cycles)
 }

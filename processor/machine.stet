@@ -1,7 +1,10 @@
 // The inside of a Core, which runs a program and decides which calls to skip.
 
 import ../devices { Devices }
-import ./frames { Frame, advance, ahead, is_watching, popped, resumed }
+import ./frames {
+  Frame, advance, ahead, is_watching, outcome, outcome_ignores_past, popped, resumed,
+  stop_ends_the_run,
+}
 import ./instruction { Instruction, local_count, shared_count, zero_slot }
 import ./interpreter { Progress, interpret }
 import ./past { describes, is_entry, is_genuine, match_is_described }
@@ -79,6 +82,33 @@ spec fn Machine.after_calling(self, routine: u32, after: Progress) -> Ending {
   )
 }
 
+// How the whole run would end, if the running call ended like this.
+spec fn Machine.outcome(self, ending: Ending) -> Ending { outcome(@plain(), @frames, ending) }
+
+// How a run would end on the plain processor, with these arguments in the first registers.
+spec fn Machine.plain_run(
+  self,
+  subroutine: Subroutine,
+  arguments: [u32],
+  max_cycles: Int,
+) -> Ending {
+  words = arguments + @state.words[min(arguments.size, shared_count)..]
+  @plain().run(@plain().entered(subroutine.number, words, max_cycles, 1))
+}
+
+// Whether the shared registers and memory are as the plain processor left them.
+spec fn Machine.is_like(self, ending: Ending) -> Bool {
+  @state.words[..shared_count] == ending.words[..shared_count]
+    and @state.words[memory_start..] == ending.words[memory_start..]
+}
+
+// Whether a fault names the instruction at this address.
+spec fn Machine.is_fault_at(self, fault: Fault, at: Int) -> Bool {
+  any routine in @program.routines {
+    routine.name == fault.subroutine and routine.entry + fault.instruction == at
+  }
+}
+
 spec fn Machine.is_watching(self, ending: Ending) -> Bool {
   is_watching(@plain(), @frames, ending, @recorder.watch())
 }
@@ -104,8 +134,30 @@ pub fn Machine.run(
   edit self,
   edit devices: any Devices,
   subroutine: Subroutine,
+  arguments: [u32],
   max_cycles: Cycles,
 ) -> Report fails Fault {
+  spec ending = (old self).plain_run(subroutine, arguments, max_cycles)
+  spec cycles = max_cycles - ending.cycles_left
+  require arguments.size <= shared_count
+
+  // A run uses a device just when the plain processor would. If it doesn't, it ends the same way.
+  claim (@device_uses > 0) == (ending.stop == :at_device)
+  claim @device_uses > 0 or @is_like(ending)
+  claim if ending.stop == :returned {
+    succeeds and result.result == ending.words[0] and result.plain_cycles == cycles
+  }
+
+  claim if ending.stop is :fault(expected) {
+    fails Fault(found)
+      and found.reason == expected
+      and @is_fault_at(found, ending.at)
+      and found.report.plain_cycles == cycles
+  }
+
+  @state.words[..arguments.size].copy_from(arguments)
+  prove @state.words == arguments + (old @state.words)[arguments.size..]
+
   // A fault leaves its calls unfinished.
   @frames.clear()
   @recorder.abandon()
@@ -129,13 +181,35 @@ fn Machine.execute(
   routine: u32,
   max_cycles: Cycles,
 ) -> (Progress, FaultReason?) {
-  proved require @frames.is_empty() and @recorder.watch() is none
+  spec ending = (old self).plain_call(routine, max_cycles)
+  proved require @frames.is_empty() and @recorder.watch() is none and @device_uses == 0
+  claim (ending.stop == :at_device) == (@device_uses > 0)
+  claim if ending.stop != :at_device {
+    @is_like(ending)
+      and result.0.cycles_left == ending.cycles_left
+      and if result.1 is some(reason) {
+        ending.stop == :fault(reason) and result.0.at == ending.at
+      } else {
+        ending.stop == :returned
+      }
+  }
+
+  spec goal = @outcome(@after_calling(routine, Progress { at: 0, cycles_left: max_cycles }))
+  proof stop_ends_the_run(@plain(), @frames, @after_calling(routine, Progress {
+    at: 0,
+    cycles_left: max_cycles,
+  }))
 
   var progress = @call(routine, Progress { at: 0, cycles_left: max_cycles })
   while not @frames.is_empty() {
     invariant @plain() == (old self).plain() and @state.words.size == old @state.words.size
     invariant @recorder.capacity == old @recorder.capacity and @tree.capacity == old @tree.capacity
-    invariant @is_watching(@ahead(progress))
+    invariant @is_watching(@ahead(progress)) and @device_uses >= 0
+    invariant if @device_uses == 0 {
+      @outcome(@ahead(progress)) == goal
+    } else {
+      goal.stop == :at_device
+    }
 
     spec watch = @recorder.watch()
     var trace: ProofOnly<List<Event>> = proof_only([])
@@ -150,6 +224,11 @@ fn Machine.execute(
     )
     spec point = progress.point(@state.words, @frames.size)
     proof unfold @plain().run(point)
+    proof outcome_ignores_past(@plain(), @frames, @plain().run(point), trace, @frames.size)
+    proof if @plain().run(point).stop != :returned {
+      stop_ends_the_run(@plain(), @frames, @plain().run(point))
+    }
+
     proof if pause is :call | :leave {
       prove @plain().run(point).after(trace, @frames.size) == @plain().run(point).after(trace, 0)
       advance(@plain(), @frames, @plain().run(point), trace, 0, watch, @recorder.watch())
@@ -173,6 +252,7 @@ fn Machine.execute(
     }
   }
 
+  proof stop_ends_the_run(@plain(), @frames, @ahead(progress))
   (progress, none)
 }
 
@@ -184,7 +264,7 @@ fn Machine.use_device(
   channel: u32,
 ) -> Bool {
   proved require instruction.opcode is :input | :output
-  claim not @recorder.is_recording()
+  claim not @recorder.is_recording() and @device_uses == old @device_uses + 1
 
   @device_uses += 1
   @recorder.abandon()
@@ -200,6 +280,7 @@ fn Machine.use_device(
 fn Machine.call(edit self, number: u32, after: Progress) -> Progress {
   proved require @is_watching(@after_calling(number, after))
   claim @is_watching(@ahead(result))
+  claim @outcome(@ahead(result)) == (old self).outcome((old self).after_calling(number, after))
 
   spec watch = @recorder.watch()
   spec called = @after_calling(number, after)
@@ -226,6 +307,7 @@ fn Machine.call(edit self, number: u32, after: Progress) -> Progress {
       watch,
       @recorder.watch(),
     )
+    proof outcome_ignores_past(@plain(), @frames, @ahead(next), ending.trace, ending.deepest)
     return next
   } else {
     @recorder.begin(depth, after.cycles_left)
@@ -242,6 +324,7 @@ fn Machine.call(edit self, number: u32, after: Progress) -> Progress {
   prove @frames[..@frames.size - 1] == old @frames
   prove popped(@plain(), @frames, ending) == called
   prove @ahead(Progress { ..after, at: entry }) == ending
+  proof unfold outcome(@plain(), @frames, ending)
   prove @is_watching(ending) by {
     unfold is_watching(@plain(), @frames, ending, @recorder.watch())
   }
@@ -316,11 +399,13 @@ fn Machine.try_to_skip(edit self, routine: u32, cycles_left: Int) -> Int? {
 // Returns from the running call. `last` is at the instruction that does so, which has been paid
 // for.
 fn Machine.leave(edit self, last: Progress) -> Progress {
-  proved require @is_watching(last.point(@state.words, @frames.size).stopped(:returned))
+  spec ending = last.point(old @state.words, old @frames.size).stopped(:returned)
+  proved require @is_watching(ending)
   claim @is_watching(@ahead(result))
+  claim @outcome(@ahead(result)) == (old self).outcome(ending)
 
   spec watch = @recorder.watch()
-  spec ending = last.point(@state.words, @frames.size).stopped(:returned)
+  proof unfold outcome(@plain(), @frames, ending)
   proof unfold is_watching(@plain(), @frames, ending, watch)
 
   frame = @frames.pop() else panic("only a running call can return")
@@ -328,6 +413,7 @@ fn Machine.leave(edit self, last: Progress) -> Progress {
   if @program.routines[frame.routine].is_marked { @remember(frame, last.cycles_left) }
   next = Progress { ..last, at: frame.return_to }
   prove popped(@plain(), old @frames, ending) == @ahead(next).after([], ending.deepest)
+  proof outcome_ignores_past(@plain(), @frames, @ahead(next), [], ending.deepest)
   proof if watch is some(open) {
     if open.depth == ending.deepest {
       prove popped(@plain(), old @frames, @plain().run(frame.start))
