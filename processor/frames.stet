@@ -92,11 +92,7 @@ internal proof fn advance(
   require has_noted(before, after, trace, deepest)
   claim is_watching(plain, frames, ending, after)
 
-  unfold is_watching(plain, frames, ending.after(trace, deepest), before)
-  unfold is_watching(plain, frames, ending, after)
   if after is some(watch) and frames.size > 0 and watch.depth != frames.size {
-    prove popped(plain, frames, ending.after(trace, deepest))
-      == popped(plain, frames, ending).after(trace, deepest)
     advance(
       plain,
       frames[..frames.size - 1],
@@ -119,10 +115,7 @@ internal proof fn outcome_ignores_past(
   claim outcome(plain, frames, ending.after(trace, deepest)) == outcome(plain, frames, ending)
 
   unfold outcome(plain, frames, ending.after(trace, deepest))
-  unfold outcome(plain, frames, ending)
   if frames.size > 0 {
-    prove popped(plain, frames, ending.after(trace, deepest))
-      == popped(plain, frames, ending).after(trace, deepest)
     outcome_ignores_past(
       plain,
       frames[..frames.size - 1],
@@ -137,6 +130,5 @@ internal proof fn stop_ends_the_run(plain: PlainCore, frames: [Frame], ending: E
   require ending.stop != :returned or frames.is_empty()
   claim outcome(plain, frames, ending) == Ending { ..ending, trace: [], deepest: 0 }
 
-  unfold outcome(plain, frames, ending)
   if frames.size > 0 { stop_ends_the_run(plain, frames[..frames.size - 1], ending) }
 }

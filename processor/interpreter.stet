@@ -73,8 +73,6 @@ proof fn step_once(plain: PlainCore, point: Point, instruction: Instruction) {
   require plain.program.code.get(point.at) == instruction, pause_of(instruction, point) is none
   claim plain.run(point)
     == plain.run(point.stepped(instruction)).after(accesses(instruction, point.words), point.depth)
-
-  unfold plain.run(point)
 }
 
 inline fn run_loop(
@@ -141,11 +139,6 @@ inline fn step(
 
   claim if result is some(:call | :leave) {
     has_noted((old recorder).watch(), recorder.watch(), [], 0)
-  }
-
-  proof {
-    unfold computed(instruction.opcode, words[instruction.left], right_of(instruction, words))
-    unfold is_taken(instruction.opcode, words[instruction.left], right_of(instruction, words))
   }
 
   memory_size = words.size - memory_start

@@ -138,14 +138,7 @@ internal inline fn Journal.restate(edit self, take trace: ProofOnly<List<Event>>
 internal fn Journal.clear(edit self) {
   claim @size() == 0
 
-  for at, touch in @touches {
-    invariant @latest.size == old @latest.size
-    invariant every location, end in @latest {
-      end == 0 or (end > at and end == (old @latest)[location])
-    }
-
-    @latest[touch.location] = 0
-  }
+  for touch in @touches { @latest[touch.location] = 0 }
 
   @touches.clear()
   @start = 0
@@ -163,15 +156,8 @@ internal fn Journal.describe(self, state: State, edit call: PastCall) {
   call.inputs.clear()
   call.outputs.clear()
   for done, touch in @touches[@start..] {
-    invariant call.inputs.size <= done and call.outputs.size <= done
     invariant every input in call.inputs {
       input.location < @latest.size and use_in(@trace, input.location).input == input.value
-    }
-
-    invariant every output in call.outputs {
-      output.location < @latest.size
-        and use_in(@trace, output.location).is_written
-        and output.value == state.words[output.location]
     }
 
     invariant every at in @start..@start + done {

@@ -156,7 +156,6 @@ pub fn Machine.run(
   }
 
   @state.words[..arguments.size].copy_from(arguments)
-  prove @state.words == arguments + (old @state.words)[arguments.size..]
 
   // A fault leaves its calls unfinished.
   @frames.clear()
@@ -405,8 +404,6 @@ fn Machine.leave(edit self, last: Progress) -> Progress {
   claim @outcome(@ahead(result)) == (old self).outcome(ending)
 
   spec watch = @recorder.watch()
-  proof unfold outcome(@plain(), @frames, ending)
-  proof unfold is_watching(@plain(), @frames, ending, watch)
 
   frame = @frames.pop() else panic("only a running call can return")
   _ = @state.swap_locals(frame.caller_locals)
@@ -416,8 +413,6 @@ fn Machine.leave(edit self, last: Progress) -> Progress {
   proof outcome_ignores_past(@plain(), @frames, @ahead(next), [], ending.deepest)
   proof if watch is some(open) {
     if open.depth == ending.deepest {
-      prove popped(@plain(), old @frames, @plain().run(frame.start))
-        == @ahead(next).after(open.trace, open.deepest)
       advance(
         @plain(),
         @frames,
@@ -460,7 +455,6 @@ fn Machine.remember(edit self, frame: Frame, cycles_left: Int) {
   if @recorder.is_recording_at(@frames.size + 1) {
     @recorder.finish(@state, cycles_left, edit @scratch)
     proof run_is_accounted_for(@plain(), frame.start)
-    prove describes(@plain(), @scratch, frame.start, @recorder.capacity)
     prove is_genuine(
       @plain(),
       Stored { routine: frame.routine, call: @scratch },

@@ -51,7 +51,6 @@ internal proof fn match_is_described(
 
   claim describes(plain, stored.call, start, capacity)
 
-  unfold is_genuine(plain, stored, size, capacity)
   prove every first: Point {
     if is_entry(plain, first, stored.routine, size)
         and describes(plain, stored.call, first, capacity) {
@@ -59,7 +58,6 @@ internal proof fn match_is_described(
     }
   } by {
     run_is_accounted_for(plain, first)
-    prove agree(plain.run(first).trace, first.words, start.words)
     inputs_decide(plain, first, start)
   }
 }

@@ -113,7 +113,6 @@ internal fn Recorder.begin(edit self, depth: Size, cycles_left: Int) {
 
   @unseen_uses = u32.max_value()
   @journal.begin()
-  prove @open[..@open.size - 1] == old @open
 }
 
 // Call this before the instruction runs.
@@ -124,7 +123,6 @@ internal inline fn Recorder.note_registers(edit self, instruction: Instruction, 
   if (instruction.shared_uses & @unseen_uses) != 0 {
     @note_new_registers(instruction, words)
   } else {
-    proof no_common_bits(instruction.shared_uses, @unseen_uses)
     @journal.restate(
       proof_only(
         if @open.is_empty() {
@@ -134,17 +132,6 @@ internal inline fn Recorder.note_registers(edit self, instruction: Instruction, 
         }
       )
     )
-  }
-}
-
-proof fn no_common_bits(first: u32, second: u32) {
-  require (first & second) == 0
-  claim every n in 0..32 { not (has_bit(first, n) and has_bit(second, n)) }
-}
-
-proof fn bits_of_and(first: u32, second: u32) {
-  claim every n in 0..32 {
-    has_bit(first & second, n) == (has_bit(first, n) and has_bit(second, n))
   }
 }
 
@@ -207,7 +194,6 @@ internal fn Recorder.note_depth(edit self, depth: Int) {
   claim has_noted((old self).watch(), @watch(), [], depth)
 
   if edit @open.last() is some(recording) { recording.deepest = max(recording.deepest, depth) }
-  prove @open.is_empty() or @open[..@open.size - 1] == (old @open)[..@open.size - 1]
 }
 
 // Notes a call that's skipped, which leaves the recording as if it had been told of the whole
@@ -225,8 +211,6 @@ internal fn Recorder.note_skipped(
 
   spec var told = List<Event>()
   for done, input in inputs {
-    invariant @capacity == old @capacity and @location_count() == (old self).location_count()
-    invariant has_noted((old self).watch(), @watch(), told, 0)
     invariant every location in 0..@location_count() {
       use_in(told, location) == Use {
         input: if has_location(inputs[..done], location) {
@@ -243,7 +227,6 @@ internal fn Recorder.note_skipped(
   }
 
   for done, output in outputs {
-    invariant @capacity == old @capacity and @location_count() == (old self).location_count()
     invariant has_noted((old self).watch(), @watch(), told, 0)
     invariant every location in 0..@location_count() {
       use_in(told, location) == Use {
@@ -298,7 +281,6 @@ internal fn Recorder.finish(edit self, state: State, cycles_left: Int, edit call
     @unseen_uses = 0
     @journal.clear()
   } else {
-    proof bits_of_and(@unseen_uses, recording.outer_unseen_uses)
     @unseen_uses &= recording.outer_unseen_uses
     @note_depth(recording.deepest)
   }

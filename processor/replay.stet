@@ -35,7 +35,6 @@ internal proof fn run_is_accounted_for(core: PlainCore, point: Point) {
   decreases max(point.cycles_left, 0)
   claim accounts_for(core.run(point).trace, point.words, core.run(point).words)
 
-  unfold core.run(point)
   if core.program.code.get(point.at) is some(instruction) {
     cycles_left = point.cycles_left - instruction.opcode.cycles
     if cycles_left < 0 or instruction.opcode is :input | :output | :leave { return }

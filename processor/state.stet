@@ -49,19 +49,7 @@ internal fn State.apply(edit self, outputs: [Access], source: ProofOnly<List<u32
     word == if has_location(outputs, location) { source[location] } else { (old @words)[location] }
   }
 
-  for done, output in outputs {
-    invariant @words.size == source.size
-    invariant every location, word in @words {
-      word
-        == if has_location(outputs[..done], location) {
-          source[location]
-        } else {
-          (old @words)[location]
-        }
-    }
-
-    @words[output.location] = output.value
-  }
+  for output in outputs { @words[output.location] = output.value }
 }
 
 internal spec fn locals_of(words: [u32]) -> [u32] {

@@ -136,8 +136,6 @@ internal fn Tree.gather_inputs(self, id: AnswerId, edit inputs: List<Access>) {
   inputs.clear()
   inputs.grow_to(missing, Access { location: 0, value: 0 })
   while missing > 0 {
-    invariant inputs.size == @stored[id].call.inputs.size and 0 <= missing <= inputs.size
-    invariant every i in missing..inputs.size { inputs[i] == @stored[id].call.inputs[i] }
     invariant ancestor < @answers.size and answer == @answers[ancestor]
     invariant answer.shared_inputs <= missing <= @stored[ancestor].call.inputs.size
     invariant every i in 0..missing {
@@ -249,11 +247,7 @@ internal fn Tree.store(edit self, routine: u32, call: PastCall) -> Bool {
   if 1 + call.inputs.size + call.outputs.size > @capacity { return false }
 
   // This goes round at most twice, since a second clearing keeps nothing.
-  while not @insert(routine, call) {
-    invariant every kept in @stored { (old @stored).has(kept) }
-
-    @make_room()
-  }
+  while not @insert(routine, call) { @make_room() }
 
   true
 }
@@ -281,7 +275,6 @@ fn Tree.make_room(edit self) {
     var call = PastCall { outputs: @outputs(id), cycles: answer.cycles, nesting: answer.nesting }
     @gather_inputs(id, edit call.inputs)
     kept.push(Stored { routine: answer.routine, call })
-    prove kept[kept.size - 1] == @stored[id]
   }
 
   @roots.fill(none)
@@ -290,8 +283,6 @@ fn Tree.make_room(edit self) {
   @forks.clear()
   @stored = proof_only([])
   for Stored { routine, call } in kept {
-    invariant every survivor in @stored { (old @stored).has(survivor) }
-
     if not @insert(routine, call) { panic("the calls that are kept fit in half of the tree") }
   }
 }
