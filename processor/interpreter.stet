@@ -1,7 +1,7 @@
 // The hot loop, which runs the instructions between one call, return or device and the next.
 
 import ./instruction { Instruction, zero_slot }
-import ./plain { PlainCore, Point, accesses, computed, fault_of, is_taken, right_of }
+import ./plain { PlainCore, Point, accesses, fault_of }
 import ./recorder { Recorder, has_noted }
 import ./report { FaultReason }
 import ./state { State, location_of, memory_start }
@@ -87,16 +87,6 @@ inline fn run_loop(
 ) -> Pause {
   proved require code == plain.program.code and state.words.size == recorder.location_count()
   proved require is_watched or recorder.watch() is none
-  claim state.words.size == old state.words.size
-    and state.words[zero_slot] == old state.words[zero_slot]
-  claim recorder.capacity == old recorder.capacity and recorder.location_count() == state.words.size
-  claim code.get(progress.at) is some(next)
-    and result == pause_of(next, progress.point(state.words, depth))
-  claim plain.run((old progress).point(old state.words, depth))
-    == plain.run(progress.point(state.words, depth)).after(trace, depth)
-  claim if result is :call | :leave {
-    has_noted((old recorder).watch(), recorder.watch(), trace, 0)
-  }
 
   trace = proof_only([])
   edit words = state.words[..]

@@ -104,18 +104,15 @@ internal fn Journal.begin(edit self) {
 }
 
 internal fn Journal.add(edit self, location: Location, first_read: u32, is_input: Bool) {
+  spec event = if is_input { Event.read(location, first_read) } else { Event.write(location) }
   proved require location < @latest.size and not @has_touched(location)
-  claim @trace
-    == old @trace
-      + [if is_input { Event.read(location, first_read) } else { Event.write(location) }]
+  claim @trace == old @trace + [event]
   claim @outer == old @outer and @size() == (old self).size() + 1
 
   outer_latest = @latest[location]
   @touches.push(Touch { location, first_read, outer_latest, is_input, is_output: not is_input })
   @latest[location] = u32(@touches.size)
-  @trace = proof_only(
-    @trace + [if is_input { Event.read(location, first_read) } else { Event.write(location) }]
-  )
+  @trace = proof_only(@trace + [event])
 }
 
 internal fn Journal.mark_written(edit self, location: Location) {
@@ -139,7 +136,6 @@ internal fn Journal.clear(edit self) {
   claim @size() == 0
 
   for touch in @touches { @latest[touch.location] = 0 }
-
   @touches.clear()
   @start = 0
   @trace = proof_only([])

@@ -7,13 +7,13 @@ import ./frames {
 }
 import ./instruction { Instruction, local_count, shared_count, zero_slot }
 import ./interpreter { Progress, interpret }
-import ./past { describes, is_entry, is_genuine, match_is_described }
+import ./past { is_entry, is_genuine, match_is_described }
 import ./plain { Ending, PlainCore }
 import ./program { Program, Subroutine }
 import ./recorder { Recorder, has_noted }
 import ./replay { run_is_accounted_for }
 import ./report { Counts, Fault, FaultReason, Report }
-import ./state { MemorySize, PastCall, State, has_values, locals_of, memory_start, with_locals }
+import ./state { MemorySize, PastCall, State, locals_of, memory_start, with_locals }
 import ./trace { Event, lists_inputs, place_count }
 import ./tree { Stored, Tree, TreeSize }
 
@@ -116,6 +116,8 @@ spec fn Machine.is_watching(self, ending: Ending) -> Bool {
 pub fn Machine.new(take program: Program, options: Options) -> Machine {
   claim result.tree.capacity == options.tree_size
   claim result.recorder.capacity == options.recording_size
+  claim result.plain() == PlainCore { program, max_depth: options.max_depth }
+  claim result.state.words.size == memory_start + options.memory_size
 
   Machine {
     max_depth: options.max_depth,
@@ -193,13 +195,10 @@ fn Machine.execute(
       }
   }
 
-  spec goal = @outcome(@after_calling(routine, Progress { at: 0, cycles_left: max_cycles }))
-  proof stop_ends_the_run(@plain(), @frames, @after_calling(routine, Progress {
-    at: 0,
-    cycles_left: max_cycles,
-  }))
-
-  var progress = @call(routine, Progress { at: 0, cycles_left: max_cycles })
+  var progress = Progress { at: 0, cycles_left: max_cycles }
+  spec goal = @outcome(@after_calling(routine, progress))
+  proof stop_ends_the_run(@plain(), @frames, @after_calling(routine, progress))
+  progress = @call(routine, progress)
   while not @frames.is_empty() {
     invariant @plain() == (old self).plain() and @state.words.size == old @state.words.size
     invariant @recorder.capacity == old @recorder.capacity and @tree.capacity == old @tree.capacity
@@ -221,16 +220,17 @@ fn Machine.execute(
       proof_only(@frames.size),
       edit trace,
     )
-    spec point = progress.point(@state.words, @frames.size)
-    proof unfold @plain().run(point)
-    proof outcome_ignores_past(@plain(), @frames, @plain().run(point), trace, @frames.size)
-    proof if @plain().run(point).stop != :returned {
-      stop_ends_the_run(@plain(), @frames, @plain().run(point))
-    }
 
-    proof if pause is :call | :leave {
-      prove @plain().run(point).after(trace, @frames.size) == @plain().run(point).after(trace, 0)
-      advance(@plain(), @frames, @plain().run(point), trace, 0, watch, @recorder.watch())
+    proof {
+      point = progress.point(@state.words, @frames.size)
+      rest = @plain().run(point)
+      unfold @plain().run(point)
+      outcome_ignores_past(@plain(), @frames, rest, trace, @frames.size)
+      if rest.stop != :returned { stop_ends_the_run(@plain(), @frames, rest) }
+      if pause is :call | :leave {
+        prove rest.after(trace, @frames.size) == rest.after(trace, 0)
+        advance(@plain(), @frames, rest, trace, 0, watch, @recorder.watch())
+      }
     }
 
     instruction = @program.code[progress.at]
@@ -296,17 +296,13 @@ fn Machine.call(edit self, number: u32, after: Progress) -> Progress {
     proof unfold is_watching(@plain(), @frames, called, watch)
   } else if @try_to_skip(number, after.cycles_left) is some(skipped) {
     next = Progress { ..after, cycles_left: after.cycles_left - skipped }
-    prove called == @ahead(next).after(ending.trace, ending.deepest)
-    proof advance(
-      @plain(),
-      @frames,
-      @ahead(next),
-      ending.trace,
-      ending.deepest,
-      watch,
-      @recorder.watch(),
-    )
-    proof outcome_ignores_past(@plain(), @frames, @ahead(next), ending.trace, ending.deepest)
+    proof {
+      rest = @ahead(next)
+      prove called == rest.after(ending.trace, ending.deepest)
+      advance(@plain(), @frames, rest, ending.trace, ending.deepest, watch, @recorder.watch())
+      outcome_ignores_past(@plain(), @frames, rest, ending.trace, ending.deepest)
+    }
+
     return next
   } else {
     @recorder.begin(depth, after.cycles_left)
@@ -395,8 +391,7 @@ fn Machine.try_to_skip(edit self, routine: u32, cycles_left: Int) -> Int? {
   cycles
 }
 
-// Returns from the running call. `last` is at the instruction that does so, which has been paid
-// for.
+// Returns from the running call. `last` is at its final instruction, with that one paid for.
 fn Machine.leave(edit self, last: Progress) -> Progress {
   spec ending = last.point(old @state.words, old @frames.size).stopped(:returned)
   proved require @is_watching(ending)
@@ -404,7 +399,6 @@ fn Machine.leave(edit self, last: Progress) -> Progress {
   claim @outcome(@ahead(result)) == (old self).outcome(ending)
 
   spec watch = @recorder.watch()
-
   frame = @frames.pop() else panic("only a running call can return")
   _ = @state.swap_locals(frame.caller_locals)
   if @program.routines[frame.routine].is_marked { @remember(frame, last.cycles_left) }

@@ -2,8 +2,8 @@
 
 import ./instruction { local_count, zero_slot }
 import ./plain { PlainCore, Point }
-import ./replay { agree, inputs_decide, run_is_accounted_for }
-import ./state { PastCall, has_values, locals_of, memory_start }
+import ./replay { inputs_decide, run_is_accounted_for }
+import ./state { PastCall, has_values, locals_of }
 import ./trace { lists_inputs, lists_outputs, place_count }
 import ./tree { Stored }
 

@@ -1,11 +1,11 @@
 // The plain processor, which runs every call and remembers nothing. The claims measure the real one
 // against it, so it shares none of the interpreter's code. None of it is built.
 
-import ./instruction { Instruction, Opcode, local_count, shared_count, zero_slot }
+import ./instruction { Instruction, Opcode, local_count, shared_count }
 import ./program { Program }
 import ./report { FaultReason }
 import ./state { locals_of, memory_start, with_locals }
-import ./trace { Event, is_shared, use_in }
+import ./trace { Event, use_in }
 
 internal spec data PlainCore { program: Program, max_depth: Int }
 
@@ -139,15 +139,11 @@ internal spec fn register_accesses(instruction: Instruction, words: [u32]) -> Li
 
   require words.size >= memory_start
   claim every location in 0..words.size {
-    use_in(result, location).input
-        == (if location < shared_count
-            and (location == instruction.left or location == instruction.right) {
-              some(Int(words[location]))
-            } else {
-              none
-            })
-      and use_in(result, location).is_written
-        == (location < shared_count and location == instruction.to)
+    use = use_in(result, location)
+    is_read =
+      location < shared_count and (location == instruction.left or location == instruction.right)
+    (if is_read { use.input == words[location] } else { use.input is none })
+      and use.is_written == (location < shared_count and location == instruction.to)
   }
 
   Instruction { left, right, to, .. } = instruction

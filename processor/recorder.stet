@@ -123,15 +123,8 @@ internal inline fn Recorder.note_registers(edit self, instruction: Instruction, 
   if (instruction.shared_uses & @unseen_uses) != 0 {
     @note_new_registers(instruction, words)
   } else {
-    @journal.restate(
-      proof_only(
-        if @open.is_empty() {
-          @journal.trace
-        } else {
-          @journal.trace + register_accesses(instruction, words)
-        }
-      )
-    )
+    spec repeats = if @is_recording() { register_accesses(instruction, words) } else { [] }
+    @journal.restate(proof_only(@journal.trace + repeats))
   }
 }
 
@@ -196,8 +189,7 @@ internal fn Recorder.note_depth(edit self, depth: Int) {
   if edit @open.last() is some(recording) { recording.deepest = max(recording.deepest, depth) }
 }
 
-// Notes a call that's skipped, which leaves the recording as if it had been told of the whole
-// trace.
+// Notes a skipped call, which leaves the recording as if it had been told of the whole trace.
 internal fn Recorder.note_skipped(
   edit self,
   inputs: [Access],

@@ -1,6 +1,6 @@
 // Why skipping works at all: a call's inputs decide all that it does. None of this is built.
 
-import ./instruction { Instruction, local_count, shared_count, zero_slot }
+import ./instruction { Instruction, zero_slot }
 import ./plain { Ending, PlainCore, Point, accesses, fault_of }
 import ./state { locals_of, memory_start }
 import ./trace { Event, is_shared, use_in }

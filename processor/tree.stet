@@ -164,7 +164,8 @@ internal fn Tree.search(self, routine: u32, state: State) -> Search {
   @follow(routine, (_, location) => Access { location, value: state.words[location] })
 }
 
-// `read_at` is given an input's position in the order of reading, and its location.
+// `read_at` is given an input's position in the order of reading and its location, and returns what
+// the call in hand reads at that position.
 fn Tree.follow(self, routine: u32, read_at: fn(Int, Location) -> Access) -> Search {
   claim result.last is not none or not result.is_match
   claim if result.last is some(last) {
@@ -248,7 +249,6 @@ internal fn Tree.store(edit self, routine: u32, call: PastCall) -> Bool {
 
   // This goes round at most twice, since a second clearing keeps nothing.
   while not @insert(routine, call) { @make_room() }
-
   true
 }
 
