@@ -88,21 +88,45 @@ it for a program that might never end.
 | `tree_size` | 65,536 | Entries: one for each call, each output, and each input after those that it shares with an earlier call |
 
 ## What's proved, and what's tested
-**Proved:**
-- The tree never holds more than `tree_size` entries.
-- A finished recording never has more than `recording_size` inputs, or more than that many outputs.
-- The step that uses a device leaves no recording open.
+The proofs compare the core with a *plain processor*, which never skips a call (processor/plain.stet).
+They hold for every built program, all options, and any changes that you make between runs.
 
-**Only tested:** that a call is skipped exactly when its reads match, nested ones included; that
-skipping leaves the same registers, memory, device traffic and faults as running; that calls which
-touch devices or overflow are never reused; and the counts and cycles. Random programs are run
-beside a plain model that never skips (tests/model.tests), with small limits so that they overflow
-and evict. The counts are compared whenever the tree is too large to fill. Example tests cover each
-rule, eviction and the default limits.
+**Proved, of each call that's skipped in any run** (`Machine.try_to_skip`):
+- Every value that it would read before writing it, in its nested calls too, matches a call in the
+  tree.
+- Skipping leaves exactly the registers and memory that running would, and counts the same cycles.
+- Running it would have used no device, raised no fault, and touched at most `recording_size`
+  locations. A call that does any of those is never stored either (the claims on `Machine`).
 
-**Checked at run time:** indexes and sums that aren't proved safe. Passing `run` more than 16
-arguments panics. A `Subroutine` is just a number, so one from another `Builder` panics or names the
-wrong code.
+**Proved, of a whole run** (`Machine.run`):
+- It reaches a device just when the plain processor would.
+- If it reaches none, it ends with the plain processor's shared registers, memory, result and
+  `plain_cycles`. If that would fault, so does the run, for the same reason and at the same
+  instruction.
+
+**Proved, of the bounds:** the tree never holds more than `tree_size` entries, and a finished
+recording never has more than `recording_size` inputs, or more than that many outputs.
+
+**Where the proofs stop:**
+- They don't say that any call *is* skipped. A core that never reused one would pass them.
+- They start from the built instructions, so they don't cover the `Builder`. The plain processor
+  takes its cycle prices from the same table as the core.
+- The plain processor isn't followed past a device. After one, each skip is still proved, but the
+  run as a whole isn't.
+- They say nothing about a run that panics, and don't rule one out.
+
+**Only tested:** that a call which repeats one in the tree is skipped; that inputs are kept in the
+order they were read; which calls a full tree keeps; the counts, overhead and net saving; the
+`Builder` and the prices; device traffic and the whole of a run that has some; and that `Core` passes
+its arguments on. Random programs over all 24 registers are run beside a second plain model
+(tests/model.tests), with small limits so that they overflow and evict. Every run's state, fault,
+traffic, counts and cycles are compared, whatever the tree's size. Example tests cover each rule,
+each register, eviction and the default limits.
+
+**Checked at run time:** indexes and sums that aren't proved safe. Storing a call panics if it
+repeats one in the tree, or if it read a different location from an earlier call after the same
+values. Either would be a bug in the core. Passing `run` more than 16 arguments panics. A
+`Subroutine` is just a number, so one from another `Builder` panics or names the wrong code.
 
 ## Speed
 bench/main.stet times long runs. On one core of a modest server, an instruction takes about 2 ns, or
