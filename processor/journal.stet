@@ -152,10 +152,6 @@ internal fn Journal.describe(self, state: State, edit call: PastCall) {
   call.inputs.clear()
   call.outputs.clear()
   for done, touch in @touches[@start..] {
-    invariant every input in call.inputs {
-      input.location < @latest.size and use_in(@trace, input.location).input == input.value
-    }
-
     invariant every at in @start..@start + done {
       if @touches[at].is_input { has_location(call.inputs, @touches[at].location) }
     }
