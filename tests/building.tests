@@ -1,0 +1,37 @@
+// A program does what was written, however the Builder's values were passed around.
+
+import ../recall { Builder, Code }
+import ../registers { r0, t0 }
+import ./helpers { plain, small_core }
+
+test "a subroutine can begin with a copy of another's code" {
+  var builder = Builder.new(), beginnings = List<Code>()
+  add_one = plain(edit builder, "add_one", (edit code) => {
+    // r0 becomes its absolute value.
+    positive = code.label()
+    code.branch(r0, :signed_at_least, 0, positive)
+    code.subtract(r0, t0, r0)
+    code.place(positive)
+    beginnings.push(code)
+    code.add(r0, r0, 1)
+  })
+
+  scale = plain(edit builder, "scale", (edit code) => {
+    code = copy beginnings[0]
+    code.multiply(r0, r0, 100)
+  })
+
+  var core = small_core(builder)
+  argument = u32.wrap(each(5, -5))
+  expect core.run(add_one, [argument]).result == 6
+  expect core.run(scale, [argument]).result == 500
+}
+
+test "a mistake in copied code is blamed on the subroutine that's being defined" {
+  var builder = Builder.new(), beginnings = List<Code>()
+  _ = plain(edit builder, "first", (edit code) => beginnings.push(code))
+  expect plain(edit builder, "second", (edit code) => {
+    code = copy beginnings[0]
+    code.jump(code.label())
+  }) fails :label_never_placed("second")
+}
