@@ -11,32 +11,32 @@ internal type Slot = u8 where it <= zero_slot
 
 internal fn slot_of(register: Register) -> Slot { u8(Int(register)) }
 
-internal table Opcode    | cycles: u8 | has_result: Bool {
-  add                    | 1          | true
-  subtract               | 1          | true
-  multiply               | 3          | true
-  divide                 | 20         | true
-  remainder              | 20         | true
-  bit_and                | 1          | true
-  bit_or                 | 1          | true
-  bit_xor                | 1          | true
-  shift_left             | 1          | true
-  shift_right            | 1          | true
-  shift_right_signed     | 1          | true
-  load                   | 1          | true
-  store                  | 1          | false
-  input                  | 10         | true
-  output                 | 10         | false
-  branch_equal           | 1          | false
-  branch_not_equal       | 1          | false
-  branch_less            | 1          | false
-  branch_at_most         | 1          | false
-  branch_greater         | 1          | false
-  branch_at_least        | 1          | false
-  branch_signed_less     | 1          | false
-  branch_signed_at_least | 1          | false
-  call                   | 2          | false
-  leave                  | 2          | false
+internal table Opcode    | cycles: u8 | has_result: Bool | is_branch: Bool {
+  add                    | 1          | true             | false
+  subtract               | 1          | true             | false
+  multiply               | 3          | true             | false
+  divide                 | 20         | true             | false
+  remainder              | 20         | true             | false
+  bit_and                | 1          | true             | false
+  bit_or                 | 1          | true             | false
+  bit_xor                | 1          | true             | false
+  shift_left             | 1          | true             | false
+  shift_right            | 1          | true             | false
+  shift_right_signed     | 1          | true             | false
+  load                   | 1          | true             | false
+  store                  | 1          | false            | false
+  input                  | 10         | true             | false
+  output                 | 10         | false            | false
+  branch_equal           | 1          | false            | true
+  branch_not_equal       | 1          | false            | true
+  branch_less            | 1          | false            | true
+  branch_at_most         | 1          | false            | true
+  branch_greater         | 1          | false            | true
+  branch_at_least        | 1          | false            | true
+  branch_signed_less     | 1          | false            | true
+  branch_signed_at_least | 1          | false            | true
+  call                   | 2          | false            | false
+  leave                  | 2          | false            | false
 }
 
 // The right operand is always a register plus a constant, so that one opcode serves for both kinds

@@ -65,6 +65,15 @@ pub fn Builder.declare(edit self, name: Str, marked: Bool = false) -> Subroutine
 // left as it was.
 pub fn Builder.define<E>(edit self, subroutine: Subroutine, write: fn(edit Code) fails E)
     fails E | BuildError {
+  spec entry = old @code.size
+  claim if succeeds {
+    @declarations[subroutine.number].entry == u32(entry)
+      and @code[..entry] == old @code
+      and is_self_contained(@code[entry..], entry)
+  }
+
+  claim if fails { self == old self }
+
   edit declaration = @declarations[subroutine.number]
   if declaration.entry is not none { fail BuildError.defined_twice(declaration.name) }
 
@@ -75,6 +84,13 @@ pub fn Builder.define<E>(edit self, subroutine: Subroutine, write: fn(edit Code)
   code.resolve_branches()
   declaration.entry = u32(@code.size)
   @code.extend(code.instructions)
+}
+
+// Whether a subroutine's code, at this address, can neither branch nor run on into another's.
+spec fn is_self_contained(code: [Instruction], entry: Int) -> Bool {
+  code.last() is some(last) and last.opcode == :leave and every instruction in code {
+    if instruction.opcode.is_branch { entry <= instruction.target < entry + code.size }
+  }
 }
 
 pub fn Builder.finish(self) -> Program fails BuildError {
@@ -93,11 +109,13 @@ pub type Code {
   name: Text,
   owner: u32,
   entry: Size,
-  instructions: List<Instruction> = [],
+  instructions: List<Instruction> = [],  // A branch has a label's number as its target, for now.
   label_addresses: List<u32?> = [],
-  branches: List<Size> = [],  // These instructions have a label's number as their target, for now.
   mistake: BuildError? = none,
 }
+  claim every address in @label_addresses {
+    if address is some(at) { @entry <= at <= @entry + @instructions.size }
+  }
 
 pub fn Code.move(edit self, to: Register, value: any Operand) {
   @emit(Instruction { opcode: :add, to: slot_of(to) }, value.source())
@@ -224,7 +242,6 @@ fn Code.compute(edit self, opcode: Opcode, to: Register, left: Register, right: 
 fn Code.emit_branch(edit self, instruction: Instruction, right: Source, to: Label) {
   if not @owns(to) { @refuse(:foreign_label(@name)) }
   @emit(Instruction { ..instruction, target: to.number }, right)
-  @branches.push(@instructions.size - 1)
 }
 
 // Gives an instruction its right operand, and adds it.
@@ -252,8 +269,8 @@ fn Code.refuse(edit self, take mistake: BuildError) {
 }
 
 fn Code.resolve_branches(edit self) fails BuildError {
-  for at in @branches {
-    edit branch = @instructions[at]
-    branch.target = @label_addresses[branch.target] else fail :label_never_placed(@name)
+  for edit instruction in @instructions {
+    if not instruction.opcode.is_branch { continue }
+    instruction.target = @label_addresses[instruction.target] else fail :label_never_placed(@name)
   }
 }
