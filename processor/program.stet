@@ -77,11 +77,10 @@ pub fn Builder.define<E>(edit self, subroutine: Subroutine, write: fn(edit Code)
   edit declaration = @declarations[subroutine.number]
   if declaration.entry is not none { fail BuildError.defined_twice(declaration.name) }
 
-  var code = Code { name: declaration.name, owner: subroutine.number, entry: @code.size }
+  var code = Code { owner: subroutine.number }
   write(edit code)
   code.leave()
-  if code.mistake is some(mistake) { fail mistake }
-  code.resolve_branches()
+  code.link_at(@code.size) catch mistake { fail blame(mistake, declaration.name) }
   declaration.entry = u32(@code.size)
   @code.extend(code.instructions)
 }
@@ -105,17 +104,28 @@ pub fn Builder.finish(self) -> Program fails BuildError {
 
 // The body of one subroutine. Each method adds one instruction, apart from `label` and `place`.
 // Arithmetic is on unsigned words, and wraps. No method fails: `define` reports the first mistake.
+//
+// It may be copied into another subroutine, so only `define` knows its name and its address.
 pub type Code {
-  name: Text,
   owner: u32,
-  entry: Size,
   instructions: List<Instruction> = [],  // A branch has a label's number as its target, for now.
-  label_addresses: List<u32?> = [],
-  mistake: BuildError? = none,
+  label_positions: List<Size?> = [],
+  mistake: Mistake? = none,
 }
-  claim every address in @label_addresses {
-    if address is some(at) { @entry <= at <= @entry + @instructions.size }
+  claim every position in @label_positions {
+    if position is some(at) { at <= @instructions.size }
   }
+
+type Mistake = label_never_placed | label_placed_twice | foreign_label | constant_too_wide(Int)
+
+fn blame(mistake: Mistake, name: Str) -> BuildError {
+  match mistake {
+    :label_never_placed => :label_never_placed(name)
+    :label_placed_twice => :label_placed_twice(name)
+    :foreign_label => :foreign_label(name)
+    :constant_too_wide(constant) => :constant_too_wide(name, constant)
+  }
+}
 
 pub fn Code.move(edit self, to: Register, value: any Operand) {
   @emit(Instruction { opcode: :add, to: slot_of(to) }, value.source())
@@ -189,18 +199,18 @@ pub fn Code.output(edit self, from: Register, channel: any Operand) {
 
 // Makes a label, which branches can use before or after it's placed.
 pub fn Code.label(edit self) -> Label {
-  @label_addresses.push(none)
-  Label { owner: @owner, number: u32(@label_addresses.size - 1) }
+  @label_positions.push(none)
+  Label { owner: @owner, number: u32(@label_positions.size - 1) }
 }
 
 // Makes a label stand for the next instruction.
 pub fn Code.place(edit self, label: Label) {
   if not @owns(label) {
-    @refuse(:foreign_label(@name))
-  } else if @label_addresses[label.number] is not none {
-    @refuse(:label_placed_twice(@name))
+    @refuse(:foreign_label)
+  } else if @label_positions[label.number] is not none {
+    @refuse(:label_placed_twice)
   } else {
-    @label_addresses[label.number] = u32(@entry + @instructions.size)
+    @label_positions[label.number] = @instructions.size
   }
 }
 
@@ -240,7 +250,7 @@ fn Code.compute(edit self, opcode: Opcode, to: Register, left: Register, right: 
 }
 
 fn Code.emit_branch(edit self, instruction: Instruction, right: Source, to: Label) {
-  if not @owns(to) { @refuse(:foreign_label(@name)) }
+  if not @owns(to) { @refuse(:foreign_label) }
   @emit(Instruction { ..instruction, target: to.number }, right)
 }
 
@@ -256,21 +266,24 @@ fn Code.emit(edit self, instruction: Instruction, source: Source, offset: Int = 
 
 // A negative number stands for its two's complement.
 fn Code.word(edit self, number: Int) -> u32 {
-  if not i32.min_value() <= number <= u32.max_value() { @refuse(:constant_too_wide(@name, number)) }
+  if not i32.min_value() <= number <= u32.max_value() { @refuse(:constant_too_wide(number)) }
   u32.wrap(number)
 }
 
 fn Code.owns(self, label: Label) -> Bool {
-  label.owner == @owner and label.number < @label_addresses.size
+  label.owner == @owner and label.number < @label_positions.size
 }
 
-fn Code.refuse(edit self, take mistake: BuildError) {
+fn Code.refuse(edit self, mistake: Mistake) {
   if @mistake is none { @mistake = mistake }
 }
 
-fn Code.resolve_branches(edit self) fails BuildError {
+// Points each branch at its label, for code that starts at this address.
+fn Code.link_at(edit self, entry: Size) fails Mistake {
+  if @mistake is some(mistake) { fail mistake }
   for edit instruction in @instructions {
     if not instruction.opcode.is_branch { continue }
-    instruction.target = @label_addresses[instruction.target] else fail :label_never_placed(@name)
+    position = @label_positions[instruction.target] else fail :label_never_placed
+    instruction.target = u32(entry + position)
   }
 }
