@@ -1,6 +1,8 @@
 // A program does what was written, however the Builder's values were passed around.
 
-import ../recall { Builder, Code }
+import sim
+import tasks
+import ../recall { Builder, Code, Label }
 import ../registers { r0, t0 }
 import ./helpers { plain, small_core }
 
@@ -34,4 +36,36 @@ test "a mistake in copied code is blamed on the subroutine that's being defined"
     code = copy beginnings[0]
     code.jump(code.label())
   }) fails :label_never_placed("second")
+}
+
+fn panics(action: concurrent fn()) -> Bool {
+  sim.allow_panics(1)
+  tasks.isolated(() => action()) catch _ { return true }
+  false
+}
+
+test "a core doesn't run its own subroutine in place of another builder's" {
+  var first = Builder.new(), second = Builder.new()
+  double = plain(edit first, "double", (edit code) => code.add(r0, r0, r0))
+  _ = plain(edit second, "square", (edit code) => code.multiply(r0, r0, r0))
+  expect panics(() => {
+    var core = small_core(second) catch _ { return }
+    _ = core.run(double, [10]) catch _ { return }
+  })
+}
+
+test "a call of another builder's subroutine is refused" {
+  var first = Builder.new(), second = Builder.new()
+  double = plain(edit first, "double", (edit code) => code.add(r0, r0, r0))
+  _ = plain(edit second, "square", (edit code) => code.multiply(r0, r0, r0))
+  expect plain(edit second, "caller", (edit code) => code.call(double)) fails _
+}
+
+test "a label from another builder is refused" {
+  var first = Builder.new(), second = Builder.new(), labels = List<Label>()
+  _ = plain(edit first, "f", (edit code) => labels.push(code.label()))
+  expect plain(edit second, "g", (edit code) => {
+    code.place(code.label())
+    code.jump(labels[0])
+  }) fails :foreign_label("g")
 }
