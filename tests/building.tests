@@ -2,7 +2,7 @@
 
 import sim
 import tasks
-import ../recall { Builder, Code, Label }
+import ../recall { Builder, Code, Counts, Label, Subroutine }
 import ../registers { r0, t0 }
 import ./helpers { plain, small_core }
 
@@ -68,4 +68,79 @@ test "a label from another builder is refused" {
     code.place(code.label())
     code.jump(labels[0])
   }) fails :foreign_label("g")
+}
+
+// A made-up subroutine. Its name decides its result, and it calls nothing.
+type Kind = ant | bee | cat
+
+type Written { builder: Builder, subroutines: List<Subroutine>, labels: List<Label> }
+
+fn write_all(kinds: [Kind]) -> Written {
+  var builder = Builder.new(), subroutines = List<Subroutine>(), labels = List<Label>()
+  for kind in kinds {
+    subroutines.push(plain(edit builder, kind.name, (edit code) => {
+      labels.push(code.label())
+      code.move(r0, Int(kind))
+    }))
+  }
+
+  Written { builder, subroutines, labels }
+}
+
+test "whichever builder a subroutine or a label came from, it's never taken for another" (
+  ours: List<Kind>,
+  theirs: List<Kind>,
+) {
+  here = write_all(ours.first_items(3))
+  there = write_all(theirs.first_items(4))
+  var core = small_core(here.builder)
+  for at, subroutine in there.subroutines {
+    is_ours_too = ours.first_items(3).get(at) == theirs[at]
+    if is_ours_too {
+      report = core.run(subroutine)
+      expect report.result == Int(theirs[at]) and report.counts(subroutine) == Counts {}
+    } else {
+      expect panics(() => {
+        var own_core = copy core
+        _ = own_core.run(subroutine) catch _ { return }
+      })
+
+      if here.subroutines.first() is some(own) {
+        report = core.run(own)
+        expect panics(() => { _ = report.counts(subroutine) })
+      }
+    }
+
+    var calling = copy here.builder
+    caller: Subroutine? = plain(
+      edit calling,
+      "caller",
+      (edit code) => code.call(subroutine),
+    ) catch _ {
+      none
+    }
+
+    expect (caller is not none) == is_ours_too
+    if caller is some(built) {
+      var calling_core = small_core(calling)
+      expect calling_core.run(built).result == Int(theirs[at])
+    }
+
+    // This builder has yet to define our subroutines.
+    var blank = Builder.new()
+    declared = ours.first_items(3).map(kind => blank.declare(kind.name))
+    expect defines(blank, subroutine, (edit code) => code.leave()) == is_ours_too
+    for position, own in declared {
+      expect defines(blank, own, (edit code) => {
+        code.place(code.label())
+        code.jump(there.labels[at])
+      }) == (is_ours_too and position == at)
+    }
+  }
+}
+
+// Whether a copy of the builder accepts a definition.
+fn defines(take builder: Builder, subroutine: Subroutine, write: fn(edit Code)) -> Bool {
+  builder.define(subroutine, write) catch _ { return false }
+  true
 }
