@@ -104,8 +104,8 @@ spec fn Machine.is_like(self, ending: Ending) -> Bool {
 
 // Whether a fault names the instruction at this address.
 spec fn Machine.is_fault_at(self, fault: Fault, at: Int) -> Bool {
-  any routine in @program.routines {
-    routine.name == fault.subroutine and routine.entry + fault.instruction == at
+  any number, routine in @program.routines {
+    @program.names.get(number) == fault.subroutine and routine.entry + fault.instruction == at
   }
 }
 
@@ -142,6 +142,7 @@ pub fn Machine.run(
   spec ending = (old self).plain_run(subroutine, arguments, max_cycles)
   spec cycles = max_cycles - ending.cycles_left
   require arguments.size <= shared_count
+  require subroutine.is_among(@program.names), "the subroutine has to be from this core's program"
 
   // A run uses a device just when the plain processor would. If it doesn't, it ends the same way.
   claim (@device_uses > 0) == (ending.stop == :at_device)
@@ -168,12 +169,12 @@ pub fn Machine.run(
   (progress, fault) = @execute(edit devices, subroutine.number, max_cycles)
   plain_cycles = max_cycles - progress.cycles_left
   by_subroutine = replace(edit @counts, [])
-  report = Report { result: @state.words[0], plain_cycles, by_subroutine }
+  report = Report { result: @state.words[0], plain_cycles, by_subroutine, names: @program.names }
   reason = fault else return report
 
   frame = @frames.last() else panic("only a running call can fault")
-  routine = @program.routines[frame.routine]
-  fail Fault { reason, subroutine: routine.name, instruction: progress.at - routine.entry, report }
+  instruction = progress.at - @program.routines[frame.routine].entry
+  fail Fault { reason, subroutine: @program.names[frame.routine], instruction, report }
 }
 
 fn Machine.execute(

@@ -4,10 +4,14 @@ import ../registers { Operand, Register, Source }
 import ./instruction { Instruction, Opcode, slot_of, zero_slot }
 
 // Names a subroutine. Use it only with the Builder that declared it, and that builder's Program.
-pub type Subroutine { internal number: u32 }
+// Any other refuses it, unless that has a subroutine of the same name in the same place.
+pub type Subroutine { internal readonly number: u32, name: Text }
+
+// Whether it's one of the subroutines that were declared with these names, in this order.
+internal fn Subroutine.is_among(self, names: [Text]) -> Bool { names.get(@number) == @name }
 
 // Names a place in one subroutine's code.
-pub type Label { owner: u32, number: u32 }
+pub type Label { owner: Subroutine, number: u32 }
 
 // How a branch compares two words. They're unsigned unless the name says otherwise.
 pub type Condition =
@@ -27,6 +31,7 @@ pub type BuildError =
   | label_never_placed(Text)
   | label_placed_twice(Text)
   | foreign_label(Text)
+  | foreign_subroutine(Text)
   | constant_too_wide(Text, Int)
 
 BuildError is Shown {
@@ -37,28 +42,36 @@ BuildError is Shown {
       :label_never_placed(name) => "{name} branches to a label that it never places"
       :label_placed_twice(name) => "{name} places a label twice"
       :foreign_label(name) => "{name} uses another subroutine's label"
+      :foreign_subroutine(name) => "{name} was declared by another builder"
       :constant_too_wide(name, constant) => "{name} uses {constant}, which doesn't fit in 32 bits"
     }
   }
 }
 
 // Code is kept apart from memory and can't change, so it's never one of a call's inputs.
-pub type Program { internal readonly code: List<Instruction>, internal routines: List<Routine> }
+pub type Program {
+  internal readonly code: List<Instruction>,
+  internal readonly routines: List<Routine>,
+  internal readonly names: Frozen<List<Text>>,  // Of the routines. Every Report shares them.
+}
   claim every instruction in @code { instruction.is_decoded() }
+  claim @names.size == @routines.size
 
-internal data Routine { name: Text, is_marked: Bool, entry: u32 }
+internal data Routine { is_marked: Bool, entry: u32 }
 
-pub type Builder { code: List<Instruction>, declarations: List<Declaration> }
+pub type Builder { code: List<Instruction>, declarations: List<Declaration>, names: List<Text> }
+  claim @names.size == @declarations.size
 
-type Declaration { name: Text, is_marked: Bool, entry: u32? }
+type Declaration { is_marked: Bool, entry: u32? }
 
-pub fn Builder.new() -> Builder { Builder { code: [], declarations: [] } }
+pub fn Builder.new() -> Builder { Builder { code: [], declarations: [], names: [] } }
 
 // Declares a subroutine, so that code can call it before it's defined. Only calls of a marked
 // subroutine are recorded and reused.
 pub fn Builder.declare(edit self, name: Str, marked: Bool = false) -> Subroutine {
-  @declarations.push(Declaration { name, is_marked: marked, entry: none })
-  Subroutine { number: u32(@declarations.size - 1) }
+  @declarations.push(Declaration { is_marked: marked, entry: none })
+  @names.push(name)
+  Subroutine { number: u32(@declarations.size - 1), name }
 }
 
 // Gives a subroutine the code that `write` adds, followed by a return. If it fails, the builder is
@@ -74,15 +87,22 @@ pub fn Builder.define<E>(edit self, subroutine: Subroutine, write: fn(edit Code)
 
   claim if fails { self == old self }
 
-  edit declaration = @declarations[subroutine.number]
-  if declaration.entry is not none { fail BuildError.defined_twice(declaration.name) }
+  @check_own(subroutine)
+  if @declarations[subroutine.number].entry is not none {
+    fail BuildError.defined_twice(subroutine.name)
+  }
 
-  var code = Code { owner: subroutine.number }
+  var code = Code { owner: subroutine }
   write(edit code)
   code.leave()
-  code.link_at(@code.size) catch mistake { fail blame(mistake, declaration.name) }
-  declaration.entry = u32(@code.size)
+  code.link_at(@code.size) catch mistake { fail blame(mistake, subroutine.name) }
+  for callee in code.callees { @check_own(callee) }
+  @declarations[subroutine.number].entry = u32(@code.size)
   @code.extend(code.instructions)
+}
+
+fn Builder.check_own(self, subroutine: Subroutine) fails BuildError {
+  if not subroutine.is_among(@names) { fail :foreign_subroutine(subroutine.name) }
 }
 
 // Whether a subroutine's code, at this address, can neither branch nor run on into another's.
@@ -94,12 +114,13 @@ spec fn is_self_contained(code: [Instruction], entry: Int) -> Bool {
 
 pub fn Builder.finish(self) -> Program fails BuildError {
   var routines = List<Routine>()
-  for declaration in @declarations {
-    entry = declaration.entry else fail :never_defined(declaration.name)
-    routines.push(Routine { name: declaration.name, is_marked: declaration.is_marked, entry })
+  for number, declaration in @declarations {
+    entry = declaration.entry else fail :never_defined(@names[number])
+    routines.push(Routine { is_marked: declaration.is_marked, entry })
   }
 
-  Program { code: @code.map(instruction => instruction.decoded()), routines }
+  code = @code.map(instruction => instruction.decoded())
+  Program { code, routines, names: Frozen.of(@names) }
 }
 
 // The body of one subroutine. Each method adds one instruction, apart from `label` and `place`.
@@ -107,9 +128,10 @@ pub fn Builder.finish(self) -> Program fails BuildError {
 //
 // It may be copied into another subroutine, so only `define` knows its name and its address.
 pub type Code {
-  owner: u32,
+  owner: Subroutine,
   instructions: List<Instruction> = [],  // A branch has a label's number as its target, for now.
   label_positions: List<Size?> = [],
+  callees: List<Subroutine> = [],
   mistake: Mistake? = none,
 }
   claim every position in @label_positions {
@@ -229,6 +251,7 @@ pub fn Code.jump(edit self, to: Label) {
 
 pub fn Code.call(edit self, subroutine: Subroutine) {
   @instructions.push(Instruction { opcode: :call, target: subroutine.number })
+  @callees.push(subroutine)
 }
 
 // Returns from the subroutine early.

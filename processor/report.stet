@@ -6,6 +6,7 @@ pub data Report {
   result: u32,                  // What's in r0.
   plain_cycles: Int,            // What the run takes on a core that remembers nothing.
   by_subroutine: List<Counts>,  // In the order they were declared.
+  names: Frozen<List<Text>>,    // Of the subroutines, in the same order.
 }
 
 // What became of a run's marked calls. Each one that returns is counted in exactly one of the four
@@ -28,7 +29,11 @@ pub fn Report.net_cycles_saved(self) -> Int { @total().net_cycles_saved() }
 // What the run took on this core.
 pub fn Report.cycles(self) -> Int { @plain_cycles - @net_cycles_saved() }
 
-pub fn Report.counts(self, subroutine: Subroutine) -> Counts { @by_subroutine[subroutine.number] }
+pub fn Report.counts(self, subroutine: Subroutine) -> Counts {
+  require subroutine.is_among(@names), "the subroutine has to be from the program that was run"
+
+  @by_subroutine[subroutine.number]
+}
 
 pub fn Report.total(self) -> Counts {
   var total = Counts {}

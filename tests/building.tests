@@ -58,7 +58,8 @@ test "a call of another builder's subroutine is refused" {
   var first = Builder.new(), second = Builder.new()
   double = plain(edit first, "double", (edit code) => code.add(r0, r0, r0))
   _ = plain(edit second, "square", (edit code) => code.multiply(r0, r0, r0))
-  expect plain(edit second, "caller", (edit code) => code.call(double)) fails _
+  caller = second.declare("caller")
+  expect second.define(caller, (edit code) => code.call(double)) fails :foreign_subroutine("double")
 }
 
 test "a label from another builder is refused" {
