@@ -23,6 +23,7 @@ internal spec fn ahead(plain: PlainCore, point: Point) -> Ending {
 // How a caller will end, given how its callee does.
 internal spec fn resumed(
   plain: PlainCore,
+  routine: Int,
   callee: Ending,
   return_to: Int,
   locals: [u32],
@@ -30,7 +31,7 @@ internal spec fn resumed(
 ) -> Ending {
   require locals.size == local_count
 
-  if callee.stop != :returned { return callee }
+  if callee.stop != :returned { return callee.inside(routine) }
   ahead(plain, callee.back_to(return_to, locals, depth)).after(callee.trace, callee.deepest)
 }
 
@@ -39,7 +40,7 @@ internal spec fn popped(plain: PlainCore, frames: [Frame], callee: Ending) -> En
   require frames.size > 0
 
   frame = frames[frames.size - 1]
-  resumed(plain, callee, frame.return_to, frame.caller_locals, frames.size - 1)
+  resumed(plain, frame.routine, callee, frame.return_to, frame.caller_locals, frames.size - 1)
 }
 
 // How the whole run will end, given how the running call does. It leaves out the trace and depth.
@@ -128,7 +129,9 @@ internal proof fn outcome_ignores_past(
 
 internal proof fn stop_ends_the_run(plain: PlainCore, frames: [Frame], ending: Ending) {
   require ending.stop != :returned or frames.is_empty()
-  claim outcome(plain, frames, ending) == Ending { ..ending, trace: [], deepest: 0 }
 
-  if frames.size > 0 { stop_ends_the_run(plain, frames[..frames.size - 1], ending) }
+  spec seen = if frames.last() is some(frame) { ending.inside(frame.routine) } else { ending }
+  claim outcome(plain, frames, ending) == Ending { ..seen, trace: [], deepest: 0 }
+
+  if frames.size > 0 { stop_ends_the_run(plain, frames[..frames.size - 1], seen) }
 }

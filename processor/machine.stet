@@ -75,6 +75,7 @@ spec fn Machine.plain_call(self, routine: u32, cycles_left: Int) -> Ending {
 spec fn Machine.after_calling(self, routine: u32, after: Progress) -> Ending {
   resumed(
     @plain(),
+    routine,
     @plain_call(routine, after.cycles_left),
     after.at,
     locals_of(@state.words),
@@ -96,17 +97,15 @@ spec fn Machine.plain_run(
   @plain().run(@plain().entered(subroutine.number, words, max_cycles, 1))
 }
 
-// Whether the shared registers and memory are as the plain processor left them.
+// Whether the shared registers and memory that the host sees are as the plain processor left them.
 spec fn Machine.is_like(self, ending: Ending) -> Bool {
-  @state.words[..shared_count] == ending.words[..shared_count]
-    and @state.words[memory_start..] == ending.words[memory_start..]
+  @registers() == ending.words[..shared_count] and @memory() == ending.words[memory_start..]
 }
 
-// Whether a fault names the instruction at this address.
-spec fn Machine.is_fault_at(self, fault: Fault, at: Int) -> Bool {
-  any number, routine in @program.routines {
-    @program.names.get(number) == fault.subroutine and routine.entry + fault.instruction == at
-  }
+// Whether a fault names this subroutine, and the instruction at this address.
+spec fn Machine.is_fault_at(self, fault: Fault, routine: Int, at: Int) -> Bool {
+  @program.names.get(routine) == fault.subroutine
+    and @plain().entry_of(routine) + fault.instruction == at
 }
 
 spec fn Machine.is_watching(self, ending: Ending) -> Bool {
@@ -154,7 +153,8 @@ pub fn Machine.run(
   claim if ending.stop is :fault(expected) {
     fails Fault(found)
       and found.reason == expected
-      and @is_fault_at(found, ending.at)
+      and @is_fault_at(found, ending.callee else subroutine.number, ending.at)
+      and found.report.result == ending.words[0]
       and found.report.plain_cycles == cycles
   }
 
@@ -190,7 +190,10 @@ fn Machine.execute(
     @is_like(ending)
       and result.0.cycles_left == ending.cycles_left
       and if result.1 is some(reason) {
-        ending.stop == :fault(reason) and result.0.at == ending.at
+        ending.stop == :fault(reason)
+          and result.0.at == ending.at
+          and @frames.last() is some(frame)
+          and frame.routine == (ending.callee else routine)
       } else {
         ending.stop == :returned
       }

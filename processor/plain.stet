@@ -24,6 +24,7 @@ internal spec data Ending {
   cycles_left: Int,
   trace: List<Event>,  // With the accesses of its nested calls.
   deepest: Int,
+  callee: Int? = none,  // The subroutine of the innermost nested call that it stopped in, if any.
 } where words.size >= memory_start
 
 // Runs a call from some point until it returns or has to stop.
@@ -43,7 +44,7 @@ internal spec fn PlainCore.run(self, point: Point) -> Ending {
     :call => {
       if point.depth >= @max_depth { return point.stopped(:fault(:too_deep)) }
       inner = @run(@entered(instruction.target, point.words, cycles_left, point.depth + 1))
-      if inner.stop != :returned { return inner }
+      if inner.stop != :returned { return inner.inside(instruction.target) }
       back = inner.back_to(point.at + 1, locals_of(point.words), point.depth)
       @run(back).after(inner.trace, inner.deepest)
     }
@@ -80,6 +81,11 @@ internal spec fn Ending.back_to(self, at: Int, locals: [u32], depth: Int) -> Poi
 
 internal spec fn Point.stopped(self, stop: Stop) -> Ending {
   Ending { stop, words: @words, at: @at, cycles_left: @cycles_left, trace: [], deepest: @depth }
+}
+
+// The ending of a call of this subroutine that had to stop, seen from its caller.
+internal spec fn Ending.inside(self, routine: Int) -> Ending {
+  Ending { ..self, callee: @callee else routine }
 }
 
 // The same ending, seen from an earlier point.
