@@ -182,6 +182,9 @@ internal spec fn computed(opcode: Opcode, left: u32, right: u32) -> u32 {
 internal spec fn is_taken(opcode: Opcode, left: u32, right: u32) -> Bool {
   opaque
 
+  // The Builder links just these to their labels.
+  claim if result { opcode.is_branch }
+
   match opcode {
     :branch_equal => left == right
     :branch_not_equal => left != right
