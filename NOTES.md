@@ -8,6 +8,20 @@
   complete match is skipped, so it is, and the net saving can be negative.
 - **Is a subroutine banned once one of its calls touches a device or overflows?** The spec speaks
   of calls, so no: only that call and the calls around it are left unrecorded.
+- **Should a run with no `max_cycles` be able to run out of cycles?** It can, because the skipped
+  cycles are counted exactly, in an Int. The README's fib(86) faults after about 2,000 real cycles,
+  and no option lets it finish. The alternative is to let it finish, and report cycles as a number
+  of any size, or as "at least". `max_cycles` could also limit just the cycles that are really
+  spent, but then a run would no longer stop where it would with nothing skipped.
+- **Which calls should a full tree keep?** The spec only asks for a bound. The rule below drops the
+  newest calls if they have yet to be reused, which a recursion is often about to do. So a larger
+  tree can do far worse: fib(60) makes 233 calls with a `tree_size` of 9, 73 million with 12, and
+  345 with 15. At the default size, the worst that was seen is five times the calls that an unbounded
+  tree needs. The alternative is to keep the most recently used calls, stored or reused.
+- **Should two builders that declare the same name in the same place share that `Subroutine`?** They
+  do, so a program can be built twice, with and without marks, and run by one set of them. But if
+  the two give it different code, mixing them up isn't noticed. The alternative is a random id for
+  each builder, for which every user would have to grant the package a port.
 
 ## Rules that must always hold
 1. A call is skipped only when every value it would read matches the recording, including the
@@ -19,6 +33,8 @@
 5. The tree of past calls never outgrows its bound.
 6. A call that repeats one still in the tree is skipped, and the counts and cycles that I'm given
    are what really happened.
+7. A program does what was written. No branch leaves its subroutine, and a `Subroutine` never stands
+   for one of another name.
 
 ## Other rules
 - A full tree is emptied, except for the calls that were reused since it was last full. Those may

@@ -78,7 +78,8 @@ negative saving shows a mark that isn't worth having.
 `run` fails with a `Fault` on a bad address, a division by zero, a missing device, or on passing
 `max_depth` or `max_cycles`. It stops just where it would with nothing skipped, so skipped cycles
 count toward `max_cycles`. That's an argument of `run`, and by default it's the largest Int, so set
-it for a program that might never end.
+it for a program that might never end. Reuse can reach even that limit in an instant: the example
+above works up to fib(85), and fib(86) fails with `:out_of_cycles`.
 
 | Field of `Options`, for `Core.new` | Default | Limits |
 |-|-:|-|
@@ -99,29 +100,33 @@ They hold for every built program, all options, and any changes that you make be
   locations. A call that does any of those is never stored either (the claims on `Machine`).
 
 **Proved, of a whole run** (`Machine.run`):
-- It reaches a device just when the plain processor would.
+- It reaches an `input` or an `output` just when the plain processor would.
 - If it reaches none, it ends with the plain processor's shared registers, memory, result and
-  `plain_cycles`. If that would fault, so does the run, for the same reason and at the same
-  instruction.
+  `plain_cycles`. If that would fault, so does the run, for the same reason, and it names the same
+  subroutine and instruction.
 
 **Proved, of the bounds:** the tree never holds more than `tree_size` entries, and a finished
 recording never has more than `recording_size` inputs, or more than that many outputs.
 
+**Proved, of `Builder.define`:** a subroutine's code can't branch or run on into another's, earlier
+code is left alone, and a failure changes nothing.
+
 **Where the proofs stop:**
 - They don't say that any call *is* skipped. A core that never reused one would pass them.
-- They start from the built instructions, so they don't cover the `Builder`. The plain processor
-  takes its cycle prices from the same table as the core.
+- They don't say that the `Builder` accepts a program, or builds the instructions that you asked
+  for. The plain processor starts from the built instructions, and takes its cycle prices from the
+  same table as the core.
 - The plain processor isn't followed past a device. After one, each skip is still proved, but the
   run as a whole isn't.
 - They say nothing about a run that panics, and don't rule one out.
 
 **Only tested:** that a call which repeats one in the tree is skipped; that inputs are kept in the
-order they were read; which calls a full tree keeps; the counts, overhead and net saving; the
-`Builder` and the prices; device traffic and the whole of a run that has some; and that `Core` passes
-its arguments on. Random programs over all 24 registers are run beside a second plain model
-(tests/model.tests), with small limits so that they overflow and evict. Every run's state, fault,
-traffic, counts and cycles are compared, whatever the tree's size. Example tests cover each rule,
-each register, eviction and the default limits.
+order they were read; which calls a full tree keeps; the counts, overhead and net saving; the rest
+of the `Builder`, and the prices; device traffic and the whole of a run that has some; and that
+`Core` passes its arguments on. Random programs over all 24 registers are run beside a second plain
+model (tests/model.tests), with small limits so that they overflow and evict. Every run's state,
+fault, traffic, counts and cycles are compared, whatever the tree's size. Example tests cover each
+rule, each register, eviction and the default limits.
 
 **Checked at run time:** indexes and sums that aren't proved safe. Storing a call panics if it
 repeats one in the tree, or if it read a different location from an earlier call after the same
