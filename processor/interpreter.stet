@@ -91,7 +91,6 @@ inline fn run_loop(
   trace = proof_only([])
   edit words = state.words[..]
   loop {
-    invariant words.size == old state.words.size and words[zero_slot] == old state.words[zero_slot]
     invariant plain.run((old progress).point(old state.words, depth))
       == plain.run(progress.point(words, depth)).after(trace, depth)
     invariant has_noted((old recorder).watch(), recorder.watch(), trace, 0)
