@@ -16,12 +16,13 @@
 - **Which calls should a full tree keep?** The spec only asks for a bound. The rule below drops the
   newest calls if they have yet to be reused, which a recursion is often about to do. So a larger
   tree can do far worse: fib(60) makes 233 calls with a `tree_size` of 9, 73 million with 12, and
-  345 with 15. At the default size, the worst that was seen is five times the calls that an unbounded
-  tree needs. The alternative is to keep the most recently used calls, stored or reused.
+  345 with 15. At the default size, the worst that was seen is five times the calls that a tree with
+  room for them all needs. The alternative is to keep the calls most recently stored or reused.
 - **Should two builders that declare the same name in the same place share that `Subroutine`?** They
   do, so a program can be built twice, with and without marks, and run by one set of them. But if
-  the two give it different code, mixing them up isn't noticed. The alternative is a random id for
-  each builder, for which every user would have to grant the package a port.
+  the two give it different code, mixing them up isn't noticed. Nor is a `Label` that was kept from
+  another definition of that same subroutine, such as one that failed. The alternative is a random
+  id for each builder and definition, for which every user would have to grant the package a port.
 
 ## Rules that must always hold
 1. A call is skipped only when every value it would read matches the recording, including the

@@ -132,9 +132,9 @@ rule, each register, eviction and the default limits.
 repeats one in the tree, or if it read a different location from an earlier call after the same
 values. Either would be a bug in the core. Passing `run` more than 16 arguments panics.
 
-A `Subroutine` or a `Label` from another `Builder` is refused: `define` fails, and `run` and `counts`
-panic. A subroutine is known by its name and its place in the order of declaring, so two builders
-that agree on both accept each other's.
+A `Subroutine` or a `Label` from another `Builder` is refused: `define` fails, and `run` and
+`counts` panic. A subroutine is known by its name and its place in the order of declaring, so two
+builders that agree on both accept each other's.
 
 ## Speed
 bench/main.stet times long runs. On one core of a modest server, an instruction takes about 2 ns, or
