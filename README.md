@@ -134,7 +134,8 @@ values. Either would be a bug in the core. Passing `run` more than 16 arguments 
 
 A `Subroutine` or a `Label` from another `Builder` is refused: `define` fails, and `run` and
 `counts` panic. A subroutine is known by its name and its place in the order of declaring, so two
-builders that agree on both accept each other's.
+builders that agree on both accept each other's. A `Label` that was kept from another definition of
+the same subroutine isn't noticed.
 
 ## Speed
 bench/main.stet times long runs. On one core of a modest server, an instruction takes about 2 ns, or
