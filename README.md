@@ -88,6 +88,10 @@ above works up to fib(85), and fib(86) fails with `:out_of_cycles`.
 | `recording_size` | 256 | Different shared registers and words that a recorded call touches |
 | `tree_size` | 65,536 | Entries: one for each call, each output, and each input after those that it shares with an earlier call |
 
+A full tree keeps the calls that were most recently stored or reused, in up to half of its size. A
+tree whose half can't hold what a recursion is about to repeat will do badly, as fib will with fewer
+than 12 entries.
+
 ## What's proved, and what's tested
 The proofs compare the core with a *plain processor*, which never skips a call (processor/plain.stet).
 They hold for every built program, all options, and any changes that you make between runs.

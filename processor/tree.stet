@@ -19,6 +19,7 @@ internal type Tree {
   answers: List<Answer> = [],
   cells: List<Access> = [],           // Each answer's own inputs, and then its outputs.
   forks: Map<u64, AnswerId> = Map(),  // See fork_key.
+  uses: Int = 0,                      // How many times a call has been stored or reused.
 
   // The call that each answer stands for, as it was given to `store`.
   internal readonly stored: ProofOnly<List<Stored>> = proof_only([]),
@@ -51,7 +52,7 @@ internal data Answer {
   end: u32,
   nesting: Int,
   cycles: Int,
-  was_reused: Bool = false,  // Since the tree was last full.
+  last_use: Int,  // The tree's count of uses when this one was last stored or reused.
 }
 
 fn Answer.input_count(self) -> Int { Int(@shared_inputs) + (@outputs_start - @start) }
@@ -116,7 +117,8 @@ internal fn Tree.answer(self, id: AnswerId) -> read Answer {
 internal fn Tree.note_reuse(edit self, id: AnswerId) {
   claim @stored == old @stored
 
-  @answers[id].was_reused = true
+  @uses += 1
+  @answers[id].last_use = @uses
 }
 
 internal fn Tree.outputs(self, id: AnswerId) -> [Access] {
@@ -247,26 +249,26 @@ internal fn Tree.store(edit self, routine: u32, call: PastCall) -> Bool {
 
   if 1 + call.inputs.size + call.outputs.size > @capacity { return false }
 
-  // This goes round at most twice, since a second clearing keeps nothing.
-  while not @insert(routine, call) { @make_room() }
+  @uses += 1
+  var room = @capacity / 2
+  while not @insert(routine, call, @uses) {
+    @keep_most_recent(room)
+    room = 0  // If that wasn't enough, they all go.
+  }
+
   true
 }
 
-// Empties the tree, except for calls that have been reused since it was last full. Those may fill
-// half of it, the costliest first. Otherwise a stream of calls that never repeat would keep wiping
-// out the ones that do.
-fn Tree.make_room(edit self) {
+// Empties the tree, except for the most recently used calls that fit in this many entries. Those
+// are the ones that a recursion is about to repeat.
+fn Tree.keep_most_recent(edit self, entries: Int) {
   claim every survivor in @stored { (old @stored).has(survivor) }
 
-  var reused = List<AnswerId>()
-  for id, answer in @answers {
-    if answer.was_reused { reused.push(u32(id)) }
-  }
-
-  reused.sort_by_int(id => -@answers[id].cycles)
-  var kept = List<Stored>(), room = @capacity / 2
-  for id in reused {
-    invariant every survivor in kept { @stored.has(survivor) }
+  var newest_first = List.filled_by(@answers.size, id => u32(id))
+  newest_first.sort_by_int(id => -@answers[id].last_use)
+  var kept = List<(Stored, Int)>(), room = entries
+  for id in newest_first {
+    invariant every survivor in kept { @stored.has(survivor.0) }
 
     answer = @answers[id]
     size = 1 + answer.input_count() + @outputs(id).size
@@ -274,7 +276,7 @@ fn Tree.make_room(edit self) {
     room -= size
     var call = PastCall { outputs: @outputs(id), cycles: answer.cycles, nesting: answer.nesting }
     @gather_inputs(id, edit call.inputs)
-    kept.push(Stored { routine: answer.routine, call })
+    kept.push((Stored { routine: answer.routine, call }, answer.last_use))
   }
 
   @roots.fill(none)
@@ -282,13 +284,13 @@ fn Tree.make_room(edit self) {
   @cells.clear()
   @forks.clear()
   @stored = proof_only([])
-  for Stored { routine, call } in kept {
-    if not @insert(routine, call) { panic("the calls that are kept fit in half of the tree") }
+  for (Stored { routine, call }, last_use) in kept {
+    if not @insert(routine, call, last_use) { panic("the calls that are kept fit in the tree") }
   }
 }
 
 // Returns false if there's no room.
-fn Tree.insert(edit self, routine: u32, call: PastCall) -> Bool {
+fn Tree.insert(edit self, routine: u32, call: PastCall, last_use: Int) -> Bool {
   claim @stored == if result { old @stored + [Stored { routine, call }] } else { old @stored }
 
   search = @follow(routine, (position, _) => call.inputs[position])
@@ -320,6 +322,7 @@ fn Tree.insert(edit self, routine: u32, call: PastCall) -> Bool {
     end: u32(@cells.size),
     nesting: call.nesting,
     cycles: call.cycles,
+    last_use,
   })
 
   @stored = proof_only(@stored + [Stored { routine, call }])

@@ -105,14 +105,21 @@ test "a call that's reused outlives the one that it shared its inputs with" {
   expect not tree.knows([0, 0, 0, 1])
 }
 
-test "when too many calls were reused, the costliest are kept" {
+test "the most recently used calls are kept, whatever they cost" {
   var tree = Tree.new(1, 8)
-  for value, cycles in [5, 90, 7, 80, 1] {
-    _ = tree.store(0, small_call(u32(value), cycles))
-    tree.reuse([u32(value)])
-  }
+  for value, cycles in [5, 90, 7, 80] { _ = tree.store(0, small_call(u32(value), cycles)) }
+  for value in [u32(1), 2, 0] { tree.reuse([value]) }
+  _ = tree.store(0, small_call(4))
+  expect [u32(0), 1, 2, 3, 4].filter(value => tree.knows([value])) == [0, 2, 4]
+}
 
-  expect [u32(0), 1, 2, 3, 4].filter(value => tree.knows([value])) == [1, 3, 4]
+test "a call that doesn't fit in half of the tree is passed over, and an older one is kept" {
+  var tree = Tree.new(2, 10)
+  for value in 0..2 { _ = tree.store(1, small_call(u32(value))) }
+  tree.remember([0, 0, 0, 0])
+  _ = tree.store(1, small_call(2))
+  expect not tree.knows([0, 0, 0, 0])
+  expect [u32(0), 1, 2].all(value => tree.search(1, state_of([value])).is_match)
 }
 
 test "a call that needs the whole tree gets it" {

@@ -125,7 +125,7 @@ test "random programs often reach each thing that can become of a call" {
   expect totals.count(total => total.overflowed > 0) > 500
 }
 
-test "a crowded tree often has to choose among the calls that were reused" {
+test "a crowded tree often has to choose among its calls" {
   var rng = random.new(1), reached = Reached {}
   for _ in 0..200 {
     compare(edit rng, crowded_options(edit rng), 150, edit reached)
@@ -135,4 +135,6 @@ test "a crowded tree often has to choose among the calls that were reused" {
   expect evictions.count(eviction => eviction.kept == 0) > 500
   expect evictions.count(eviction => eviction.kept > 1) > 200
   expect evictions.count(eviction => eviction.kept > 0 and eviction.dropped > 0) > 200
+  expect evictions.count(eviction => eviction.has_passed_over) > 200
+  expect evictions.count(eviction => eviction.was_too_little) > 50
 }

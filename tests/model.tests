@@ -12,8 +12,13 @@ const word_count = 1 << 32
 pub type Place = register(Int) | memory(Int)
 pub data Stopped { reason: FaultReason, routine: Int, at: Int }
 
-// What became of the reused calls, one time that the tree was full.
-pub data Eviction { kept: Int, dropped: Int }
+// What became of the past calls, one time that the tree was full.
+pub data Eviction {
+  kept: Int,
+  dropped: Int,
+  has_passed_over: Bool,  // Whether it kept a call that was older than one that didn't fit.
+  was_too_little: Bool,   // Whether the ones that it kept then had to go too.
+}
 
 // One call, as the model saw it.
 pub data Call {
@@ -22,7 +27,6 @@ pub data Call {
   writes: List<Place> = [],
   has_touched_device: Bool = false,
   cycles: Int = 0,
-  was_reused: Bool = false,
 }
 
 fn Call.has_touched(self, place: Place) -> Bool {
@@ -56,7 +60,7 @@ pub data Model {
   cycles: Int = 0,
   locals: List<[u32; 8]> = [],  // For each call that's under way.
   under_way: List<Call> = [],
-  past: List<Call> = [],
+  past: List<Call> = [],  // The most recently used is first.
   entries_used: Int = 0,
   counts: List<Counts> = [],
   evictions: List<Eviction> = [],
@@ -98,7 +102,8 @@ fn Model.call(edit self, program: [Routine], routine: Int) fails Stopped {
     @entries_used = before.entries_used
     @evictions = before.evictions
 
-    @past[position].was_reused = true
+    used = @past.remove(position)
+    @past.insert(0, used)
     @counts[routine].reused += 1
     @counts[routine].skipped_cycles += call.cycles
     @counts[routine].overhead_cycles += call.writes.size
@@ -108,8 +113,9 @@ fn Model.call(edit self, program: [Routine], routine: Int) fails Stopped {
     @counts[routine].overflowed += 1
   } else {
     @counts[routine].recorded += 1
-    while @entries_used + @entries_needed(call) > @tree_size { @evict() }
-    @add_past(call)
+    if not @has_room_for(call) { @evict_for(call) }
+    @entries_used += @entries_needed(call)
+    @past.insert(0, call)
   }
 }
 
@@ -117,22 +123,32 @@ fn Model.entries_needed(self, call: Call) -> Int {
   call.entry_count() - (@past.map(past => call.shared_reads(past)).max() else 0)
 }
 
-fn Model.add_past(edit self, call: Call) {
-  @entries_used += @entries_needed(call)
-  @past.push(Call { ..call, was_reused: false })
+fn Model.has_room_for(self, call: Call) -> Bool {
+  @entries_used + @entries_needed(call) <= @tree_size
 }
 
-fn Model.evict(edit self) {
-  reused = @past.filter(call => call.was_reused).sorted_by(call => -call.cycles)
-  @past = []
+fn Model.evict_for(edit self, new_call: Call) {
+  before = replace(edit @past, [])
   @entries_used = 0
-  for call in reused {
+  for call in before {
     if @past.sum(kept => kept.entry_count()) + call.entry_count() <= @tree_size / 2 {
-      @add_past(call)
+      @entries_used += @entries_needed(call)
+      @past.push(call)
     }
   }
 
-  @evictions.push(Eviction { kept: @past.size, dropped: reused.size - @past.size })
+  was_too_little = not @has_room_for(new_call)
+  @evictions.push(Eviction {
+    kept: @past.size,
+    dropped: before.size - @past.size,
+    has_passed_over: @past != before[..@past.size],
+    was_too_little,
+  })
+
+  if was_too_little {
+    @past = []
+    @entries_used = 0
+  }
 }
 
 fn Model.run_steps(edit self, program: [Routine], routine: Int) fails Stopped {

@@ -115,8 +115,11 @@ test "a call that outlives a full tree still knows how deep it goes" {
   top = plain(edit builder, "top", (edit code) => code.call(middle))
   filler = marked(edit builder, "filler", (edit code) => code.move(t0, r0))
   var core = Core.new(builder.finish(), Options { max_depth: 2, tree_size: 8 })
-  for _ in 0..2 { _ = core.run(middle) }
-  for value in 0..4 { _ = core.run(filler, [u32(value)]) }
+  for value in 0..4 {
+    _ = core.run(middle)
+    _ = core.run(filler, [u32(value)])
+  }
+
   expect core.run(filler, [0]).total().reused == 0 and core.run(middle).total().reused == 1
   expect core.run(top) fails Fault { reason: :too_deep, subroutine: "middle", .. }
 }

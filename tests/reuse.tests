@@ -1,6 +1,7 @@
 import ../recall { Builder, Core, Counts, Fault, Options }
-import ../registers { r0, r1, r2, t0, t1 }
+import ../registers { r0, r1, r2, t0 }
 import ./helpers { marked, plain, small_core }
+import ./recursions { fibonacci }
 
 test "a repeated call is skipped, and its writes are applied" {
   var builder = Builder.new()
@@ -84,20 +85,7 @@ test "an unmarked subroutine always runs, and costs nothing extra" {
 
 test "recursive Fibonacci runs each different call once" {
   var builder = Builder.new()
-  fib = builder.declare("fib", marked: true)
-  builder.define(fib, (edit code) => {
-    done = code.label()
-    code.branch(r0, :less, 2, done)
-    code.move(t0, r0)
-    code.subtract(r0, t0, 1)
-    code.call(fib)
-    code.move(t1, r0)
-    code.subtract(r0, t0, 2)
-    code.call(fib)
-    code.add(r0, r0, t1)
-    code.place(done)
-  })
-
+  fib = fibonacci(edit builder)
   var core = small_core(builder)
   report = core.run(fib, [47])
   expect report.result == 2_971_215_073
