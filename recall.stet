@@ -49,7 +49,7 @@ pub fn Core.run(
   edit self,
   subroutine: Subroutine,
   arguments: [u32] = [],
-  max_cycles: Cycles = Int.max_value(),
+  max_cycles: Cycles? = none,
 ) -> Report fails Fault {
   var attached = NoDevices {}
   @run_with(edit attached, subroutine, arguments, max_cycles)
@@ -61,7 +61,7 @@ pub fn Core.run_with(
   edit attached: any Devices,
   subroutine: Subroutine,
   arguments: [u32] = [],
-  max_cycles: Cycles = Int.max_value(),
+  max_cycles: Cycles? = none,
 ) -> Report fails Fault {
   require arguments.size <= 16
 

@@ -136,12 +136,16 @@ pub fn Machine.run(
   edit devices: any Devices,
   subroutine: Subroutine,
   arguments: [u32],
-  max_cycles: Cycles,
+  max_cycles: Cycles?,
 ) -> Report fails Fault {
-  spec ending = (old self).plain_run(subroutine, arguments, max_cycles)
-  spec cycles = max_cycles - ending.cycles_left
+  spec budget = max_cycles else Int.max_value()
+  spec ending = (old self).plain_run(subroutine, arguments, budget)
+  spec cycles = budget - ending.cycles_left
   require arguments.size <= shared_count
   require subroutine.is_among(@program.names), "the subroutine has to be from this core's program"
+
+  // Only a run that was given a limit can run out of cycles.
+  claim if fails Fault(found) { found.reason != :out_of_cycles or max_cycles is not none }
 
   // A run uses a device just when the plain processor would. If it doesn't, it ends the same way.
   claim (@device_uses > 0) == (ending.stop == :at_device)
@@ -166,8 +170,9 @@ pub fn Machine.run(
   @counts = List.filled(@program.routines.size, Counts {})
   @device_uses = 0
 
-  (progress, fault) = @execute(edit devices, subroutine.number, max_cycles)
-  plain_cycles = max_cycles - progress.cycles_left
+  limit = max_cycles else Int.max_value()
+  (progress, fault) = @execute(edit devices, subroutine.number, limit)
+  plain_cycles = limit - progress.cycles_left
   by_subroutine = replace(edit @counts, [])
   report = Report { result: @state.words[0], plain_cycles, by_subroutine, names: @program.names }
   reason = fault else return report

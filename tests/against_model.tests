@@ -1,24 +1,10 @@
 // Runs random programs on the core and on the model, and compares all that a host can see.
 
 import random
-import ../recall { Builder, Core, Counts, Options, Report, Subroutine }
-import ./helpers { Counter }
-import ./model { Eviction, Model, Stopped }
+import ../recall { Builder, Core, Counts, Options, Report }
+import ./helpers { Counter, run_numbered }
+import ./model { Eviction, Model }
 import ./programs { Palette, assemble, memory_size, pick, random_palette, random_program }
-
-fn run(
-  edit core: Core,
-  edit device: Counter,
-  subroutine: Subroutine,
-  max_cycles: Int,
-) -> (Report, Stopped?) {
-  report = core.run_with(edit device, subroutine, max_cycles: max_cycles) catch fault {
-    routine = fault.subroutine.to_int() else panic("routines are named by their numbers")
-    return (fault.report, Stopped { reason: fault.reason, routine, at: fault.instruction })
-  }
-
-  (report, none)
-}
 
 // Changes up to three registers or words, as a host might between runs.
 fn disturb(edit rng: random.Rng, palette: Palette, edit core: Core, edit model: Model) {
@@ -89,7 +75,7 @@ fn compare(edit rng: random.Rng, options: Options, runs: Int, edit reached: Reac
     disturb(edit rng, palette, edit core, edit model)
     routine = rng.below(program.size)
     max_cycles = if rng.chance(0.85) { 400 } else { rng.below(30) }
-    (report, stopped) = run(edit core, edit device, subroutines[routine], max_cycles)
+    (report, stopped) = run_numbered(edit core, edit device, subroutines[routine], max_cycles)
 
     expect stopped == model.run(program, routine, max_cycles)
     expect core.registers() == model.registers and core.memory() == model.memory

@@ -1,5 +1,6 @@
 import ../devices { Devices }
-import ../recall { Builder, Code, Core, Options, Subroutine }
+import ../recall { Builder, Code, Core, Options, Report, Subroutine }
+import ./model { Stopped }
 
 // Declares and defines a subroutine that doesn't call itself.
 pub fn plain(edit builder: Builder, name: Str, write: fn(edit Code)) -> Subroutine {
@@ -16,6 +17,21 @@ pub fn marked(edit builder: Builder, name: Str, write: fn(edit Code)) -> Subrout
 
 pub fn small_core(builder: Builder) -> Core {
   Core.new(builder.finish(), Options { memory_size: 64 })
+}
+
+// Runs a subroutine of a program that `programs.assemble` built.
+pub fn run_numbered(
+  edit core: Core,
+  edit device: Counter,
+  subroutine: Subroutine,
+  max_cycles: Int?,
+) -> (Report, Stopped?) {
+  report = core.run_with(edit device, subroutine, max_cycles: max_cycles) catch fault {
+    routine = fault.subroutine.to_int() else panic("routines are named by their numbers")
+    return (fault.report, Stopped { reason: fault.reason, routine, at: fault.instruction })
+  }
+
+  (report, none)
 }
 
 // Channel 0 reads as 1, 2, 3 and so on, and logs what's written to it. There are no others.

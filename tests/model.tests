@@ -166,7 +166,7 @@ fn Model.run_steps(edit self, program: [Routine], routine: Int) fails Stopped {
   _ = @locals.pop()
 }
 
-table price(step: Step) -> Int {
+pub table price(step: Step) -> Int {
   :compute(:multiply, _, _, _)  => 3
   :compute(:divide, _, _, _) or :compute(:remainder, _, _, _) => 20
   :input(_, _) or :output(_, _) => 10
