@@ -5,6 +5,7 @@ pub module
 
 import ./devices { Devices, NoDevices }
 import ./processor/machine { Machine }
+import ./processor/meter
 import ./processor/program
 import ./processor/report
 import ./processor/state
@@ -23,7 +24,7 @@ pub type Fault = report.Fault
 pub type FaultReason = report.FaultReason
 pub type Report = report.Report
 
-pub type Cycles = machine.Cycles
+pub type Cycles = meter.Cycles
 pub type Depth = machine.Depth
 pub type MemorySize = state.MemorySize
 pub type Options = machine.Options
@@ -45,6 +46,7 @@ pub fn Core.memory(self) -> edit [u32] { @inside.memory() }
 // memory are as the program left them, and the core can run again.
 //
 // Skipped cycles count toward `max_cycles`, so a run stops just where it would without reuse.
+// With none, it never runs out of cycles, but its report may be capped.
 pub fn Core.run(
   edit self,
   subroutine: Subroutine,

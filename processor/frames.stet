@@ -1,6 +1,7 @@
 // The calls that are under way, and what the claims know about the work that they have left.
 
 import ./instruction { local_count }
+import ./meter { Total }
 import ./past { is_entry }
 import ./plain { Ending, PlainCore, Point }
 import ./recorder { Watch, has_noted }
@@ -13,6 +14,7 @@ internal data Frame {
   earlier_device_uses: Int,
   caller_locals: Locals,
   start: ProofOnly<Point>,
+  began: ProofOnly<Total>,  // The meter's reading at its start.
 }
 
 // How the running call will end. At a depth of 0 there's none, and the run is over.
@@ -75,7 +77,7 @@ internal spec fn is_watching(
     and routine.is_marked
     and is_entry(plain, frame.start, frame.routine, ending.words.size)
     and frame.start.depth == watch.depth
-    and frame.start.cycles_left == watch.cycles_left
+    and frame.began.cycles == watch.began
     and is_watching(plain, callers, popped(plain, frames, whole), watch.outer)
 }
 

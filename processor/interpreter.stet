@@ -1,23 +1,25 @@
 // The hot loop, which runs the instructions between one call, return or device and the next.
 
 import ./instruction { Instruction, zero_slot }
+import ./meter { Total }
 import ./plain { PlainCore, Point, accesses, fault_of }
 import ./recorder { Recorder, has_noted }
 import ./report { FaultReason }
 import ./state { State, location_of, memory_start }
 import ./trace { Event }
 
-// Where a run has got to. Its cycles are counted as if nothing had been skipped.
+// Where a run has got to. See meter.stet for what comes out of its cycles.
 internal data Progress { at: Int, cycles_left: Int }
 
 // Why the loop stopped at an instruction. It hasn't been charged for, and its only effect so far is
 // that its registers are noted.
 internal type Pause = call | leave | input | output | fault(FaultReason)
 
-internal spec fn Progress.point(self, words: [u32], depth: Int) -> Point {
+// Where the plain processor would be, if it had this many cycles more.
+internal spec fn Progress.point(self, words: [u32], depth: Int, spare: Int) -> Point {
   require words.size >= memory_start
 
-  Point { words, at: @at, cycles_left: @cycles_left, depth }
+  Point { words, at: @at, cycles_left: @cycles_left + spare, depth }
 }
 
 // Why the loop has to stop at a point, if it does.
@@ -33,7 +35,7 @@ internal spec fn pause_of(instruction: Instruction, point: Point) -> Pause? {
   }
 }
 
-// The last three parameters are only for the claims. `trace` is set to the accesses that it made.
+// The last four parameters are only for the claims. `trace` is set to the accesses that it made.
 internal fn interpret(
   code: [Instruction],
   edit state: State,
@@ -41,18 +43,21 @@ internal fn interpret(
   edit progress: Progress,
   plain: ProofOnly<PlainCore>,
   depth: ProofOnly<Int>,
+  spare: ProofOnly<Total>,
   edit trace: ProofOnly<List<Event>>,
 ) -> Pause {
   proved require code == plain.program.code and state.words.size == recorder.location_count()
+  proved require spare.cycles >= 0
   claim state.words.size == old state.words.size
     and state.words[zero_slot] == old state.words[zero_slot]
   claim recorder.capacity == old recorder.capacity and recorder.location_count() == state.words.size
+  claim min(old progress.cycles_left, 0) <= progress.cycles_left <= old progress.cycles_left
   claim code.get(progress.at) is some(next)
-    and result == pause_of(next, progress.point(state.words, depth))
+    and result == pause_of(next, progress.point(state.words, depth, 0))
 
   // It does what the plain processor does, and tells the recorder of it all.
-  claim plain.run((old progress).point(old state.words, depth))
-    == plain.run(progress.point(state.words, depth)).after(trace, depth)
+  claim plain.run((old progress).point(old state.words, depth, spare.cycles))
+    == plain.run(progress.point(state.words, depth, spare.cycles)).after(trace, depth)
   claim if result is :call | :leave {
     has_noted((old recorder).watch(), recorder.watch(), trace, 0)
   }
@@ -60,9 +65,29 @@ internal fn interpret(
   // The loop has two copies, so that code that isn't being recorded pays nothing for the recorder.
   var own = progress
   pause = if recorder.is_recording() {
-    run_loop(code, edit state, edit recorder, edit own, plain, depth, edit trace, is_watched: true)
+    run_loop(
+      code,
+      edit state,
+      edit recorder,
+      edit own,
+      plain,
+      depth,
+      spare,
+      edit trace,
+      is_watched: true,
+    )
   } else {
-    run_loop(code, edit state, edit recorder, edit own, plain, depth, edit trace, is_watched: false)
+    run_loop(
+      code,
+      edit state,
+      edit recorder,
+      edit own,
+      plain,
+      depth,
+      spare,
+      edit trace,
+      is_watched: false,
+    )
   }
 
   progress = own
@@ -82,20 +107,23 @@ inline fn run_loop(
   edit progress: Progress,
   plain: ProofOnly<PlainCore>,
   depth: ProofOnly<Int>,
+  spare: ProofOnly<Total>,
   edit trace: ProofOnly<List<Event>>,
   is_watched: Bool,
 ) -> Pause {
   proved require code == plain.program.code and state.words.size == recorder.location_count()
+  proved require spare.cycles >= 0
   proved require is_watched or recorder.watch() is none
 
   trace = proof_only([])
   edit words = state.words[..]
   loop {
-    invariant plain.run((old progress).point(old state.words, depth))
-      == plain.run(progress.point(words, depth)).after(trace, depth)
+    invariant plain.run((old progress).point(old state.words, depth, spare.cycles))
+      == plain.run(progress.point(words, depth, spare.cycles)).after(trace, depth)
+    invariant min(old progress.cycles_left, 0) <= progress.cycles_left <= old progress.cycles_left
     invariant has_noted((old recorder).watch(), recorder.watch(), trace, 0)
 
-    spec point = progress.point(words, depth)
+    spec point = progress.point(words, depth, spare.cycles)
     instruction = code[progress.at]
     if step(instruction, edit words, edit recorder, edit progress, is_watched) is some(pause) {
       return pause
@@ -114,12 +142,12 @@ inline fn step(
   edit progress: Progress,
   is_watched: Bool,
 ) -> Pause? {
-  spec before = (old progress).point(old words, 0)
+  spec before = (old progress).point(old words, 0, 0)
   proved require instruction.is_decoded() and words.size == recorder.location_count()
   proved require is_watched or recorder.watch() is none
   claim recorder.capacity == old recorder.capacity and recorder.location_count() == words.size
   claim result == pause_of(instruction, before)
-  claim progress.point(words, 0)
+  claim progress.point(words, 0, 0)
     == if result is none { before.stepped(instruction) } else { before }
   claim if result is none {
     has_noted((old recorder).watch(), recorder.watch(), accesses(instruction, old words), 0)

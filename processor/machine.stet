@@ -7,8 +7,9 @@ import ./frames {
 }
 import ./instruction { Instruction, local_count, shared_count, zero_slot }
 import ./interpreter { Progress, interpret }
-import ./past { is_entry, is_genuine, match_is_described }
-import ./plain { Ending, PlainCore }
+import ./meter { Cycles, Meter, Total, capped }
+import ./past { cycles_of, is_entry, is_genuine, match_is_described, stay_genuine }
+import ./plain { Ending, PlainCore, Point }
 import ./program { Program, Subroutine }
 import ./recorder { Recorder, has_noted }
 import ./replay { run_is_accounted_for }
@@ -18,7 +19,6 @@ import ./trace { Event, lists_inputs, place_count }
 import ./tree { Stored, Tree, TreeSize }
 
 pub type Depth = Size where it >= 1
-pub type Cycles = Int where it >= 0
 
 pub data Options {
   memory_size: MemorySize = 1 << 16,  // In words.
@@ -35,6 +35,7 @@ pub type Machine {
   state: State,
   recorder: Recorder,
   tree: Tree,
+  meter: Meter,
   scratch: PastCall = PastCall {},  // Kept so that a call doesn't allocate.
 
   // The rest start again with each run.
@@ -50,6 +51,7 @@ pub type Machine {
       stored,
       @state.words.size,
       @recorder.capacity,
+      @meter.longest.cycles,
     )
   }
   claim every method except [registers, memory] {
@@ -61,14 +63,22 @@ pub type Machine {
 
 spec fn Machine.plain(self) -> PlainCore { PlainCore { program: @program, max_depth: @max_depth } }
 
-// How the running call would end from here, if nothing more were skipped.
-spec fn Machine.ahead(self, progress: Progress) -> Ending {
-  ahead(@plain(), progress.point(@state.words, @frames.size))
+// Where the plain processor would be.
+spec fn Machine.point(self, progress: Progress) -> Point {
+  progress.point(@state.words, @frames.size, @meter.spare.cycles)
 }
 
-// How a call would end, if it were made now and run.
+// How the running call would end from here, if nothing more were skipped.
+spec fn Machine.ahead(self, progress: Progress) -> Ending { ahead(@plain(), @point(progress)) }
+
+// Where a call would start, if it were made now.
+spec fn Machine.entered(self, routine: u32, cycles_left: Int) -> Point {
+  @plain().entered(routine, @state.words, cycles_left + @meter.spare.cycles, @frames.size + 1)
+}
+
+// How it would end, if it were run.
 spec fn Machine.plain_call(self, routine: u32, cycles_left: Int) -> Ending {
-  @plain().run(@plain().entered(routine, @state.words, cycles_left, @frames.size + 1))
+  @plain().run(@entered(routine, cycles_left))
 }
 
 // How the running call would end, if it made that call and then went on from `after`.
@@ -112,6 +122,21 @@ spec fn Machine.is_watching(self, ending: Ending) -> Bool {
   is_watching(@plain(), @frames, ending, @recorder.watch())
 }
 
+// Whether the meter can tell how long the run has taken, and each call that's under way.
+spec fn Machine.is_timed(self, cycles_left: Int) -> Bool {
+  cycles_left >= 0
+    and @meter.measures(0, @meter.budget.cycles, cycles_left)
+    and every frame in @frames {
+      @meter.measures(frame.began.cycles, frame.start.cycles_left, cycles_left)
+    }
+}
+
+// Whether a report is of a run that takes this many cycles on the plain processor.
+spec fn reports_cycles(report: Report, cycles: Int) -> Bool {
+  report.plain_cycles == min(cycles, Int.max_value())
+    and report.is_capped == (cycles > Int.max_value())
+}
+
 pub fn Machine.new(take program: Program, options: Options) -> Machine {
   claim result.tree.capacity == options.tree_size
   claim result.recorder.capacity == options.recording_size
@@ -123,6 +148,7 @@ pub fn Machine.new(take program: Program, options: Options) -> Machine {
     state: State.new(options.memory_size),
     recorder: Recorder.new(options.memory_size, options.recording_size),
     tree: Tree.new(program.routines.size, options.tree_size),
+    meter: Meter.new(),
     program,
   }
 }
@@ -138,20 +164,22 @@ pub fn Machine.run(
   arguments: [u32],
   max_cycles: Cycles?,
 ) -> Report fails Fault {
-  spec budget = max_cycles else Int.max_value()
+  spec budget = (old @meter).budget_for(max_cycles)
   spec ending = (old self).plain_run(subroutine, arguments, budget)
   spec cycles = budget - ending.cycles_left
   require arguments.size <= shared_count
   require subroutine.is_among(@program.names), "the subroutine has to be from this core's program"
 
-  // Only a run that was given a limit can run out of cycles.
+  // Only a run that was given a limit can run out of cycles. With none, the plain processor's
+  // budget is more than it needs, and any larger one would do as well (`spare_cycles_are_unused`).
+  claim ending.stop != :fault(:out_of_cycles) or max_cycles is not none
   claim if fails Fault(found) { found.reason != :out_of_cycles or max_cycles is not none }
 
   // A run uses a device just when the plain processor would. If it doesn't, it ends the same way.
   claim (@device_uses > 0) == (ending.stop == :at_device)
   claim @device_uses > 0 or @is_like(ending)
   claim if ending.stop == :returned {
-    succeeds and result.result == ending.words[0] and result.plain_cycles == cycles
+    succeeds and result.result == ending.words[0] and reports_cycles(result, cycles)
   }
 
   claim if ending.stop is :fault(expected) {
@@ -159,7 +187,7 @@ pub fn Machine.run(
       and found.reason == expected
       and @is_fault_at(found, ending.callee else subroutine.number, ending.at)
       and found.report.result == ending.words[0]
-      and found.report.plain_cycles == cycles
+      and reports_cycles(found.report, cycles)
   }
 
   @state.words[..arguments.size].copy_from(arguments)
@@ -169,12 +197,19 @@ pub fn Machine.run(
   @recorder.abandon()
   @counts = List.filled(@program.routines.size, Counts {})
   @device_uses = 0
+  @meter.restart(max_cycles)
 
-  limit = max_cycles else Int.max_value()
-  (progress, fault) = @execute(edit devices, subroutine.number, limit)
-  plain_cycles = limit - progress.cycles_left
-  by_subroutine = replace(edit @counts, [])
-  report = Report { result: @state.words[0], plain_cycles, by_subroutine, names: @program.names }
+  (progress, fault) = @execute(edit devices, subroutine.number, @meter.allowance())
+  plain_cycles = @meter.now(progress.cycles_left)
+  report = Report {
+    result: @state.words[0],
+    plain_cycles: capped(plain_cycles),
+    executed_cycles: @meter.executed(progress.cycles_left),
+    by_subroutine: replace(edit @counts, []),
+    names: @program.names,
+    is_capped: plain_cycles > Int.max_value(),
+  }
+
   reason = fault else return report
 
   frame = @frames.last() else panic("only a running call can fault")
@@ -186,14 +221,17 @@ fn Machine.execute(
   edit self,
   edit devices: any Devices,
   routine: u32,
-  max_cycles: Cycles,
+  cycles_left: Cycles,
 ) -> (Progress, FaultReason?) {
-  spec ending = (old self).plain_call(routine, max_cycles)
+  spec ending = (old self).plain_call(routine, cycles_left)
+  proved require @is_timed(cycles_left)
   proved require @frames.is_empty() and @recorder.watch() is none and @device_uses == 0
+  claim @is_timed(result.0.cycles_left) and @meter.budget == old @meter.budget
+  claim result.1 is not some(:out_of_cycles) or old @meter.limit is not none
   claim (ending.stop == :at_device) == (@device_uses > 0)
   claim if ending.stop != :at_device {
     @is_like(ending)
-      and result.0.cycles_left == ending.cycles_left
+      and result.0.cycles_left + @meter.spare.cycles == ending.cycles_left
       and if result.1 is some(reason) {
         ending.stop == :fault(reason)
           and result.0.at == ending.at
@@ -204,13 +242,15 @@ fn Machine.execute(
       }
   }
 
-  var progress = Progress { at: 0, cycles_left: max_cycles }
+  var progress = Progress { at: 0, cycles_left }
   spec goal = @outcome(@after_calling(routine, progress))
   proof stop_ends_the_run(@plain(), @frames, @after_calling(routine, progress))
   progress = @call(routine, progress)
   while not @frames.is_empty() {
     invariant @plain() == (old self).plain() and @state.words.size == old @state.words.size
     invariant @recorder.capacity == old @recorder.capacity and @tree.capacity == old @tree.capacity
+    invariant @meter.limit == old @meter.limit and @meter.budget == old @meter.budget
+    invariant @is_timed(progress.cycles_left)
     invariant @is_watching(@ahead(progress)) and @device_uses >= 0
     invariant if @device_uses == 0 {
       @outcome(@ahead(progress)) == goal
@@ -227,11 +267,12 @@ fn Machine.execute(
       edit progress,
       proof_only(@plain()),
       proof_only(@frames.size),
+      @meter.spare,
       edit trace,
     )
 
     proof {
-      point = progress.point(@state.words, @frames.size)
+      point = @point(progress)
       rest = @plain().run(point)
       unfold @plain().run(point)
       outcome_ignores_past(@plain(), @frames, rest, trace, @frames.size)
@@ -245,6 +286,9 @@ fn Machine.execute(
     instruction = @program.code[progress.at]
     after = Progress { at: progress.at + 1, cycles_left: progress.cycles_left - instruction.cycles }
     progress = match pause {
+      :fault(:out_of_cycles) if @meter.limit is none => {
+        panic("it takes centuries to really run more cycles than an Int can count")
+      }
       :fault(reason) => return (progress, reason)
       :call if @frames.size >= @max_depth => return (progress, :too_deep)
       :call => @call(instruction.target, after)
@@ -286,13 +330,14 @@ fn Machine.use_device(
 
 // Skips a call or starts it. `after` is just past the instruction that makes it.
 fn Machine.call(edit self, number: u32, after: Progress) -> Progress {
-  proved require @is_watching(@after_calling(number, after))
-  claim @is_watching(@ahead(result))
+  proved require @is_watching(@after_calling(number, after)) and @is_timed(after.cycles_left)
+  claim @is_watching(@ahead(result)) and @is_timed(result.cycles_left)
+  claim @meter.limit == old @meter.limit and @meter.budget == old @meter.budget
   claim @outcome(@ahead(result)) == (old self).outcome((old self).after_calling(number, after))
 
   spec watch = @recorder.watch()
   spec called = @after_calling(number, after)
-  spec start = @plain().entered(number, @state.words, after.cycles_left, @frames.size + 1)
+  spec start = @entered(number, after.cycles_left)
   spec ending = @plain().run(start)
 
   routine = @program.routines[number]
@@ -303,8 +348,8 @@ fn Machine.call(edit self, number: u32, after: Progress) -> Progress {
     prove called.after([], depth) == called
     proof advance(@plain(), @frames, called, [], depth, watch, @recorder.watch())
     proof unfold is_watching(@plain(), @frames, called, watch)
-  } else if @try_to_skip(number, after.cycles_left) is some(skipped) {
-    next = Progress { ..after, cycles_left: after.cycles_left - skipped }
+  } else if @try_to_skip(number, after.cycles_left) is some(cycles_left) {
+    next = Progress { ..after, cycles_left }
     proof {
       rest = @ahead(next)
       prove called == rest.after(ending.trace, ending.deepest)
@@ -314,7 +359,7 @@ fn Machine.call(edit self, number: u32, after: Progress) -> Progress {
 
     return next
   } else {
-    @recorder.begin(depth, after.cycles_left)
+    @recorder.begin(depth, @meter.now(after.cycles_left))
   }
 
   @frames.push(Frame {
@@ -323,6 +368,7 @@ fn Machine.call(edit self, number: u32, after: Progress) -> Progress {
     earlier_device_uses: @device_uses,
     caller_locals: @state.swap_locals([0; local_count]),
     start: proof_only(start),
+    began: proof_only(Total { cycles: @meter.time(after.cycles_left) }),
   })
 
   prove @frames[..@frames.size - 1] == old @frames
@@ -336,12 +382,14 @@ fn Machine.call(edit self, number: u32, after: Progress) -> Progress {
   Progress { ..after, at: entry }
 }
 
-// If a call repeats one in the tree, does what it would, and returns the cycles that it would take.
+// If a call repeats one in the tree, does what it would, and returns the cycles that are left.
 fn Machine.try_to_skip(edit self, routine: u32, cycles_left: Int) -> Int? {
   spec ending = (old self).plain_call(routine, cycles_left)
-  claim @frames == old @frames
+  proved require @is_timed(cycles_left)
+  claim @frames == old @frames and @is_timed(result else cycles_left)
+  claim @meter.limit == old @meter.limit and @meter.budget == old @meter.budget
   claim if result is none {
-    @state == old @state and @recorder.watch() == (old @recorder).watch()
+    @state == old @state and @meter == old @meter and @recorder.watch() == (old @recorder).watch()
   }
 
   // Every value that the call would read, in its nested calls too, is that of a call in the tree.
@@ -357,11 +405,14 @@ fn Machine.try_to_skip(edit self, routine: u32, cycles_left: Int) -> Int? {
     ending.stop == :returned and place_count(ending.trace, @state.words.size) <= @recorder.capacity
   }
 
-  // It would leave these very registers and memory, and take this many cycles.
-  claim if result is some(cycles) {
+  // It would leave these very registers and memory, and this many cycles.
+  claim if result is some(left) {
     @state.words == with_locals(ending.words, locals_of(old @state.words))
-      and cycles == cycles_left - ending.cycles_left
+      and left + @meter.spare.cycles == ending.cycles_left
   }
+
+  // With no limit, it uses up none of the cycles that the instructions are paid for out of.
+  claim if result is some(left) and @meter.limit is none { left == cycles_left }
 
   // The calls around this one depend on all that it would have read, and have all of its effects.
   claim if result is not none {
@@ -378,10 +429,11 @@ fn Machine.try_to_skip(edit self, routine: u32, cycles_left: Int) -> Int? {
   id = search.last else panic("a match has an answer")
   answer = @tree.answer(id)
   deepest = @frames.size + 1 + answer.nesting
-  if deepest > @max_depth or answer.cycles > cycles_left { return none }
+  if deepest > @max_depth or not @meter.can_skip(answer.cycles, cycles_left) { return none }
 
-  spec start = @plain().entered(routine, @state.words, cycles_left, @frames.size + 1)
-  proof match_is_described(@plain(), @tree.stored[id], start, @recorder.capacity)
+  spec start = @entered(routine, cycles_left)
+  spec longest = @meter.longest.cycles
+  proof match_is_described(@plain(), @tree.stored[id], start, @recorder.capacity, longest)
   proof run_is_accounted_for(@plain(), start)
 
   outputs = @tree.outputs(id)
@@ -394,17 +446,26 @@ fn Machine.try_to_skip(edit self, routine: u32, cycles_left: Int) -> Int? {
   prove @state.words == with_locals(@plain().run(start).words, locals_of(old @state.words))
   counts.reused += 1
   counts.overhead_cycles += outputs.size
-  counts.skipped_cycles += answer.cycles
-  cycles = answer.cycles
+  counts.skipped_cycles = capped(i128(counts.skipped_cycles) + answer.cycles)
+  proof stay_genuine(
+    @plain(),
+    @tree.stored,
+    @state.words.size,
+    @recorder.capacity,
+    longest,
+    longest * 2,
+  )
+  exact: ProofOnly<Total> = proof_only(Total { cycles: cycles_of(@plain(), start) })
+  left = @meter.skip(answer.cycles, cycles_left, exact)
   @tree.note_reuse(id)
-  cycles
+  left
 }
 
 // Returns from the running call. `last` is at its final instruction, with that one paid for.
 fn Machine.leave(edit self, last: Progress) -> Progress {
-  spec ending = last.point(old @state.words, old @frames.size).stopped(:returned)
-  proved require @is_watching(ending)
-  claim @is_watching(@ahead(result))
+  spec ending = (old self).point(last).stopped(:returned)
+  proved require @is_watching(ending) and @is_timed(last.cycles_left)
+  claim @is_watching(@ahead(result)) and @is_timed(result.cycles_left) and @meter == old @meter
   claim @outcome(@ahead(result)) == (old self).outcome(ending)
 
   spec watch = @recorder.watch()
@@ -441,9 +502,10 @@ fn Machine.remember(edit self, frame: Frame, cycles_left: Int) {
       and whole.stop == :returned
       and whole.trace == watch.trace
       and whole.deepest == watch.deepest
-      and whole.cycles_left == cycles_left
+      and whole.cycles_left == cycles_left + @meter.spare.cycles
       and frame.start.depth == watch.depth
-      and frame.start.cycles_left == watch.cycles_left
+      and cycles_left >= 0
+      and @meter.measures(watch.began, frame.start.cycles_left, cycles_left)
       and @state.words == with_locals(whole.words, frame.caller_locals)
   }
 
@@ -456,13 +518,14 @@ fn Machine.remember(edit self, frame: Frame, cycles_left: Int) {
 
   edit counts = @counts[frame.routine]
   if @recorder.is_recording_at(@frames.size + 1) {
-    @recorder.finish(@state, cycles_left, edit @scratch)
+    @recorder.finish(@state, @meter.now(cycles_left), edit @scratch)
     proof run_is_accounted_for(@plain(), frame.start)
     prove is_genuine(
       @plain(),
       Stored { routine: frame.routine, call: @scratch },
       @state.words.size,
       @recorder.capacity,
+      @meter.longest.cycles,
     )
     if @tree.store(frame.routine, @scratch) { counts.recorded += 1 } else { counts.overflowed += 1 }
   } else if @device_uses > frame.earlier_device_uses {

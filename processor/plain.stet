@@ -34,6 +34,7 @@ internal spec fn PlainCore.run(self, point: Point) -> Ending {
   decreases max(point.cycles_left, 0)
   claim result.cycles_left <= point.cycles_left and result.deepest >= point.depth
   claim result.words.size == point.words.size
+  claim if result.stop == :returned { result.cycles_left < point.cycles_left }
 
   instruction = @program.code.get(point.at) else return point.stopped(:lost)
   cycles_left = point.cycles_left - instruction.opcode.cycles

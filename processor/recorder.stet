@@ -2,6 +2,7 @@
 
 import ./instruction { Instruction, has_bit, shared_count }
 import ./journal { Journal, size_counts_places }
+import ./meter { too_many }
 import ./plain { register_accesses }
 import ./state { Access, Location, MemorySize, PastCall, State, has_location, memory_start }
 import ./trace { Event, Use, lists_inputs, lists_outputs, lists_writes, place_count, use_in }
@@ -25,7 +26,7 @@ internal type Recorder {
 type Recording {
   depth: Int,
   deepest: Int,
-  cycles_left: Int,  // When it began.
+  began: i128,  // The meter's reading.
   outer_start: Size,
   outer_unseen_uses: u32,
 }
@@ -34,7 +35,7 @@ type Recording {
 internal spec data Watch {
   depth: Int,
   deepest: Int,
-  cycles_left: Int,
+  began: Int,
   trace: List<Event>,
   outer: Watch?,  // As it was when this one began.
 }
@@ -54,14 +55,14 @@ internal spec fn Recorder.watch(self) -> Watch? { watch_of(@open, @journal) }
 internal spec fn Recorder.location_count(self) -> Int { @journal.latest.size }
 
 spec fn watch_of(open: [Recording], journal: Journal) -> Watch? {
-  Recording { depth, deepest, cycles_left, .. } = try open.last()
+  Recording { depth, deepest, began, .. } = try open.last()
   outer = if journal.outer.last() is some(around) {
     watch_of(open[..open.size - 1], around)
   } else {
     none
   }
 
-  Watch { depth, deepest, cycles_left, trace: journal.trace, outer }
+  Watch { depth, deepest, began, trace: journal.trace, outer }
 }
 
 spec fn are_in_step(open: [Recording], journal: Journal, unseen_uses: u32) -> Bool {
@@ -99,14 +100,14 @@ internal fn Recorder.is_recording_at(self, depth: Int) -> Bool {
   @open.last() is some(recording) and recording.depth == depth
 }
 
-internal fn Recorder.begin(edit self, depth: Size, cycles_left: Int) {
+internal fn Recorder.begin(edit self, depth: Size, now: i128) {
   claim @watch()
-    == Watch { depth, deepest: depth, cycles_left, trace: [], outer: (old self).watch() }
+    == Watch { depth, deepest: depth, began: now, trace: [], outer: (old self).watch() }
 
   @open.push(Recording {
     depth,
     deepest: depth,
-    cycles_left,
+    began: now,
     outer_start: @journal.start,
     outer_unseen_uses: @unseen_uses,
   })
@@ -249,21 +250,21 @@ internal fn Recorder.abandon(edit self) {
 }
 
 // Ends the innermost recording, and describes its call in `call`, whose lists are reused.
-internal fn Recorder.finish(edit self, state: State, cycles_left: Int, edit call: PastCall) {
+internal fn Recorder.finish(edit self, state: State, now: i128, edit call: PastCall) {
   proved require state.words.size == @location_count()
   claim call.inputs.size <= @capacity and call.outputs.size <= @capacity
   claim (old self).watch() is some(watch)
     and lists_inputs(call.inputs, watch.trace, state.words.size)
     and lists_outputs(call.outputs, watch.trace, state.words)
     and place_count(watch.trace, state.words.size) <= @capacity
-    and call.cycles == watch.cycles_left - cycles_left
+    and call.cycles == min(now - watch.began, too_many)
     and call.nesting == watch.deepest - watch.depth
     and has_noted(watch.outer, @watch(), watch.trace, watch.deepest)
 
   recording = @open.pop() else panic("only an open recording is finished")
   proof size_counts_places(@journal)
   @journal.describe(state, edit call)
-  call.cycles = recording.cycles_left - cycles_left
+  call.cycles = u64(min(now - recording.began, too_many))
   call.nesting = recording.deepest - recording.depth
 
   if not @open.is_empty() { @journal.fold_into_outer(recording.outer_start) }

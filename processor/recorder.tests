@@ -1,6 +1,6 @@
-fn finished(edit recorder: Recorder, state: State, cycles_left: Int = 0) -> PastCall {
+fn finished(edit recorder: Recorder, state: State, now: Int = 0) -> PastCall {
   var call = PastCall {}
-  recorder.finish(state, cycles_left, edit call)
+  recorder.finish(state, now, edit call)
   call
 }
 
@@ -10,7 +10,7 @@ fn pairs(accesses: [Access]) -> List<(u32, u32)> {
 
 test "inputs are the first reads in order, and outputs are the final values" {
   var recorder = Recorder.new(8, 8), state = State.new(8)
-  recorder.begin(1, cycles_left: 100)
+  recorder.begin(1, now: 70)
   recorder.note_read(28, 7)
   recorder.note_write(3)
   recorder.note_read(3, 1)  // It wrote this itself.
@@ -20,7 +20,7 @@ test "inputs are the first reads in order, and outputs are the final values" {
   state.words[3] = 30
   state.words[28] = 200
 
-  call = finished(edit recorder, state, cycles_left: 70)
+  call = finished(edit recorder, state, now: 100)
   expect pairs(call.inputs) == [(28, 7), (2, 5)] and pairs(call.outputs) == [(28, 200), (3, 30)]
   expect call.cycles == 30 and call.nesting == 0 and not recorder.is_recording()
 }
@@ -28,10 +28,10 @@ test "inputs are the first reads in order, and outputs are the final values" {
 test "a nested call's inputs are its caller's too, unless the caller supplied them" {
   var recorder = Recorder.new(0, 8)
   state = State.new(0)
-  recorder.begin(1, cycles_left: 0)
+  recorder.begin(1, now: 0)
   recorder.note_read(0, 10)
   recorder.note_write(1)
-  recorder.begin(3, cycles_left: 0)
+  recorder.begin(3, now: 0)
   for location in [u32(1), 2, 0] { recorder.note_read(location, 10 + location) }
   recorder.note_write(0)
   recorder.note_depth(4)
@@ -45,8 +45,8 @@ test "a nested call's inputs are its caller's too, unless the caller supplied th
 
 test "an overflow drops the recordings around it too, and leaves nothing behind" {
   var recorder = Recorder.new(0, 2)
-  recorder.begin(1, cycles_left: 0)
-  recorder.begin(2, cycles_left: 0)
+  recorder.begin(1, now: 0)
+  recorder.begin(2, now: 0)
   recorder.note_write(0)
   recorder.note_write(1)
   expect recorder.is_recording_at(2)
@@ -56,9 +56,9 @@ test "an overflow drops the recordings around it too, and leaves nothing behind"
 
 test "a caller overflows when its callee's locations join its own" {
   var recorder = Recorder.new(0, 2)
-  recorder.begin(1, cycles_left: 0)
+  recorder.begin(1, now: 0)
   recorder.note_write(0)
-  recorder.begin(2, cycles_left: 0)
+  recorder.begin(2, now: 0)
   other = each(u32(0), 2)
   recorder.note_write(1)
   recorder.note_write(other)

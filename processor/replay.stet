@@ -53,6 +53,35 @@ internal proof fn run_is_accounted_for(core: PlainCore, point: Point) {
   }
 }
 
+// A run that doesn't run out of cycles ends the same way with any number more. So it makes no
+// difference which such budget stands for no limit.
+internal proof fn spare_cycles_are_unused(core: PlainCore, point: Point, spare: Int) {
+  spec ending = core.run(point)
+  spec richer = Point { ..point, cycles_left: point.cycles_left + spare }
+
+  require spare >= 0, ending.stop != :fault(:out_of_cycles)
+  decreases max(point.cycles_left, 0)
+
+  claim core.run(richer) == Ending { ..ending, cycles_left: ending.cycles_left + spare }
+
+  unfold core.run(point)
+  unfold core.run(richer)
+  if core.program.code.get(point.at) is some(instruction) {
+    if instruction.opcode is :input | :output | :leave { return }
+    if instruction.opcode is :call {
+      if point.depth >= core.max_depth { return }
+      cycles_left = point.cycles_left - instruction.opcode.cycles
+      start = core.entered(instruction.target, point.words, cycles_left, point.depth + 1)
+      spare_cycles_are_unused(core, start, spare)
+      if core.run(start).stop != :returned { return }
+      back = core.run(start).back_to(point.at + 1, locals_of(point.words), point.depth)
+      spare_cycles_are_unused(core, back, spare)
+    } else if fault_of(instruction, point.words) is none {
+      spare_cycles_are_unused(core, point.stepped(instruction), spare)
+    }
+  }
+}
+
 // Whether two sets of words have the same private registers, and the same inputs to a trace.
 internal spec fn agree(trace: [Event], first: [u32], second: [u32]) -> Bool {
   opaque

@@ -1,12 +1,18 @@
 // What a run tells its caller.
 
+import ./meter { capped }
 import ./program { Subroutine }
 
 pub data Report {
   result: u32,                  // What's in r0.
   plain_cycles: Int,            // What the run takes on a core that remembers nothing.
+  executed_cycles: Int,         // What the instructions that weren't skipped took.
   by_subroutine: List<Counts>,  // In the order they were declared.
   names: Frozen<List<Text>>,    // Of the subroutines, in the same order.
+
+  // Whether the true plain cycles were more than the largest Int. If so, a figure that doesn't fit
+  // is the largest Int, which means "at least", and a net saving from one is an "at least" too.
+  is_capped: Bool,
 }
 
 // What became of a run's marked calls. Each one that returns is counted in exactly one of the four
@@ -26,8 +32,8 @@ pub fn Counts.net_cycles_saved(self) -> Int { @skipped_cycles - @overhead_cycles
 
 pub fn Report.net_cycles_saved(self) -> Int { @total().net_cycles_saved() }
 
-// What the run took on this core.
-pub fn Report.cycles(self) -> Int { @plain_cycles - @net_cycles_saved() }
+// What the run took on this core. It's always exact.
+pub fn Report.cycles(self) -> Int { @executed_cycles + @total().overhead_cycles }
 
 pub fn Report.counts(self, subroutine: Subroutine) -> Counts {
   require subroutine.is_among(@names), "the subroutine has to be from the program that was run"
@@ -43,7 +49,7 @@ pub fn Report.total(self) -> Counts {
     total.recorded += counts.recorded
     total.touched_device += counts.touched_device
     total.overflowed += counts.overflowed
-    total.skipped_cycles += counts.skipped_cycles
+    total.skipped_cycles = capped(i128(total.skipped_cycles) + counts.skipped_cycles)
     total.overhead_cycles += counts.overhead_cycles
   }
 

@@ -31,7 +31,7 @@ internal spec fn has_values(words: [u32], accesses: [Access]) -> Bool {
 internal data PastCall {
   inputs: List<Access> = [],   // What it read before writing it, in the order of the first reads.
   outputs: List<Access> = [],  // The final value of each location that it wrote.
-  cycles: Int = 0,             // What it takes to run with nothing skipped.
+  cycles: u64 = 0,             // What it takes with nothing skipped, up to meter.too_many.
   nesting: Int = 0,            // How many levels of calls it needs below its own.
 }
 

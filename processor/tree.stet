@@ -51,7 +51,7 @@ internal data Answer {
   outputs_start: u32,
   end: u32,
   nesting: Int,
-  cycles: Int,
+  cycles: u64,
   last_use: Int,  // The tree's count of uses when this one was last stored or reused.
 }
 

@@ -82,7 +82,7 @@ test "a call that's larger than the whole tree is refused, and evicts nothing" {
 }
 
 // A call of a second subroutine, which reads r0 and takes two entries.
-fn small_call(value: u32, cycles: Int = 0) -> PastCall {
+fn small_call(value: u32, cycles: u64 = 0) -> PastCall {
   PastCall { inputs: [Access { location: 0, value }], cycles }
 }
 
@@ -107,7 +107,7 @@ test "a call that's reused outlives the one that it shared its inputs with" {
 
 test "the most recently used calls are kept, whatever they cost" {
   var tree = Tree.new(1, 8)
-  for value, cycles in [5, 90, 7, 80] { _ = tree.store(0, small_call(u32(value), cycles)) }
+  for value, cycles in [u64(5), 90, 7, 80] { _ = tree.store(0, small_call(u32(value), cycles)) }
   for value in [u32(1), 2, 0] { tree.reuse([value]) }
   _ = tree.store(0, small_call(4))
   expect [u32(0), 1, 2, 3, 4].filter(value => tree.knows([value])) == [0, 2, 4]

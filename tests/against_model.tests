@@ -75,9 +75,14 @@ fn compare(edit rng: random.Rng, options: Options, runs: Int, edit reached: Reac
     disturb(edit rng, palette, edit core, edit model)
     routine = rng.below(program.size)
     max_cycles = if rng.chance(0.85) { 400 } else { rng.below(30) }
-    (report, stopped) = run_numbered(edit core, edit device, subroutines[routine], max_cycles)
+    expected = model.run(program, routine, max_cycles)
 
-    expect stopped == model.run(program, routine, max_cycles)
+    // A run that doesn't reach its limit has to go the same way with none.
+    is_limited = expected?.reason == :out_of_cycles or rng.chance(0.5)
+    limit: Int? = if is_limited { max_cycles } else { none }
+    (report, stopped) = run_numbered(edit core, edit device, subroutines[routine], limit)
+
+    expect stopped == expected and not report.is_capped
     expect core.registers() == model.registers and core.memory() == model.memory
     expect device.count == model.device_count and device.written == model.device_log
     expect report.result == model.registers[0] and report.plain_cycles == model.cycles

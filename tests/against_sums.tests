@@ -94,6 +94,7 @@ fn Sums.run(edit self, program: [Routine], routine: Int, edit known: Map<Int, i1
 
 fn expect_figures(report: Report, sums: Sums) {
   skipped = sums.skipped.sum()
+  expect report.is_capped == (sums.cycles > largest)
   expect report.plain_cycles == min(sums.cycles, largest)
   expect report.by_subroutine.map(counts => i128(counts.skipped_cycles))
     == sums.skipped.map(cycles => min(cycles, largest))

@@ -95,7 +95,7 @@ test "recursive Fibonacci runs each different call once" {
   expect report.plain_cycles == 4_807_526_976 * 15 - 12
 
   // This would take more cycles than an Int can count.
-  expect core.run(fib, [200]) fails Fault { reason: :out_of_cycles, .. }
+  expect core.run(fib, [200], Int.max_value()) fails Fault { reason: :out_of_cycles, .. }
 }
 
 test "calls that never repeat don't push out one that does" {
