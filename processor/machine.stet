@@ -446,7 +446,7 @@ fn Machine.try_to_skip(edit self, routine: u32, cycles_left: Int) -> Int? {
   prove @state.words == with_locals(@plain().run(start).words, locals_of(old @state.words))
   counts.reused += 1
   counts.overhead_cycles += outputs.size
-  counts.skipped_cycles = capped(i128(counts.skipped_cycles) + answer.cycles)
+  counts.skipped_cycles = counts.skipped_cycles.saturating_add(capped(answer.cycles))
   proof stay_genuine(
     @plain(),
     @tree.stored,

@@ -1,6 +1,5 @@
 // What a run tells its caller.
 
-import ./meter { capped }
 import ./program { Subroutine }
 
 pub data Report {
@@ -49,7 +48,7 @@ pub fn Report.total(self) -> Counts {
     total.recorded += counts.recorded
     total.touched_device += counts.touched_device
     total.overflowed += counts.overflowed
-    total.skipped_cycles = capped(i128(total.skipped_cycles) + counts.skipped_cycles)
+    total.skipped_cycles = total.skipped_cycles.saturating_add(counts.skipped_cycles)
     total.overhead_cycles += counts.overhead_cycles
   }
 
