@@ -77,9 +77,15 @@ negative saving shows a mark that isn't worth having.
 
 `run` fails with a `Fault` on a bad address, a division by zero, a missing device, or on passing
 `max_depth` or `max_cycles`. It stops just where it would with nothing skipped, so skipped cycles
-count toward `max_cycles`. That's an argument of `run`, and by default it's the largest Int, so set
-it for a program that might never end. Reuse can reach even that limit in an instant: the example
-above works up to fib(85), and fib(86) fails with `:out_of_cycles`.
+count toward `max_cycles`. That's an argument of `run`. Without it a run never runs out of cycles,
+however much it skips, so set it for a program that might never end.
+
+A run with no limit can skip more cycles than an Int holds, as the example above does from fib(86).
+`report.is_capped` says whether the true plain cycles were more than the largest Int. If so,
+`plain_cycles` and any `skipped_cycles` that don't fit are the largest Int, which means "at least",
+and a net saving from them is an "at least" too. Each figure that fits is exact. So, always, are the
+counts of calls, the overhead, and `cycles()`, which is the overhead plus the `executed_cycles` of
+the instructions that really ran.
 
 | Field of `Options`, for `Core.new` | Default | Limits |
 |-|-:|-|
@@ -94,7 +100,9 @@ than 12 entries.
 
 ## What's proved, and what's tested
 The proofs compare the core with a *plain processor*, which never skips a call (processor/plain.stet).
-They hold for every built program, all options, and any changes that you make between runs.
+They hold for every built program, all options, and any changes that you make between runs. For a
+run with no `max_cycles`, the plain processor is given a number of cycles that it's proved not to
+use up. Any larger number is proved to give the same ending.
 
 **Proved, of each call that's skipped in any run** (`Machine.try_to_skip`):
 - Every value that it would read before writing it, in its nested calls too, matches a call in the
@@ -104,10 +112,13 @@ They hold for every built program, all options, and any changes that you make be
   locations. A call that does any of those is never stored either (the claims on `Machine`).
 
 **Proved, of a whole run** (`Machine.run`):
+- With no `max_cycles`, it never fails with `:out_of_cycles`. Skipping uses up none of the Int that
+  counts the instructions which really run. That count is checked at run time, as below.
 - It reaches an `input` or an `output` just when the plain processor would.
-- If it reaches none, it ends with the plain processor's shared registers, memory, result and
-  `plain_cycles`. If that would fault, so does the run, for the same reason, and it names the same
-  subroutine and instruction.
+- If it reaches none, it ends with the plain processor's shared registers, memory and result. If
+  that would fault, so does the run, for the same reason, and it names the same subroutine and
+  instruction. Either way its report is capped just when the plain processor takes more cycles than
+  the largest Int, and `plain_cycles` is the lesser of the two.
 
 **Proved, of the bounds:** the tree never holds more than `tree_size` entries, and a finished
 recording never has more than `recording_size` inputs, or more than that many outputs.
@@ -125,16 +136,19 @@ code is left alone, and a failure changes nothing.
 - They say nothing about a run that panics, and don't rule one out.
 
 **Only tested:** that a call which repeats one in the tree is skipped; that inputs are kept in the
-order they were read; which calls a full tree keeps; the counts, overhead and net saving; the rest
-of the `Builder`, and the prices; device traffic and the whole of a run that has some; and that
-`Core` passes its arguments on. Random programs over all 24 registers are run beside a second plain
-model (tests/model.tests), with small limits so that they overflow and evict. Every run's state,
-fault, traffic, counts and cycles are compared, whatever the tree's size. Example tests cover each
-rule, each register, eviction and the default limits.
+order they were read; which calls a full tree keeps; the counts, skipped cycles, overhead, net
+saving and `cycles()`; the rest of the `Builder`, and the prices; device traffic and the whole of a
+run that has some; and that `Core` passes its arguments on. Random programs over all 24 registers
+are run beside a second plain model (tests/model.tests), with small limits so that they overflow and
+evict. Every run's state, fault, traffic, counts and cycles are compared, whatever the tree's size.
+Random programs that take about the largest Int of cycles, or far more, are compared with exact sums
+(tests/against_sums.tests). Example tests cover each rule, each register, eviction and the default
+limits.
 
 **Checked at run time:** indexes and sums that aren't proved safe. Storing a call panics if it
 repeats one in the tree, or if it read a different location from an earlier call after the same
-values. Either would be a bug in the core. Passing `run` more than 16 arguments panics.
+values. Either would be a bug in the core. Passing `run` more than 16 arguments panics. So would a run
+whose executed cycles didn't fit in an Int, which would take centuries.
 
 A `Subroutine` or a `Label` from another `Builder` is refused: `define` fails, and `run` and
 `counts` panic. A subroutine is known by its name and its place in the order of declaring, so two
@@ -143,5 +157,5 @@ the same subroutine isn't noticed.
 
 ## Speed
 bench/main.stet times long runs. On one core of a modest server, an instruction takes about 2 ns, or
-4 ns while it's being recorded. A short call takes about 35 ns if it's skipped, and 100 ns if it's
-recorded. Skipping a call with 200 inputs takes about 200 ns.
+4 ns while it's being recorded. A short call takes about 35 ns if it's skipped, and 150 ns if it's
+recorded in a tree that keeps filling. Skipping a call with 200 inputs takes about 200 ns.
