@@ -127,7 +127,6 @@ internal fn Meter.skip(edit self, cycles: u64, cycles_left: Int, exact: ProofOnl
   if @limit is not none { return cycles_left - Int(cycles) }
 
   @spare = proof_only(Total { cycles: @spare.cycles - exact.cycles })
-  proof unfold enough_for(skips, longest)
   proof fewer_skips_need_less(skips - cycles, skips - 1, longest * 2)
   cycles_left
 }
