@@ -96,7 +96,9 @@ the instructions that really ran.
 
 A full tree keeps the calls that were most recently stored or reused, in up to half of its size. A
 tree whose half can't hold what a recursion is about to repeat will do badly, as fib will with fewer
-than 12 entries.
+than 12 entries. Each call is measured as if it shared no inputs, so calls that read a lot need a
+large tree: an edit distance of two 100-letter words does badly at the default size, and takes 20 ms
+at four times that.
 
 ## What's proved, and what's tested
 The proofs compare the core with a *plain processor*, which never skips a call (processor/plain.stet).
