@@ -42,6 +42,15 @@ pub fn Core.registers(self) -> edit [u32] { @inside.registers() }
 
 pub fn Core.memory(self) -> edit [u32] { @inside.memory() }
 
+// Whether this core records and reuses a subroutine's calls. It starts with the declared marks.
+pub fn Core.is_marked(self, subroutine: Subroutine) -> Bool { @inside.is_marked(subroutine) }
+
+// Marks or unmarks a subroutine, on this core alone. Unmarking drops its stored calls. Every other
+// call stays, even one that called it.
+pub fn Core.set_marked(edit self, subroutine: Subroutine, is_marked: Bool) {
+  @inside.set_marked(subroutine, is_marked)
+}
+
 // Puts the arguments in r0, r1 and so on, and calls a subroutine. After a fault the registers and
 // memory are as the program left them, and the core can run again.
 //

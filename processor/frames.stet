@@ -10,6 +10,7 @@ import ./trace { Event }
 
 internal data Frame {
   routine: u32,
+  is_marked: Bool,
   return_to: Int,
   earlier_device_uses: Int,
   caller_locals: Locals,
@@ -73,8 +74,7 @@ internal spec fn is_watching(
 
   whole = plain.run(frame.start)
   whole == ending.after(watch.trace, watch.deepest)
-    and plain.program.routines.get(frame.routine) is some(routine)
-    and routine.is_marked
+    and frame.is_marked
     and is_entry(plain, frame.start, frame.routine, ending.words.size)
     and frame.start.depth == watch.depth
     and frame.began.cycles == watch.began

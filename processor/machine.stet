@@ -32,6 +32,7 @@ pub data Options {
 pub type Machine {
   program: Program,
   max_depth: Depth,
+  marks: List<Bool>,  // For each subroutine. The plain processor knows nothing of them.
   state: State,
   recorder: Recorder,
   tree: Tree,
@@ -145,6 +146,7 @@ pub fn Machine.new(take program: Program, options: Options) -> Machine {
 
   Machine {
     max_depth: options.max_depth,
+    marks: program.routines.map(routine => routine.starts_marked),
     state: State.new(options.memory_size),
     recorder: Recorder.new(options.memory_size, options.recording_size),
     tree: Tree.new(program.routines.size, options.tree_size),
@@ -156,6 +158,19 @@ pub fn Machine.new(take program: Program, options: Options) -> Machine {
 pub fn Machine.registers(self) -> edit [u32] { @state.words[..shared_count] }
 
 pub fn Machine.memory(self) -> edit [u32] { @state.words[memory_start..] }
+
+pub fn Machine.is_marked(self, subroutine: Subroutine) -> Bool {
+  require subroutine.is_among(@program.names), "the subroutine has to be from this core's program"
+
+  @marks[subroutine.number]
+}
+
+pub fn Machine.set_marked(edit self, subroutine: Subroutine, is_marked: Bool) {
+  require subroutine.is_among(@program.names), "the subroutine has to be from this core's program"
+
+  was_marked = replace(edit @marks[subroutine.number], is_marked)
+  if was_marked and not is_marked { @tree.forget(subroutine.number) }
+}
 
 pub fn Machine.run(
   edit self,
@@ -340,10 +355,10 @@ fn Machine.call(edit self, number: u32, after: Progress) -> Progress {
   spec start = @entered(number, after.cycles_left)
   spec ending = @plain().run(start)
 
-  routine = @program.routines[number]
-  entry = routine.entry
+  entry = @program.routines[number].entry
+  is_marked = @marks[number]
   depth = @frames.size + 1
-  if not routine.is_marked {
+  if not is_marked {
     @recorder.note_depth(depth)
     prove called.after([], depth) == called
     proof advance(@plain(), @frames, called, [], depth, watch, @recorder.watch())
@@ -364,6 +379,7 @@ fn Machine.call(edit self, number: u32, after: Progress) -> Progress {
 
   @frames.push(Frame {
     routine: number,
+    is_marked,
     return_to: after.at,
     earlier_device_uses: @device_uses,
     caller_locals: @state.swap_locals([0; local_count]),
@@ -471,7 +487,7 @@ fn Machine.leave(edit self, last: Progress) -> Progress {
   spec watch = @recorder.watch()
   frame = @frames.pop() else panic("only a running call can return")
   _ = @state.swap_locals(frame.caller_locals)
-  if @program.routines[frame.routine].is_marked { @remember(frame, last.cycles_left) }
+  if frame.is_marked { @remember(frame, last.cycles_left) }
   next = Progress { ..last, at: frame.return_to }
   prove popped(@plain(), old @frames, ending) == @ahead(next).after([], ending.deepest)
   proof outcome_ignores_past(@plain(), @frames, @ahead(next), [], ending.deepest)

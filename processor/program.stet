@@ -57,7 +57,7 @@ pub type Program {
   claim every instruction in @code { instruction.is_decoded() }
   claim @names.size == @routines.size
 
-internal data Routine { is_marked: Bool, entry: u32 }
+internal data Routine { starts_marked: Bool, entry: u32 }
 
 pub type Builder { code: List<Instruction>, declarations: List<Declaration>, names: List<Text> }
   claim @names.size == @declarations.size
@@ -67,7 +67,7 @@ type Declaration { is_marked: Bool, entry: u32? }
 pub fn Builder.new() -> Builder { Builder { code: [], declarations: [], names: [] } }
 
 // Declares a subroutine, so that code can call it before it's defined. Only calls of a marked
-// subroutine are recorded and reused.
+// subroutine are recorded and reused. Each core starts with these marks, and may change its own.
 pub fn Builder.declare(edit self, name: Str, marked: Bool = false) -> Subroutine {
   @declarations.push(Declaration { is_marked: marked, entry: none })
   @names.push(name)
@@ -116,7 +116,7 @@ pub fn Builder.finish(self) -> Program fails BuildError {
   var routines = List<Routine>()
   for number, declaration in @declarations {
     entry = declaration.entry else fail :never_defined(@names[number])
-    routines.push(Routine { is_marked: declaration.is_marked, entry })
+    routines.push(Routine { starts_marked: declaration.is_marked, entry })
   }
 
   code = @code.map(instruction => instruction.decoded())

@@ -274,19 +274,46 @@ fn Tree.keep_most_recent(edit self, entries: Int) {
     size = 1 + answer.input_count() + @outputs(id).size
     if size > room { continue }
     room -= size
-    var call = PastCall { outputs: @outputs(id), cycles: answer.cycles, nesting: answer.nesting }
-    @gather_inputs(id, edit call.inputs)
-    kept.push((Stored { routine: answer.routine, call }, answer.last_use))
+    kept.push((Stored { routine: answer.routine, call: @whole_call(id) }, answer.last_use))
   }
 
+  @clear()
+  for (Stored { routine, call }, last_use) in kept {
+    if not @insert(routine, call, last_use) { panic("the calls that are kept fit in the tree") }
+  }
+}
+
+// Drops one subroutine's calls. The others stay, and so does their order of use.
+internal fn Tree.forget(edit self, routine: u32) {
+  claim @stored == (old @stored).filter(kept => kept.routine != routine)
+
+  // The calls are moved one at a time, since they could be far larger if none shared its inputs.
+  before = copy self
+  @clear()
+  for id, answer in before.answers {
+    if answer.routine == routine { continue }
+    if not @insert(answer.routine, before.whole_call(u32(id)), answer.last_use) {
+      panic("the calls that are left fit as they did before")
+    }
+  }
+}
+
+// The call that an answer stands for, with the inputs that it shares.
+fn Tree.whole_call(self, id: AnswerId) -> PastCall {
+  claim id < @stored.size and result == @stored[id].call
+
+  answer = @answers[id]
+  var call = PastCall { outputs: @outputs(id), cycles: answer.cycles, nesting: answer.nesting }
+  @gather_inputs(id, edit call.inputs)
+  call
+}
+
+fn Tree.clear(edit self) {
   @roots.fill(none)
   @answers.clear()
   @cells.clear()
   @forks.clear()
   @stored = proof_only([])
-  for (Stored { routine, call }, last_use) in kept {
-    if not @insert(routine, call, last_use) { panic("the calls that are kept fit in the tree") }
-  }
 }
 
 // Returns false if there's no room.

@@ -59,9 +59,15 @@ fn crowded_options(edit rng: random.Rng) -> Options {
   Options { memory_size, max_depth, recording_size: 8, tree_size: 1 + rng.below(50) }
 }
 
-fn compare(edit rng: random.Rng, options: Options, runs: Int, edit reached: Reached) {
+fn compare(
+  edit rng: random.Rng,
+  options: Options,
+  runs: Int,
+  edit reached: Reached,
+  changes_marks: Bool = false,
+) {
   palette = random_palette(edit rng)
-  program = random_program(edit rng, palette)
+  var program = random_program(edit rng, palette)
   var builder = Builder.new(), device = Counter {}
   subroutines = assemble(edit builder, program)
   var core = Core.new(builder.finish(), options)
@@ -73,6 +79,17 @@ fn compare(edit rng: random.Rng, options: Options, runs: Int, edit reached: Reac
 
   for _ in 0..runs {
     disturb(edit rng, palette, edit core, edit model)
+    if changes_marks and rng.chance(0.2) {
+      number = rng.below(program.size)
+      is_marked = rng.chance(0.7)
+      core.set_marked(subroutines[number], is_marked)
+      program[number].is_marked = is_marked
+      if not is_marked { model.forget(number) }
+      for at, subroutine in subroutines {
+        expect core.is_marked(subroutine) == program[at].is_marked
+      }
+    }
+
     routine = rng.below(program.size)
     max_cycles = if rng.chance(0.85) { 400 } else { rng.below(30) }
     expected = model.run(program, routine, max_cycles)
@@ -103,6 +120,14 @@ test "the core agrees with the model while its tree fills again and again" (seed
   var rng = random.new(seed), reached = Reached {}
   for _ in 0..3 {
     compare(edit rng, crowded_options(edit rng), 150, edit reached)
+  }
+}
+
+test "the core agrees with the model however its marks are changed" (seed: u64) {
+  var rng = random.new(seed), reached = Reached {}
+  for _ in 0..2 {
+    compare(edit rng, any_options(edit rng), 60, edit reached, changes_marks: true)
+    compare(edit rng, crowded_options(edit rng), 100, edit reached, changes_marks: true)
   }
 }
 

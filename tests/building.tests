@@ -1,10 +1,8 @@
 // A program does what was written, however the Builder's values were passed around.
 
-import sim
-import tasks
 import ../recall { Builder, Code, Counts, Label, Subroutine }
 import ../registers { r0, t0 }
-import ./helpers { plain, small_core }
+import ./helpers { panics, plain, small_core }
 
 test "a subroutine can begin with a copy of another's code" {
   var builder = Builder.new(), beginnings = List<Code>()
@@ -36,12 +34,6 @@ test "a mistake in copied code is blamed on the subroutine that's being defined"
     code = copy beginnings[0]
     code.jump(code.label())
   }) fails :label_never_placed("second")
-}
-
-fn panics(action: concurrent fn()) -> Bool {
-  sim.allow_panics(1)
-  tasks.isolated(() => action()) catch _ { return true }
-  false
 }
 
 test "a core doesn't run its own subroutine in place of another builder's" {

@@ -1,3 +1,5 @@
+import sim
+import tasks
 import ../devices { Devices }
 import ../recall { Builder, Code, Core, Options, Report, Subroutine }
 import ./model { Stopped }
@@ -17,6 +19,12 @@ pub fn marked(edit builder: Builder, name: Str, write: fn(edit Code)) -> Subrout
 
 pub fn small_core(builder: Builder) -> Core {
   Core.new(builder.finish(), Options { memory_size: 64 })
+}
+
+pub fn panics(action: concurrent fn()) -> Bool {
+  sim.allow_panics(1)
+  tasks.isolated(() => action()) catch _ { return true }
+  false
 }
 
 // Runs a subroutine of a program that `programs.assemble` built.

@@ -76,6 +76,17 @@ pub fn Model.run(edit self, program: [Routine], routine: Int, max_cycles: Int) -
   none
 }
 
+// Drops the past calls of a routine that's no longer marked.
+pub fn Model.forget(edit self, routine: Int) {
+  before = replace(edit @past, [])
+  @entries_used = 0
+  for call in before {
+    if call.routine == routine { continue }
+    @entries_used += @entries_needed(call)
+    @past.push(call)
+  }
+}
+
 fn Model.call(edit self, program: [Routine], routine: Int) fails Stopped {
   if not program[routine].is_marked { return @run_steps(program, routine) }
 
