@@ -6,6 +6,7 @@ pub module
 import ./devices { Devices, NoDevices }
 import ./processor/machine { Machine }
 import ./processor/meter
+import ./processor/profile
 import ./processor/program
 import ./processor/report
 import ./processor/state
@@ -23,6 +24,9 @@ pub type Counts = report.Counts
 pub type Fault = report.Fault
 pub type FaultReason = report.FaultReason
 pub type Report = report.Report
+
+pub type Figures = profile.Figures
+pub type Profile = profile.Profile
 
 pub type Cycles = meter.Cycles
 pub type Depth = machine.Depth
@@ -56,14 +60,17 @@ pub fn Core.set_marked(edit self, subroutine: Subroutine, is_marked: Bool) {
 //
 // Skipped cycles count toward `max_cycles`, so a run stops just where it would without reuse.
 // With none, it never runs out of cycles, but its report may be capped.
+//
+// If it's `profiled`, its report has a profile, even after a fault. Nothing else changes.
 pub fn Core.run(
   edit self,
   subroutine: Subroutine,
   arguments: [u32] = [],
   max_cycles: Cycles? = none,
+  profiled: Bool = false,
 ) -> Report fails Fault {
   var attached = NoDevices {}
-  @run_with(edit attached, subroutine, arguments, max_cycles)
+  @run_with(edit attached, subroutine, arguments, max_cycles, profiled)
 }
 
 // The same, for a program that uses `input` or `output`.
@@ -73,8 +80,9 @@ pub fn Core.run_with(
   subroutine: Subroutine,
   arguments: [u32] = [],
   max_cycles: Cycles? = none,
+  profiled: Bool = false,
 ) -> Report fails Fault {
   require arguments.size <= 16
 
-  @inside.run(edit attached, subroutine, arguments, max_cycles)
+  @inside.run(edit attached, subroutine, arguments, max_cycles, profiled)
 }

@@ -10,6 +10,7 @@ import ./interpreter { Progress, interpret }
 import ./meter { Cycles, Meter, Total, capped }
 import ./past { cycles_of, is_entry, is_genuine, match_is_described, stay_genuine }
 import ./plain { Ending, PlainCore, Point }
+import ./profiler { Profiler }
 import ./program { Program, Subroutine }
 import ./recorder { Recorder, has_noted }
 import ./replay { run_is_accounted_for }
@@ -178,6 +179,7 @@ pub fn Machine.run(
   subroutine: Subroutine,
   arguments: [u32],
   max_cycles: Cycles?,
+  profiled: Bool = false,
 ) -> Report fails Fault {
   spec budget = (old @meter).budget_for(max_cycles)
   spec ending = (old self).plain_run(subroutine, arguments, budget)
@@ -214,15 +216,22 @@ pub fn Machine.run(
   @device_uses = 0
   @meter.restart(max_cycles)
 
-  (progress, fault) = @execute(edit devices, subroutine.number, @meter.allowance())
+  var profiler: Profiler? = if profiled { Profiler.new(@marks) } else { none }
+  (progress, fault) = @execute(edit devices, edit profiler, subroutine.number, @meter.allowance())
   plain_cycles = @meter.now(progress.cycles_left)
+  executed_cycles = @meter.executed(progress.cycles_left)
   report = Report {
     result: @state.words[0],
     plain_cycles: capped(plain_cycles),
-    executed_cycles: @meter.executed(progress.cycles_left),
+    executed_cycles,
     by_subroutine: replace(edit @counts, []),
     names: @program.names,
     is_capped: plain_cycles > Int.max_value(),
+    profile: if take profiler is some(finished) {
+      finished.finish(executed_cycles, @program.names)
+    } else {
+      none
+    },
   }
 
   reason = fault else return report
@@ -235,6 +244,7 @@ pub fn Machine.run(
 fn Machine.execute(
   edit self,
   edit devices: any Devices,
+  edit profiler: Profiler?,
   routine: u32,
   cycles_left: Cycles,
 ) -> (Progress, FaultReason?) {
@@ -261,6 +271,7 @@ fn Machine.execute(
   spec goal = @outcome(@after_calling(routine, progress))
   proof stop_ends_the_run(@plain(), @frames, @after_calling(routine, progress))
   progress = @call(routine, progress)
+  if edit profiler is some(asked) { @profile_call(edit asked, routine, progress.cycles_left) }
   while not @frames.is_empty() {
     invariant @plain() == (old self).plain() and @state.words.size == old @state.words.size
     invariant @recorder.capacity == old @recorder.capacity and @tree.capacity == old @tree.capacity
@@ -317,10 +328,24 @@ fn Machine.execute(
         after
       }
     }
+
+    if edit profiler is some(asked) {
+      if pause is :call {
+        @profile_call(edit asked, instruction.target, progress.cycles_left)
+      }
+
+      if pause is :leave { asked.note_return(@meter.executed(progress.cycles_left)) }
+    }
   }
 
   proof stop_ends_the_run(@plain(), @frames, @ahead(progress))
   (progress, none)
+}
+
+// Tells a profiler of the call that has just been skipped or started.
+fn Machine.profile_call(self, edit profiler: Profiler, routine: u32, cycles_left: Int) {
+  if @frames.size == profiler.depth() { return profiler.note_skip(routine) }
+  profiler.note_start(routine, @meter.executed(cycles_left))
 }
 
 // Returns whether a device answered.

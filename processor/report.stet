@@ -1,5 +1,6 @@
 // What a run tells its caller.
 
+import ./profile { Profile }
 import ./program { Subroutine }
 
 pub data Report {
@@ -12,6 +13,7 @@ pub data Report {
   // Whether the true plain cycles were more than the largest Int. If so, a figure that doesn't fit
   // is the largest Int, which means "at least", and a net saving from one is an "at least" too.
   is_capped: Bool,
+  profile: Profile? = none,  // If the run was asked for one.
 }
 
 // What became of a run's marked calls. Each one that returns is counted in exactly one of the four

@@ -1,7 +1,7 @@
 // Runs random programs on the core and on the model, and compares all that a host can see.
 
 import random
-import ../recall { Builder, Core, Counts, Options, Report }
+import ../recall { Builder, Core, Counts, Options, Profile, Report }
 import ./helpers { Counter, run_numbered }
 import ./model { Eviction, Model }
 import ./programs { Palette, assemble, memory_size, pick, random_palette, random_program }
@@ -38,6 +38,11 @@ fn expect_totals(report: Report, model: Model) {
   expect report.net_cycles_saved() == model.cycles - report.cycles()
 }
 
+fn expect_profile(profile: Profile, report: Report, model: Model) {
+  expect profile.by_subroutine == model.figures
+  expect profile.by_subroutine.sum(figures => figures.own_cycles) == report.executed_cycles
+}
+
 // No program here can fill a tree of this size.
 const roomy = 100_000
 
@@ -71,18 +76,22 @@ fn compare(
   var builder = Builder.new(), device = Counter {}
   subroutines = assemble(edit builder, program)
   var core = Core.new(builder.finish(), options)
+
+  // The twin does all that the core does, but is asked for a profile in most runs.
+  var twin = copy core, twin_device = Counter {}
   var model = Model {
     max_depth: options.max_depth,
     recording_size: options.recording_size,
     tree_size: options.tree_size,
   }
 
-  for _ in 0..runs {
+  for run in 0..runs {
     disturb(edit rng, palette, edit core, edit model)
     if changes_marks and rng.chance(0.2) {
       number = rng.below(program.size)
       is_marked = rng.chance(0.7)
       core.set_marked(subroutines[number], is_marked)
+      twin.set_marked(subroutines[number], is_marked)
       program[number].is_marked = is_marked
       if not is_marked { model.forget(number) }
       for at, subroutine in subroutines {
@@ -97,6 +106,8 @@ fn compare(
     // A run that doesn't reach its limit has to go the same way with none.
     is_limited = expected?.reason == :out_of_cycles or rng.chance(0.5)
     limit: Int? = if is_limited { max_cycles } else { none }
+    twin.registers().copy_from(core.registers())
+    twin.memory().copy_from(core.memory())
     (report, stopped) = run_numbered(edit core, edit device, subroutines[routine], limit)
 
     expect stopped == expected and not report.is_capped
@@ -106,6 +117,14 @@ fn compare(
     expect report.by_subroutine == model.counts
     expect_totals(report, model)
     reached.totals.push(report.total())
+
+    profiled = run % 4 != 1
+    (twin_report, twin_stopped) =
+      run_numbered(edit twin, edit twin_device, subroutines[routine], limit, profiled)
+    expect Report { ..twin_report, profile: none } == report and twin_stopped == stopped
+    expect twin.registers() == core.registers() and twin.memory() == core.memory()
+    expect twin_device == device and (twin_report.profile is not none) == profiled
+    if twin_report.profile is some(profile) { expect_profile(profile, report, model) }
   }
 
   reached.evictions.extend(model.evictions)

@@ -55,6 +55,7 @@ type Sums {
   max_cycles: Int?,
   cycles: i128 = 0,
   skipped: List<i128>,  // For each routine.
+  own: List<Int>,       // For each routine, the cycles of its instructions that really ran.
   marked_calls: Int = 0,
   device_uses: Int = 0,
 }
@@ -81,6 +82,7 @@ fn Sums.call(edit self, program: [Routine], routine: Int, edit known: Map<Int, i
     if step == faulty { fail Stopped { reason: :divide_by_zero, routine, at } }
     if step == device { @device_uses += 1 }
     @cycles += price(step)
+    @own[routine] += price(step)
     if step is :call(callee) { @call(program, callee, edit known) }
   }
 
@@ -111,15 +113,28 @@ fn compare(edit rng: random.Rng) -> List<Sums> {
   var builder = Builder.new(), counter = Counter {}, known = Map<Int, i128>(), runs = List<Sums>()
   subroutines = assemble(edit builder, program)
   var core = Core.new(builder.finish(), Options { memory_size: 0 })
-  for _ in 0..20 {
+  for run in 0..20 {
     routine = pick(edit rng, tops)
     limit = pick(edit rng, [30, Int.max_value() / 2, Int.max_value() - 1, Int.max_value()])
     max_cycles: Int? = if rng.chance(0.5) { limit } else { none }
-    (report, stopped) = run_numbered(edit core, edit counter, subroutines[routine], max_cycles)
+    profiled = run % 2 == 0
+    (report, stopped) =
+      run_numbered(edit core, edit counter, subroutines[routine], max_cycles, profiled)
 
-    var sums = Sums { max_cycles, skipped: List.filled(program.size, i128(0)) }
+    var sums = Sums {
+      max_cycles,
+      skipped: List.filled(program.size, i128(0)),
+      own: List.filled(program.size, 0),
+    }
+
     expect stopped == sums.run(program, routine, edit known)
     expect_figures(report, sums)
+    if profiled {
+      profile = report.profile else panic("it was asked for")
+      expect profile.by_subroutine.map(figures => figures.own_cycles) == sums.own
+      expect profile.figures(subroutines[routine]).inclusive_cycles == sums.own.sum()
+    }
+
     runs.push(sums)
   }
 

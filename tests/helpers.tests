@@ -33,8 +33,9 @@ pub fn run_numbered(
   edit device: Counter,
   subroutine: Subroutine,
   max_cycles: Int?,
+  profiled: Bool = false,
 ) -> (Report, Stopped?) {
-  report = core.run_with(edit device, subroutine, max_cycles: max_cycles) catch fault {
+  report = core.run_with(edit device, subroutine, [], max_cycles, profiled) catch fault {
     routine = fault.subroutine.to_int() else panic("routines are named by their numbers")
     return (fault.report, Stopped { reason: fault.reason, routine, at: fault.instruction })
   }

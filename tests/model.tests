@@ -1,9 +1,10 @@
 // A slow and plain processor, which runs every call. It calls none of the package's code.
 //
-// It also says what the core should have counted. For that it tells each call under way of every
-// access, and keeps the past calls in a flat list, which it thins out by the rules in NOTES.md.
+// It also says what the core should have counted and profiled. For that it tells each call under
+// way of every access and every cycle, and keeps the past calls in a flat list, which it thins out
+// by the rules in NOTES.md.
 
-import ../recall { Condition, Counts, FaultReason }
+import ../recall { Condition, Counts, FaultReason, Figures }
 import ../registers { Register }
 import ./programs { Operation, Routine, Step, Value, memory_size }
 
@@ -63,6 +64,8 @@ pub data Model {
   past: List<Call> = [],  // The most recently used is first.
   entries_used: Int = 0,
   counts: List<Counts> = [],
+  figures: List<Figures> = [],
+  running: List<Int> = [],  // The routine of each call that's under way, marked or not.
   evictions: List<Eviction> = [],
 }
 
@@ -71,7 +74,9 @@ pub fn Model.run(edit self, program: [Routine], routine: Int, max_cycles: Int) -
   @cycles = 0
   @locals = []
   @under_way = []
+  @running = []
   @counts = List.filled(program.size, Counts {})
+  @figures = program.map(each_one => Figures { is_marked: each_one.is_marked })
   @call(program, routine) catch stopped { return stopped }
   none
 }
@@ -88,6 +93,7 @@ pub fn Model.forget(edit self, routine: Int) {
 }
 
 fn Model.call(edit self, program: [Routine], routine: Int) fails Stopped {
+  @figures[routine].calls += 1
   if not program[routine].is_marked { return @run_steps(program, routine) }
 
   var compared = 0, repeated: Int? = none
@@ -109,6 +115,7 @@ fn Model.call(edit self, program: [Routine], routine: Int) fails Stopped {
   if repeated is some(position) {
     // The core never sees the calls inside one that it skips.
     @counts = before.counts
+    @figures = before.figures
     @past = before.past
     @entries_used = before.entries_used
     @evictions = before.evictions
@@ -164,17 +171,24 @@ fn Model.evict_for(edit self, new_call: Call) {
 
 fn Model.run_steps(edit self, program: [Routine], routine: Int) fails Stopped {
   @locals.push([0; 8])
+  @running.push(routine)
   var at = 0
   loop {
     step = program[routine].steps.get(at) else :leave
     is_taken = @perform(step) catch reason { fail Stopped { reason, routine, at } }
     @cycles += price(step)
+    @figures[routine].own_cycles += price(step)
+    for number, edit figures in @figures {
+      if @running.has(number) { figures.inclusive_cycles += price(step) }
+    }
+
     if step is :leave { break }
     if step is :call(callee) { @call(program, callee) }
     at = if is_taken and step is :branch(_, _, _, target) { target } else { at + 1 }
   }
 
   _ = @locals.pop()
+  _ = @running.pop()
 }
 
 pub table price(step: Step) -> Int {

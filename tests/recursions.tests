@@ -4,8 +4,8 @@ import ../recall { Builder, Subroutine }
 import ../registers { r0, r1, t0, t1, t2 }
 
 // The one in README.md.
-pub fn fibonacci(edit builder: Builder, name: Str = "fib") -> Subroutine {
-  fib = builder.declare(name, marked: true)
+pub fn fibonacci(edit builder: Builder, name: Str = "fib", marked: Bool = true) -> Subroutine {
+  fib = builder.declare(name, marked)
   builder.define(fib, (edit code) => {
     done = code.label()
     code.branch(r0, :less, 2, done)

@@ -1,0 +1,24 @@
+// Where a run's cycles went, for a caller who asks.
+
+import ./program { Subroutine }
+
+// It covers one run, and every subroutine, marked or not.
+pub data Profile {
+  by_subroutine: List<Figures>,  // In the order they were declared.
+  names: Frozen<List<Text>>,     // Of the subroutines, in the same order.
+}
+
+// One subroutine's part of a profile. Its cycles are those of instructions that really ran, so
+// they leave out overhead, skipped calls and an instruction that faults.
+pub data Figures {
+  is_marked: Bool,            // As it was during the run.
+  calls: Int = 0,             // A skipped call counts, but those inside it don't.
+  own_cycles: Int = 0,        // Calling is the caller's cost, and leaving the callee's.
+  inclusive_cycles: Int = 0,  // While any call of it was under way, each cycle counted once.
+}
+
+pub fn Profile.figures(self, subroutine: Subroutine) -> Figures {
+  require subroutine.is_among(@names), "the subroutine has to be from the program that was run"
+
+  @by_subroutine[subroutine.number]
+}

@@ -1,0 +1,56 @@
+// Works out a run's profile. It's told of each call and return once the machine has made it, and
+// the machine never reads it, so it can't change a run.
+//
+// Its clock is the run's executed cycles, which a skipped call doesn't move.
+
+import ./profile { Figures, Profile }
+
+internal type Profiler {
+  figures: List<Figures>,          // For each subroutine.
+  open_calls: List<Int>,           // For each subroutine, how many of its calls are under way.
+  under_way: List<OpenCall> = [],  // The outermost is first.
+  clock: Int = 0,                  // When it was last told of something.
+}
+
+type OpenCall { routine: u32, began: Int }
+
+internal fn Profiler.new(marks: [Bool]) -> Profiler {
+  Profiler {
+    figures: marks.map(is_marked => Figures { is_marked }),
+    open_calls: List.filled(marks.size, 0),
+  }
+}
+
+internal fn Profiler.depth(self) -> Int { @under_way.size }
+
+internal fn Profiler.note_skip(edit self, routine: u32) { @figures[routine].calls += 1 }
+
+internal fn Profiler.note_start(edit self, routine: u32, now: Int) {
+  @advance(now)
+  @figures[routine].calls += 1
+  @open_calls[routine] += 1
+  @under_way.push(OpenCall { routine, began: now })
+}
+
+internal fn Profiler.note_return(edit self, now: Int) {
+  @advance(now)
+  OpenCall { routine, began } = @under_way.pop() else panic("only a running call can return")
+  @open_calls[routine] -= 1
+
+  // In a recursion, the outermost call covers all the others.
+  if @open_calls[routine] == 0 { @figures[routine].inclusive_cycles += now - began }
+}
+
+// Charges the running call for the cycles up to now.
+fn Profiler.advance(edit self, now: Int) {
+  if now == @clock { return }
+  running = @under_way.last() else panic("only a running call takes cycles")
+  @figures[running.routine].own_cycles += now - @clock
+  @clock = now
+}
+
+internal fn Profiler.finish(take self, now: Int, take names: Frozen<List<Text>>) -> Profile {
+  // The calls that a fault cut off count up to there.
+  while not @under_way.is_empty() { @note_return(now) }
+  Profile { by_subroutine: take @figures, names }
+}
