@@ -25,7 +25,9 @@ pub type Fault = report.Fault
 pub type FaultReason = report.FaultReason
 pub type Report = report.Report
 
+pub type Difference = profile.Difference
 pub type Figures = profile.Figures
+pub type Place = profile.Place
 pub type Profile = profile.Profile
 
 pub type Cycles = meter.Cycles

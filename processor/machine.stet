@@ -10,7 +10,7 @@ import ./interpreter { Progress, interpret }
 import ./meter { Cycles, Meter, Total, capped }
 import ./past { cycles_of, is_entry, is_genuine, match_is_described, stay_genuine }
 import ./plain { Ending, PlainCore, Point }
-import ./profiler { Profiler }
+import ./profiler { Miss, Profiler }
 import ./program { Program, Subroutine }
 import ./recorder { Recorder, has_noted }
 import ./replay { run_is_accounted_for }
@@ -345,7 +345,16 @@ fn Machine.execute(
 // Tells a profiler of the call that has just been skipped or started.
 fn Machine.profile_call(self, edit profiler: Profiler, routine: u32, cycles_left: Int) {
   if @frames.size == profiler.depth() { return profiler.note_skip(routine) }
-  profiler.note_start(routine, @meter.executed(cycles_left))
+  profiler.note_start(routine, @miss_of(routine), @meter.executed(cycles_left))
+}
+
+// Why the call that has just started wasn't reused, if it's marked. Starting changed none of its
+// inputs, so this repeats the call's own search, and a run with no profile needn't keep that.
+fn Machine.miss_of(self, routine: u32) -> Miss? {
+  if not @marks[routine] { return none }
+  search = @tree.search(routine, @state)
+  id = search.last else return :nothing_stored
+  if search.is_match { :limited } else { :differed(@tree.differing_location(id, search.compared)) }
 }
 
 // Returns whether a device answered.

@@ -1,5 +1,6 @@
 // Where a run's cycles went, for a caller who asks.
 
+import ../registers { Register }
 import ./program { Subroutine }
 
 // It covers one run, and every subroutine, marked or not.
@@ -15,7 +16,22 @@ pub data Figures {
   calls: Int = 0,             // A skipped call counts, but those inside it don't.
   own_cycles: Int = 0,        // Calling is the caller's cost, and leaving the callee's.
   inclusive_cycles: Int = 0,  // While any call of it was under way, each cycle counted once.
+
+  // If it's marked, each of its calls is counted in just one of these, when the call is made.
+  reused: Int = 0,
+  nothing_stored: Int = 0,  // The tree had no call of this subroutine.
+  differed: Int = 0,        // Each stored call had an input that differs.
+  limited: Int = 0,         // It matched, but had to run because of max_depth or max_cycles.
+
+  // Where they differed, commonest first. In a tie, registers come first, and then lower numbers.
+  places: List<Difference> = [],
 }
+
+// How many calls differed at a place. That's the first input that differs, in the stored call whose
+// inputs agree for longest.
+pub data Difference { place: Place, count: Int }
+
+pub type Place = register(Register) | memory(u32)
 
 pub fn Profile.figures(self, subroutine: Subroutine) -> Figures {
   require subroutine.is_among(@names), "the subroutine has to be from the program that was run"

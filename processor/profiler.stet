@@ -3,16 +3,22 @@
 //
 // Its clock is the run's executed cycles, which a skipped call doesn't move.
 
-import ./profile { Figures, Profile }
+import ../registers { Register }
+import ./profile { Difference, Figures, Place, Profile }
+import ./state { Location, memory_start }
 
 internal type Profiler {
-  figures: List<Figures>,          // For each subroutine.
-  open_calls: List<Int>,           // For each subroutine, how many of its calls are under way.
+  figures: List<Figures>,  // For each subroutine.
+  open_calls: List<Int>,  // For each subroutine, how many of its calls are under way.
   under_way: List<OpenCall> = [],  // The outermost is first.
-  clock: Int = 0,                  // When it was last told of something.
+  differences: Map<(u32, Location), Int> = Map(),  // A count for each subroutine and location.
+  clock: Int = 0,  // When it was last told of something.
 }
 
 type OpenCall { routine: u32, began: Int }
+
+// Why a marked call wasn't reused.
+internal type Miss = nothing_stored | differed(Location) | limited
 
 internal fn Profiler.new(marks: [Bool]) -> Profiler {
   Profiler {
@@ -23,11 +29,26 @@ internal fn Profiler.new(marks: [Bool]) -> Profiler {
 
 internal fn Profiler.depth(self) -> Int { @under_way.size }
 
-internal fn Profiler.note_skip(edit self, routine: u32) { @figures[routine].calls += 1 }
-
-internal fn Profiler.note_start(edit self, routine: u32, now: Int) {
-  @advance(now)
+internal fn Profiler.note_skip(edit self, routine: u32) {
   @figures[routine].calls += 1
+  @figures[routine].reused += 1
+}
+
+// `miss` is none if the subroutine isn't marked.
+internal fn Profiler.note_start(edit self, routine: u32, miss: Miss?, now: Int) {
+  @advance(now)
+  edit figures = @figures[routine]
+  figures.calls += 1
+  match miss {
+    none => {}
+    some(:nothing_stored) => figures.nothing_stored += 1
+    some(:limited) => figures.limited += 1
+    some(:differed(location)) => {
+      figures.differed += 1
+      @differences.increment((routine, location))
+    }
+  }
+
   @open_calls[routine] += 1
   @under_way.push(OpenCall { routine, began: now })
 }
@@ -52,5 +73,22 @@ fn Profiler.advance(edit self, now: Int) {
 internal fn Profiler.finish(take self, now: Int, take names: Frozen<List<Text>>) -> Profile {
   // The calls that a fault cut off count up to there.
   while not @under_way.is_empty() { @note_return(now) }
+
+  // The registers' locations come before memory's.
+  var differences = @differences.entry_list()
+  differences.sort_by(entry => (-entry.value, entry.key.1))
+  for entry in differences {
+    (routine, location) = entry.key
+    @figures[routine].places.push(Difference { place: place_at(location), count: entry.value })
+  }
+
   Profile { by_subroutine: take @figures, names }
+}
+
+fn place_at(location: Location) -> Place {
+  if location < memory_start {
+    :register(Register.all[location])
+  } else {
+    :memory(location - memory_start)
+  }
 }

@@ -166,6 +166,13 @@ internal fn Tree.search(self, routine: u32, state: State) -> Search {
   @follow(routine, (_, location) => Access { location, value: state.words[location] })
 }
 
+// Where a search that found some calls, but no match, came to an end. No call of that subroutine
+// agrees for longer than the last one that it looked at.
+internal fn Tree.differing_location(self, id: AnswerId, compared: Size) -> Location {
+  answer = @answers[id]
+  @cells[Int(answer.start) + compared - 1 - answer.shared_inputs].location
+}
+
 // `read_at` is given an input's position in the order of reading and its location, and returns what
 // the call in hand reads at that position.
 fn Tree.follow(self, routine: u32, read_at: fn(Int, Location) -> Access) -> Search {

@@ -1,7 +1,7 @@
 // Runs random programs on the core and on the model, and compares all that a host can see.
 
 import random
-import ../recall { Builder, Core, Counts, Options, Profile, Report }
+import ../recall { Builder, Core, Counts, Figures, Options, Profile, Report }
 import ./helpers { Counter, run_numbered }
 import ./model { Eviction, Model }
 import ./programs { Palette, assemble, memory_size, pick, random_palette, random_program }
@@ -41,13 +41,26 @@ fn expect_totals(report: Report, model: Model) {
 fn expect_profile(profile: Profile, report: Report, model: Model) {
   expect profile.by_subroutine == model.figures
   expect profile.by_subroutine.sum(figures => figures.own_cycles) == report.executed_cycles
+  for number, figures in profile.by_subroutine {
+    counts = report.by_subroutine[number]
+    reasons = figures.nothing_stored + figures.differed + figures.limited
+    expect figures.reused + reasons
+      == counts.calls
+      == if figures.is_marked { figures.calls } else { 0 }
+    expect figures.reused == counts.reused
+    expect figures.places.sum(difference => difference.count) == figures.differed
+  }
 }
 
 // No program here can fill a tree of this size.
 const roomy = 100_000
 
 // What the comparisons so far have come across.
-type Reached { totals: List<Counts> = [], evictions: List<Eviction> = [] }
+type Reached {
+  totals: List<Counts> = [],
+  evictions: List<Eviction> = [],
+  figures: List<Figures> = [],
+}
 
 fn any_options(edit rng: random.Rng) -> Options {
   Options {
@@ -124,7 +137,10 @@ fn compare(
     expect Report { ..twin_report, profile: none } == report and twin_stopped == stopped
     expect twin.registers() == core.registers() and twin.memory() == core.memory()
     expect twin_device == device and (twin_report.profile is not none) == profiled
-    if twin_report.profile is some(profile) { expect_profile(profile, report, model) }
+    if twin_report.profile is some(profile) {
+      expect_profile(profile, report, model)
+      reached.figures.extend(profile.by_subroutine)
+    }
   }
 
   reached.evictions.extend(model.evictions)
@@ -158,6 +174,12 @@ test "random programs often reach each thing that can become of a call" {
   expect totals.count(total => total.reused > 0 and total.recorded > 0) > 100
   expect totals.count(total => total.touched_device > 0) > 500
   expect totals.count(total => total.overflowed > 0) > 500
+
+  profiled = reached.figures
+  expect profiled.count(figures => figures.nothing_stored > 0) > 500
+  expect profiled.count(figures => figures.differed > 0) > 500
+  expect profiled.count(figures => figures.limited > 0) > 50
+  expect profiled.count(figures => figures.places.size > 1) > 5
 }
 
 test "a crowded tree often has to choose among its calls" {

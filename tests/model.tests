@@ -4,7 +4,7 @@
 // way of every access and every cycle, and keeps the past calls in a flat list, which it thins out
 // by the rules in NOTES.md.
 
-import ../recall { Condition, Counts, FaultReason, Figures }
+import ../recall { Condition, Counts, Difference, FaultReason, Figures }
 import ../registers { Register }
 import ./programs { Operation, Routine, Step, Value, memory_size }
 
@@ -104,6 +104,15 @@ fn Model.call(edit self, program: [Routine], routine: Int) fails Stopped {
     if difference is none { repeated = position }
   }
 
+  // A repeated call is held to have met a limit, until it returns.
+  if repeated is not none {
+    @figures[routine].limited += 1
+  } else if @past.any(past => past.routine == routine) {
+    @note_difference(routine)
+  } else {
+    @figures[routine].nothing_stored += 1
+  }
+
   @counts[routine].calls += 1
   @counts[routine].overhead_cycles += 1 + compared
   before = copy self
@@ -122,6 +131,8 @@ fn Model.call(edit self, program: [Routine], routine: Int) fails Stopped {
 
     used = @past.remove(position)
     @past.insert(0, used)
+    @figures[routine].limited -= 1
+    @figures[routine].reused += 1
     @counts[routine].reused += 1
     @counts[routine].skipped_cycles += call.cycles
     @counts[routine].overhead_cycles += call.writes.size
@@ -135,6 +146,37 @@ fn Model.call(edit self, program: [Routine], routine: Int) fails Stopped {
     @entries_used += @entries_needed(call)
     @past.insert(0, call)
   }
+}
+
+fn Model.note_difference(edit self, routine: Int) {
+  var longest = -1, found = Place.register(0)
+  for past in @past {
+    if past.routine != routine { continue }
+    agreed =
+      past.reads.find_where(((place, value)) => @peek(place) != value) else panic("it differs")
+    if agreed > longest {
+      longest = agreed
+      found = past.reads[agreed].0
+    }
+  }
+
+  blamed: recall.Place = match found {
+    :register(number) => :register(Register.all[number])
+    :memory(address) => :memory(u32(address))
+  }
+
+  edit figures = @figures[routine]
+  figures.differed += 1
+  if figures.places.find_where(known => known.place == blamed) is some(at) {
+    figures.places[at].count += 1
+  } else {
+    figures.places.push(Difference { place: blamed, count: 1 })
+  }
+
+  figures.places.sort_by(known => match known.place {
+    :register(register) => (-known.count, 0, Int(register))
+    :memory(address) => (-known.count, 1, Int(address))
+  })
 }
 
 fn Model.entries_needed(self, call: Call) -> Int {

@@ -1,14 +1,20 @@
 // What a profile says of a run.
 
-import ../recall { Builder, Core, Fault, Figures, Options, Report, Subroutine }
-import ../registers { r0, r1, r2 }
-import ./helpers { marked, panics, plain, small_core }
+import ../recall { Builder, Code, Core, Difference, Fault, Figures, Options, Report, Subroutine }
+import ../registers { Register, r0, r1, r2, r3, r4, r9, t0, t7 }
+import ./helpers { Counter, marked, panics, plain, small_core }
 import ./recursions { fibonacci }
 
 fn figures_of(report: Report, subroutine: Subroutine) -> Figures {
   profile = report.profile else panic("the run was asked for a profile")
   profile.figures(subroutine)
 }
+
+fn at_register(register: Register, count: Int) -> Difference {
+  Difference { place: :register(register), count }
+}
+
+fn at_word(address: u32, count: Int) -> Difference { Difference { place: :memory(address), count } }
 
 // The fault of a profiled run that has to fail.
 fn fault_of(
@@ -30,13 +36,162 @@ test "fib is profiled unmarked, then marked, and then in a capped run" {
   core.set_marked(fib, true)
   expect figures_of(unmarked, fib)
     == Figures { is_marked: false, calls: 177, own_cycles: 1323, inclusive_cycles: 1323 }
-  expect figures_of(core.run(fib, [10], profiled: true), fib)
-    is Figures { is_marked: true, calls: 19, own_cycles: 114, inclusive_cycles: 114, .. }
+  expect figures_of(core.run(fib, [10], profiled: true), fib) == Figures {
+    is_marked: true,
+    calls: 19,
+    own_cycles: 114,
+    inclusive_cycles: 114,
+    reused: 8,
+    nothing_stored: 10,
+    differed: 1,
+    places: [at_register(r0, 1)],
+  }
 
   long = core.run(fib, [100], profiled: true)
   expect long.is_capped
-  expect figures_of(long, fib)
-    is Figures { calls: 181, own_cycles: 1080, inclusive_cycles: 1080, .. }
+  expect figures_of(long, fib) == Figures {
+    is_marked: true,
+    calls: 181,
+    own_cycles: 1080,
+    inclusive_cycles: 1080,
+    reused: 91,
+    differed: 90,
+    places: [at_register(r0, 90)],
+  }
+}
+
+// Profiles a loop that keeps its counter in r4, and calls f on 0, 1, 2 and 3 in turn. Returns the
+// loop's figures and f's.
+fn profile_loop(write_f: fn(edit Code)) -> (Figures, Figures) {
+  var builder = Builder.new()
+  f = marked(edit builder, "f", write_f)
+  top = plain(edit builder, "loop", (edit code) => {
+    again = code.label()
+    code.place(again)
+    code.move(r4, t0)
+    code.remainder(r0, t0, 4)
+    code.call(f)
+    code.add(t0, t0, 1)
+    code.branch(t0, :less, 100, again)
+  })
+
+  var core = Core.new(builder.finish())
+  report = core.run(top, profiled: true)
+  (figures_of(report, top), figures_of(report, f))
+}
+
+test "a register that's saved and restored is named as what spoils a mark" {
+  (top, f) = profile_loop((edit code) => {
+    code.move(t7, r4)
+    code.multiply(r4, r0, r0)
+    code.move(r0, r4)
+    code.move(r4, t7)
+  })
+
+  expect top == Figures { is_marked: false, calls: 1, own_cycles: 2502, inclusive_cycles: 3302 }
+  expect f == Figures {
+    is_marked: true,
+    calls: 100,
+    own_cycles: 800,
+    inclusive_cycles: 800,
+    nothing_stored: 1,
+    differed: 99,
+    places: [at_register(r4, 99)],
+  }
+}
+
+test "the place is in the stored call that agrees for longest" {
+  (_, f) = profile_loop((edit code) => {
+    code.multiply(r0, r0, r0)
+    code.load(t0, 5)
+    code.add(t0, t0, 1)
+    code.store(t0, 5)
+  })
+
+  expect f is Figures { nothing_stored: 1, differed: 99, limited: 0, .. }
+  expect f.places == [at_word(5, 96), at_register(r0, 3)]
+}
+
+test "in a tie, registers come before memory, and then lower numbers first" {
+  var builder = Builder.new()
+  f = marked(edit builder, "f", (edit code) => {
+    code.load(t0, 2)
+    code.add(t0, t0, r9)
+    code.add(r0, t0, r3)
+  })
+
+  top = plain(edit builder, "top", (edit code) => {
+    code.call(f)
+    code.move(r9, 1)
+    code.call(f)
+    code.move(r3, 1)
+    code.call(f)
+    code.store(r9, 2)
+    code.call(f)
+    code.call(f)
+  })
+
+  var core = Core.new(builder.finish())
+  figures = figures_of(core.run(top, profiled: true), f)
+  expect figures is Figures { calls: 5, reused: 1, nothing_stored: 1, differed: 3, limited: 0, .. }
+  expect figures.places == [at_register(r3, 1), at_register(r9, 1), at_word(2, 1)]
+}
+
+test "a match that would pass max_cycles has the limit as its reason" {
+  var builder = Builder.new()
+  fib = fibonacci(edit builder)
+  var core = Core.new(builder.finish())
+  _ = core.run(fib, [10], profiled: true)
+  fault = fault_of(edit core, fib, [10], max_cycles: 1000)
+  expect fault.reason == :out_of_cycles
+  expect figures_of(fault.report, fib) == Figures {
+    is_marked: true,
+    calls: 10,
+    own_cycles: 43,
+    inclusive_cycles: 43,
+    reused: 4,
+    limited: 6,
+  }
+}
+
+test "so has a match that would pass max_depth" {
+  var builder = Builder.new()
+  fib = fibonacci(edit builder)
+  top = plain(edit builder, "top", (edit code) => code.call(fib))
+  var core = Core.new(builder.finish(), Options { max_depth: 3 })
+  _ = core.run(fib, [3])
+  fault = fault_of(edit core, top, [3])
+  expect fault.reason == :too_deep
+  expect figures_of(fault.report, fib) is Figures { calls: 2, limited: 2, .. }
+}
+
+test "a call that touches a device has nothing stored, time after time" {
+  var builder = Builder.new()
+  square = marked(edit builder, "square", (edit code) => code.multiply(r0, r0, r0))
+  control = marked(edit builder, "control", (edit code) => {
+    code.input(r0, 0)
+    code.call(square)
+    code.output(r0, 0)
+  })
+
+  var core = Core.new(builder.finish())
+  var gives_two = Counter { count: 1 }, gives_one = Counter {}
+  first = core.run_with(edit gives_two, control, profiled: true)
+  second = core.run_with(edit gives_one, control, profiled: true)
+  for report in [first, second] {
+    expect report.counts(control).touched_device == 1
+    expect figures_of(report, control) == Figures {
+      is_marked: true,
+      calls: 1,
+      own_cycles: 24,
+      inclusive_cycles: 29,
+      nothing_stored: 1,
+    }
+  }
+
+  expect figures_of(first, square) is Figures { nothing_stored: 1, differed: 0, limited: 0, .. }
+  expect figures_of(second, square) is Figures { nothing_stored: 0, differed: 1, limited: 0, .. }
+  expect figures_of(second, square).places == [at_register(r0, 1)]
 }
 
 test "each cycle of a mutual recursion counts once, and a fault cuts its calls off" {
