@@ -216,7 +216,7 @@ pub fn Machine.run(
   @device_uses = 0
   @meter.restart(max_cycles)
 
-  var profiler: Profiler? = if profiled { Profiler.new(@marks) } else { none }
+  var profiler: Profiler? = if profiled { Profiler.new(@marks, @tree) } else { none }
   (progress, fault) = @execute(edit devices, edit profiler, subroutine.number, @meter.allowance())
   plain_cycles = @meter.now(progress.cycles_left)
   executed_cycles = @meter.executed(progress.cycles_left)
@@ -228,7 +228,7 @@ pub fn Machine.run(
     names: @program.names,
     is_capped: plain_cycles > Int.max_value(),
     profile: if take profiler is some(finished) {
-      finished.finish(executed_cycles, @program.names)
+      finished.finish(executed_cycles, @tree, @program.names)
     } else {
       none
     },

@@ -12,10 +12,12 @@ pub data Profile {
 // One subroutine's part of a profile. Its cycles are those of instructions that really ran, so
 // they leave out overhead, skipped calls and an instruction that faults.
 pub data Figures {
-  is_marked: Bool,            // As it was during the run.
-  calls: Int = 0,             // A skipped call counts, but those inside it don't.
-  own_cycles: Int = 0,        // Calling is the caller's cost, and leaving the callee's.
+  is_marked: Bool,  // As it was during the run.
+  calls: Int = 0,  // A skipped call counts, but those inside it don't.
+  own_cycles: Int = 0,  // Calling is the caller's cost, and leaving the callee's.
   inclusive_cycles: Int = 0,  // While any call of it was under way, each cycle counted once.
+  evicted: Int = 0,  // Its stored calls that were dropped to make room, whoever needed it.
+  entries: Int = 0,  // What its calls hold of the tree at the end, with earlier runs' calls.
 
   // If it's marked, each of its calls is counted in just one of these, when the call is made.
   reused: Int = 0,

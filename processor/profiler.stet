@@ -6,10 +6,12 @@
 import ../registers { Register }
 import ./profile { Difference, Figures, Place, Profile }
 import ./state { Location, memory_start }
+import ./tree { Tree }
 
 internal type Profiler {
   figures: List<Figures>,  // For each subroutine.
   open_calls: List<Int>,  // For each subroutine, how many of its calls are under way.
+  earlier_evictions: List<Int>,  // For each subroutine, in the runs before this one.
   under_way: List<OpenCall> = [],  // The outermost is first.
   differences: Map<(u32, Location), Int> = Map(),  // A count for each subroutine and location.
   clock: Int = 0,  // When it was last told of something.
@@ -20,10 +22,11 @@ type OpenCall { routine: u32, began: Int }
 // Why a marked call wasn't reused.
 internal type Miss = nothing_stored | differed(Location) | limited
 
-internal fn Profiler.new(marks: [Bool]) -> Profiler {
+internal fn Profiler.new(marks: [Bool], tree: Tree) -> Profiler {
   Profiler {
     figures: marks.map(is_marked => Figures { is_marked }),
     open_calls: List.filled(marks.size, 0),
+    earlier_evictions: tree.evicted,
   }
 }
 
@@ -70,9 +73,19 @@ fn Profiler.advance(edit self, now: Int) {
   @clock = now
 }
 
-internal fn Profiler.finish(take self, now: Int, take names: Frozen<List<Text>>) -> Profile {
+internal fn Profiler.finish(
+  take self,
+  now: Int,
+  tree: Tree,
+  take names: Frozen<List<Text>>,
+) -> Profile {
   // The calls that a fault cut off count up to there.
   while not @under_way.is_empty() { @note_return(now) }
+
+  for routine, edit figures in @figures {
+    figures.evicted = tree.evicted[routine] - @earlier_evictions[routine]
+    figures.entries = tree.entries[routine]
+  }
 
   // The registers' locations come before memory's.
   var differences = @differences.entry_list()

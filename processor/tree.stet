@@ -21,6 +21,11 @@ internal type Tree {
   forks: Map<u64, AnswerId> = Map(),  // See fork_key.
   uses: Int = 0,                      // How many times a call has been stored or reused.
 
+  // For each subroutine, the entries that its calls hold, and how many of its calls have ever been
+  // dropped to make room.
+  internal readonly entries: List<Int>,
+  internal readonly evicted: List<Int>,
+
   // The call that each answer stands for, as it was given to `store`.
   internal readonly stored: ProofOnly<List<Stored>> = proof_only([]),
 }
@@ -101,7 +106,12 @@ internal data Search {
 internal fn Tree.new(subroutine_count: Size, capacity: TreeSize) -> Tree {
   claim result.capacity == capacity and result.stored == []
 
-  Tree { capacity, roots: List.filled(subroutine_count, none) }
+  Tree {
+    capacity,
+    roots: List.filled(subroutine_count, none),
+    entries: List.filled(subroutine_count, 0),
+    evicted: List.filled(subroutine_count, 0),
+  }
 }
 
 internal fn Tree.size(self) -> Int { @answers.size + @cells.size }
@@ -279,7 +289,11 @@ fn Tree.keep_most_recent(edit self, entries: Int) {
 
     answer = @answers[id]
     size = 1 + answer.input_count() + @outputs(id).size
-    if size > room { continue }
+    if size > room {
+      @evicted[answer.routine] += 1
+      continue
+    }
+
     room -= size
     kept.push((Stored { routine: answer.routine, call: @whole_call(id) }, answer.last_use))
   }
@@ -320,6 +334,7 @@ fn Tree.clear(edit self) {
   @answers.clear()
   @cells.clear()
   @forks.clear()
+  @entries.fill(0)
   @stored = proof_only([])
 }
 
@@ -334,8 +349,10 @@ fn Tree.insert(edit self, routine: u32, call: PastCall, last_use: Int) -> Bool {
 
   shared = if search.last is none { 0 } else { search.compared - 1 }
   own_inputs = call.inputs[shared..]
-  if @size() + 1 + own_inputs.size + call.outputs.size > @capacity { return false }
+  needed = 1 + own_inputs.size + call.outputs.size
+  if @size() + needed > @capacity { return false }
 
+  @entries[routine] += needed
   id = u32(@answers.size)
   if search.last is some(parent) {
     cell = Int(@answers[parent].start) + shared - @answers[parent].shared_inputs

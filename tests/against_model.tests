@@ -41,6 +41,7 @@ fn expect_totals(report: Report, model: Model) {
 fn expect_profile(profile: Profile, report: Report, model: Model) {
   expect profile.by_subroutine == model.figures
   expect profile.by_subroutine.sum(figures => figures.own_cycles) == report.executed_cycles
+  expect profile.by_subroutine.sum(figures => figures.entries) == model.entries_used
   for number, figures in profile.by_subroutine {
     counts = report.by_subroutine[number]
     reasons = figures.nothing_stored + figures.differed + figures.limited
@@ -194,4 +195,5 @@ test "a crowded tree often has to choose among its calls" {
   expect evictions.count(eviction => eviction.kept > 0 and eviction.dropped > 0) > 200
   expect evictions.count(eviction => eviction.has_passed_over) > 200
   expect evictions.count(eviction => eviction.was_too_little) > 50
+  expect reached.figures.count(figures => figures.evicted > 0 and figures.calls == 0) > 200
 }

@@ -77,8 +77,14 @@ pub fn Model.run(edit self, program: [Routine], routine: Int, max_cycles: Int) -
   @running = []
   @counts = List.filled(program.size, Counts {})
   @figures = program.map(each_one => Figures { is_marked: each_one.is_marked })
-  @call(program, routine) catch stopped { return stopped }
-  none
+  var ending: Stopped? = none
+  @call(program, routine) catch stopped { ending = stopped }
+  for position, call in @past {
+    shared = @past[..position].map(other => call.shared_reads(other)).max() else 0
+    @figures[call.routine].entries += call.entry_count() - shared
+  }
+
+  ending
 }
 
 // Drops the past calls of a routine that's no longer marked.
@@ -208,6 +214,10 @@ fn Model.evict_for(edit self, new_call: Call) {
   if was_too_little {
     @past = []
     @entries_used = 0
+  }
+
+  for call in before {
+    if not @past.has(call) { @figures[call.routine].evicted += 1 }
   }
 }
 

@@ -41,6 +41,7 @@ test "fib is profiled unmarked, then marked, and then in a capped run" {
     calls: 19,
     own_cycles: 114,
     inclusive_cycles: 114,
+    entries: 31,
     reused: 8,
     nothing_stored: 10,
     differed: 1,
@@ -54,6 +55,7 @@ test "fib is profiled unmarked, then marked, and then in a capped run" {
     calls: 181,
     own_cycles: 1080,
     inclusive_cycles: 1080,
+    entries: 301,
     reused: 91,
     differed: 90,
     places: [at_register(r0, 90)],
@@ -94,6 +96,7 @@ test "a register that's saved and restored is named as what spoils a mark" {
     calls: 100,
     own_cycles: 800,
     inclusive_cycles: 800,
+    entries: 500,
     nothing_stored: 1,
     differed: 99,
     places: [at_register(r4, 99)],
@@ -108,7 +111,7 @@ test "the place is in the stored call that agrees for longest" {
     code.store(t0, 5)
   })
 
-  expect f is Figures { nothing_stored: 1, differed: 99, limited: 0, .. }
+  expect f is Figures { entries: 404, nothing_stored: 1, differed: 99, limited: 0, .. }
   expect f.places == [at_word(5, 96), at_register(r0, 3)]
 }
 
@@ -134,6 +137,7 @@ test "in a tie, registers come before memory, and then lower numbers first" {
   var core = Core.new(builder.finish())
   figures = figures_of(core.run(top, profiled: true), f)
   expect figures is Figures { calls: 5, reused: 1, nothing_stored: 1, differed: 3, limited: 0, .. }
+  expect figures.entries == 17
   expect figures.places == [at_register(r3, 1), at_register(r9, 1), at_word(2, 1)]
 }
 
@@ -149,6 +153,7 @@ test "a match that would pass max_cycles has the limit as its reason" {
     calls: 10,
     own_cycles: 43,
     inclusive_cycles: 43,
+    entries: 31,
     reused: 4,
     limited: 6,
   }
@@ -192,6 +197,56 @@ test "a call that touches a device has nothing stored, time after time" {
   expect figures_of(first, square) is Figures { nothing_stored: 1, differed: 0, limited: 0, .. }
   expect figures_of(second, square) is Figures { nothing_stored: 0, differed: 1, limited: 0, .. }
   expect figures_of(second, square).places == [at_register(r0, 1)]
+}
+
+test "an eviction is counted against the subroutine that loses a call, in that run alone" {
+  var builder = Builder.new()
+  square = marked(edit builder, "square", (edit code) => code.multiply(r0, r0, r0))
+  double = marked(edit builder, "double", (edit code) => code.add(r0, r0, r0))
+  var core = Core.new(builder.finish(), Options { tree_size: 12 })
+  for number in 1..=4 { _ = core.run(square, [u32(number)], profiled: true) }
+  report = core.run(double, [1], profiled: true)
+  expect figures_of(report, square) == Figures { is_marked: true, evicted: 2, entries: 6 }
+  expect figures_of(report, double)
+    is Figures { calls: 1, nothing_stored: 1, evicted: 0, entries: 3, .. }
+
+  expect figures_of(core.run(double, [1], profiled: true), square)
+    == Figures { is_marked: true, entries: 6 }
+}
+
+test "unmarking isn't an eviction, and the subroutine's callers are still reused" {
+  var builder = Builder.new()
+  square = marked(edit builder, "square", (edit code) => code.multiply(r0, r0, r0))
+  outer = marked(edit builder, "outer", (edit code) => {
+    code.call(square)
+    code.add(r0, r0, 1)
+  })
+
+  var core = Core.new(builder.finish())
+  _ = core.run(outer, [3], profiled: true)
+  core.set_marked(square, false)
+  same = core.run(outer, [3], profiled: true)
+  expect figures_of(same, outer) == Figures { is_marked: true, calls: 1, entries: 3, reused: 1 }
+  expect figures_of(same, square) == Figures { is_marked: false }
+
+  other = core.run(outer, [4], profiled: true)
+  expect other.result == 17 and other.counts(square).calls == 0
+  expect figures_of(other, outer) == Figures {
+    is_marked: true,
+    calls: 1,
+    own_cycles: 5,
+    inclusive_cycles: 10,
+    entries: 6,
+    differed: 1,
+    places: [at_register(r0, 1)],
+  }
+
+  expect figures_of(other, square)
+    == Figures { is_marked: false, calls: 1, own_cycles: 5, inclusive_cycles: 5 }
+
+  core.set_marked(square, true)
+  expect figures_of(core.run(square, [3], profiled: true), square)
+    is Figures { reused: 0, nothing_stored: 1, .. }
 }
 
 test "each cycle of a mutual recursion counts once, and a fault cuts its calls off" {
