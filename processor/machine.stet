@@ -219,21 +219,16 @@ pub fn Machine.run(
   var profiler: Profiler? = if profiled { Profiler.new(@marks, @tree) } else { none }
   (progress, fault) = @execute(edit devices, edit profiler, subroutine.number, @meter.allowance())
   plain_cycles = @meter.now(progress.cycles_left)
-  executed_cycles = @meter.executed(progress.cycles_left)
-  report = Report {
+  var report = Report {
     result: @state.words[0],
     plain_cycles: capped(plain_cycles),
-    executed_cycles,
+    executed_cycles: @meter.executed(progress.cycles_left),
     by_subroutine: replace(edit @counts, []),
     names: @program.names,
     is_capped: plain_cycles > Int.max_value(),
-    profile: if take profiler is some(finished) {
-      finished.finish(executed_cycles, @tree, @program.names)
-    } else {
-      none
-    },
   }
 
+  if take profiler is some(asked) { report.profile = asked.finish(report, @tree) }
   reason = fault else return report
 
   frame = @frames.last() else panic("only a running call can fault")

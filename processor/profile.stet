@@ -1,9 +1,10 @@
 // Where a run's cycles went, for a caller who asks.
 
+import unicode
 import ../registers { Register }
 import ./program { Subroutine }
 
-// It covers one run, and every subroutine, marked or not.
+// It covers one run, and every subroutine, marked or not. It's shown as a table.
 pub data Profile {
   by_subroutine: List<Figures>,  // In the order they were declared.
   names: Frozen<List<Text>>,     // Of the subroutines, in the same order.
@@ -27,6 +28,9 @@ pub data Figures {
 
   // Where they differed, commonest first. In a tie, registers come first, and then lower numbers.
   places: List<Difference> = [],
+
+  net_cycles_saved: Int = 0,       // As in the report's counts.
+  is_saving_capped: Bool = false,  // Whether that's an "at least". No other figure here ever is.
 }
 
 // How many calls differed at a place. That's the first input that differs, in the stored call whose
@@ -35,8 +39,74 @@ pub data Difference { place: Place, count: Int }
 
 pub type Place = register(Register) | memory(u32)
 
+pub Place is Shown {
+  fn text(self) -> Text {
+    match self {
+      :register(register) => "{register.name}"
+      :memory(address) => "word {address}"
+    }
+  }
+}
+
 pub fn Profile.figures(self, subroutine: Subroutine) -> Figures {
   require subroutine.is_among(@names), "the subroutine has to be from the program that was run"
 
   @by_subroutine[subroutine.number]
+}
+
+// It has a row for each subroutine that was called, or that holds or lost entries.
+pub Profile is Shown {
+  fn text(self) -> Text {
+    var numbers = List.filled_by(@by_subroutine.size, number => number)
+    numbers.retain(number => @by_subroutine[number].is_worth_showing())
+
+    // The sort is stable, so ties stay in the order of declaring.
+    numbers.sort_by(number => -@by_subroutine[number].inclusive_cycles)
+    var rows: List<List<Text>> = [Column.all.map(column => Text(column.title))]
+    for number in numbers {
+      rows.push(Column.all.map(column => cell(column, @names[number], @by_subroutine[number])))
+    }
+
+    unicode.format_table(rows, Column.all.map(column => column.align)).trim_end()
+  }
+}
+
+fn Figures.is_worth_showing(self) -> Bool { @calls > 0 or @entries > 0 or @evicted > 0 }
+
+table Column     | title: Str       | align: unicode.Align {
+  subroutine     | "subroutine"     | :left
+  marked         | "marked"         | :left
+  calls          | "calls"          | :right
+  own            | "own"            | :right
+  inclusive      | "inclusive"      | :right
+  reused         | "reused"         | :right
+  saving         | "net saving"     | :right
+  entries        | "entries"        | :right
+  evicted        | "evicted"        | :right
+  nothing_stored | "nothing stored" | :right
+  limit          | "limit"          | :right
+  differed       | "differed"       | :right
+  places         | "at"             | :left
+}
+
+fn cell(column: Column, name: Str, figures: Figures) -> Text {
+  match column {
+    :subroutine => name
+    :marked => if figures.is_marked { "yes" } else { "no" }
+    :calls => figures.calls.with_commas()
+    :own => figures.own_cycles.with_commas()
+    :inclusive => figures.inclusive_cycles.with_commas()
+    :reused => figures.reused.with_commas()
+    :saving if figures.is_saving_capped => "at least {figures.net_cycles_saved.with_commas()}"
+    :saving => figures.net_cycles_saved.with_commas()
+    :entries => figures.entries.with_commas()
+    :evicted => figures.evicted.with_commas()
+    :nothing_stored => figures.nothing_stored.with_commas()
+    :limit => figures.limited.with_commas()
+    :differed => figures.differed.with_commas()
+    :places => {
+      commonest = figures.places.first_items(3)
+      commonest.map(found => "{found.place} ({found.count.with_commas()})").join(", ")
+    }
+  }
 }

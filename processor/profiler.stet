@@ -5,6 +5,7 @@
 
 import ../registers { Register }
 import ./profile { Difference, Figures, Place, Profile }
+import ./report { Report }
 import ./state { Location, memory_start }
 import ./tree { Tree }
 
@@ -73,18 +74,16 @@ fn Profiler.advance(edit self, now: Int) {
   @clock = now
 }
 
-internal fn Profiler.finish(
-  take self,
-  now: Int,
-  tree: Tree,
-  take names: Frozen<List<Text>>,
-) -> Profile {
+internal fn Profiler.finish(take self, report: Report, tree: Tree) -> Profile {
   // The calls that a fault cut off count up to there.
-  while not @under_way.is_empty() { @note_return(now) }
+  while not @under_way.is_empty() { @note_return(report.executed_cycles) }
 
   for routine, edit figures in @figures {
     figures.evicted = tree.evicted[routine] - @earlier_evictions[routine]
     figures.entries = tree.entries[routine]
+    counts = report.by_subroutine[routine]
+    figures.net_cycles_saved = counts.net_cycles_saved()
+    figures.is_saving_capped = report.is_capped and counts.skipped_cycles == Int.max_value()
   }
 
   // The registers' locations come before memory's.
@@ -95,7 +94,7 @@ internal fn Profiler.finish(
     @figures[routine].places.push(Difference { place: place_at(location), count: entry.value })
   }
 
-  Profile { by_subroutine: take @figures, names }
+  Profile { by_subroutine: take @figures, names: report.names }
 }
 
 fn place_at(location: Location) -> Place {

@@ -133,6 +133,12 @@ fn compare(edit rng: random.Rng) -> List<Sums> {
       profile = report.profile else panic("it was asked for")
       expect profile.by_subroutine.map(figures => figures.own_cycles) == sums.own
       expect profile.figures(subroutines[routine]).inclusive_cycles == sums.own.sum()
+      for number, figures in profile.by_subroutine {
+        skipped = sums.skipped[number]
+        overhead = report.by_subroutine[number].overhead_cycles
+        expect figures.net_cycles_saved == min(skipped, largest) - overhead
+        expect figures.is_saving_capped == (sums.cycles > largest and skipped >= largest)
+      }
     }
 
     runs.push(sums)

@@ -84,6 +84,10 @@ pub fn Model.run(edit self, program: [Routine], routine: Int, max_cycles: Int) -
     @figures[call.routine].entries += call.entry_count() - shared
   }
 
+  for number, counts in @counts {
+    @figures[number].net_cycles_saved = counts.skipped_cycles - counts.overhead_cycles
+  }
+
   ending
 }
 

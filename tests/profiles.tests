@@ -46,6 +46,7 @@ test "fib is profiled unmarked, then marked, and then in a capped run" {
     nothing_stored: 10,
     differed: 1,
     places: [at_register(r0, 1)],
+    net_cycles_saved: 1174,
   }
 
   long = core.run(fib, [100], profiled: true)
@@ -59,6 +60,8 @@ test "fib is profiled unmarked, then marked, and then in a capped run" {
     reused: 91,
     differed: 90,
     places: [at_register(r0, 90)],
+    net_cycles_saved: Int.max_value() - 453,
+    is_saving_capped: true,
   }
 }
 
@@ -100,6 +103,7 @@ test "a register that's saved and restored is named as what spoils a mark" {
     nothing_stored: 1,
     differed: 99,
     places: [at_register(r4, 99)],
+    net_cycles_saved: -199,
   }
 }
 
@@ -156,6 +160,7 @@ test "a match that would pass max_cycles has the limit as its reason" {
     entries: 31,
     reused: 4,
     limited: 6,
+    net_cycles_saved: fault.report.net_cycles_saved(),
   }
 }
 
@@ -191,6 +196,7 @@ test "a call that touches a device has nothing stored, time after time" {
       own_cycles: 24,
       inclusive_cycles: 29,
       nothing_stored: 1,
+      net_cycles_saved: -1,
     }
   }
 
@@ -226,7 +232,8 @@ test "unmarking isn't an eviction, and the subroutine's callers are still reused
   _ = core.run(outer, [3], profiled: true)
   core.set_marked(square, false)
   same = core.run(outer, [3], profiled: true)
-  expect figures_of(same, outer) == Figures { is_marked: true, calls: 1, entries: 3, reused: 1 }
+  expect figures_of(same, outer)
+    == Figures { is_marked: true, calls: 1, entries: 3, reused: 1, net_cycles_saved: 7 }
   expect figures_of(same, square) == Figures { is_marked: false }
 
   other = core.run(outer, [4], profiled: true)
@@ -239,6 +246,7 @@ test "unmarking isn't an eviction, and the subroutine's callers are still reused
     entries: 6,
     differed: 1,
     places: [at_register(r0, 1)],
+    net_cycles_saved: -2,
   }
 
   expect figures_of(other, square)
