@@ -58,6 +58,7 @@ type Case {
   is_marked: Bool = true,
   is_driver_marked: Bool = false,
   tree_size: Int = 1 << 16,
+  is_profiled: Bool = false,
 }
 
 fn time(case: Case, divisor: Int) -> Bool {
@@ -70,7 +71,7 @@ fn time(case: Case, divisor: Int) -> Bool {
   for address, edit word in core.memory() { word = u32(address) }
 
   start = Clock.monotonic()
-  total = core.run(top, [0, u32(calls)]).total()
+  total = core.run(top, [0, u32(calls)], profiled: case.is_profiled).total()
   nanoseconds = (Clock.monotonic() - start).float_seconds() * 1e9 / F64(calls)
 
   var expected: u32 = 0
@@ -116,6 +117,28 @@ fn main() -> u8 {
     },
     Case { title: "misses, 200 words", calls: 300_000, size: 200, period: 1 << 16 },
     Case { title: "overflows, 1000 words", calls: 100_000, size: 1000, period: 16 },
+    Case {
+      title: "profiled, unmarked, 1 word",
+      calls: 30_000_000,
+      size: 1,
+      period: 16,
+      is_marked: false,
+      is_profiled: true,
+    },
+    Case {
+      title: "profiled hits, 1 word",
+      calls: 30_000_000,
+      size: 1,
+      period: 16,
+      is_profiled: true,
+    },
+    Case {
+      title: "profiled misses, 1 word",
+      calls: 10_000_000,
+      size: 1,
+      period: 1 << 20,
+      is_profiled: true,
+    },
   ] {
     if not time(case, divisor) { is_right = false }
   }

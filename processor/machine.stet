@@ -1,5 +1,6 @@
 // The inside of a Core, which runs a program and decides which calls to skip.
 
+import hint
 import ../devices { Devices }
 import ./frames {
   Frame, advance, ahead, is_watching, outcome, outcome_ignores_past, popped, resumed,
@@ -339,6 +340,7 @@ fn Machine.execute(
 
 // Tells a profiler of the call that has just been skipped or started.
 fn Machine.profile_call(self, edit profiler: Profiler, routine: u32, cycles_left: Int) {
+  hint.no_inline()  // That would slow a run with no profile.
   if @frames.size == profiler.depth() { return profiler.note_skip(routine) }
   profiler.note_start(routine, @miss_of(routine), @meter.executed(cycles_left))
 }

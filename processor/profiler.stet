@@ -2,7 +2,10 @@
 // the machine never reads it, so it can't change a run.
 //
 // Its clock is the run's executed cycles, which a skipped call doesn't move.
+//
+// Its larger functions aren't inlined, since that would slow a short run with no profile.
 
+import hint
 import ../registers { Register }
 import ./profile { Difference, Figures, Place, Profile }
 import ./report { Report }
@@ -24,6 +27,7 @@ type OpenCall { routine: u32, began: Int }
 internal type Miss = nothing_stored | differed(Location) | limited
 
 internal fn Profiler.new(marks: [Bool], tree: Tree) -> Profiler {
+  hint.no_inline()
   Profiler {
     figures: marks.map(is_marked => Figures { is_marked }),
     open_calls: List.filled(marks.size, 0),
@@ -75,6 +79,8 @@ fn Profiler.advance(edit self, now: Int) {
 }
 
 internal fn Profiler.finish(take self, report: Report, tree: Tree) -> Profile {
+  hint.no_inline()
+
   // The calls that a fault cut off count up to there.
   while not @under_way.is_empty() { @note_return(report.executed_cycles) }
 

@@ -165,7 +165,8 @@ internal fn Tree.gather_inputs(self, id: AnswerId, edit inputs: List<Access>) {
 }
 
 // Looks for a past call of a subroutine whose inputs all have the values that they have now.
-internal fn Tree.search(self, routine: u32, state: State) -> Search {
+// This and `follow` are inline, since a short skip is slower if it has to call them.
+internal inline fn Tree.search(self, routine: u32, state: State) -> Search {
   claim if result.is_match {
     result.last is some(id)
       and id < @stored.size
@@ -185,7 +186,7 @@ internal fn Tree.differing_location(self, id: AnswerId, compared: Size) -> Locat
 
 // `read_at` is given an input's position in the order of reading and its location, and returns what
 // the call in hand reads at that position.
-fn Tree.follow(self, routine: u32, read_at: fn(Int, Location) -> Access) -> Search {
+inline fn Tree.follow(self, routine: u32, read_at: fn(Int, Location) -> Access) -> Search {
   claim result.last is not none or not result.is_match
   claim if result.last is some(last) {
     last < @stored.size
