@@ -11,7 +11,7 @@ import ./interpreter { Progress, interpret }
 import ./meter { Cycles, Meter, Total, capped }
 import ./past { cycles_of, is_entry, is_genuine, match_is_described, stay_genuine }
 import ./plain { Ending, PlainCore, Point }
-import ./profiler { Miss, Profiler }
+import ./profiler { Miss, Profiler, adds_up }
 import ./program { Program, Subroutine }
 import ./recorder { Recorder, has_noted }
 import ./replay { run_is_accounted_for }
@@ -47,6 +47,7 @@ pub type Machine {
   device_uses: Int = 0,
 }
   claim @state.words.size == @recorder.location_count() and @state.words[zero_slot] == 0
+  claim @marks.size == @tree.entries.size
   // The tree has only calls that really happened. None of them touched a device or overflowed.
   claim every stored in @tree.stored {
     is_genuine(
@@ -140,6 +141,15 @@ spec fn reports_cycles(report: Report, cycles: Int) -> Bool {
     and report.is_capped == (cycles > Int.max_value())
 }
 
+spec fn Machine.has_profile(self, report: Report, profiled: Bool) -> Bool {
+  profile = report.profile else return not profiled
+  profiled and adds_up(profile, report.executed_cycles, @tree, @marks)
+}
+
+spec fn Machine.suits(self, profiler: Profiler?) -> Bool {
+  profiler is not some(asked) or asked.marks() == @marks
+}
+
 pub fn Machine.new(take program: Program, options: Options) -> Machine {
   claim result.tree.capacity == options.tree_size
   claim result.recorder.capacity == options.recording_size
@@ -169,6 +179,15 @@ pub fn Machine.is_marked(self, subroutine: Subroutine) -> Bool {
 
 pub fn Machine.set_marked(edit self, subroutine: Subroutine, is_marked: Bool) {
   require subroutine.is_among(@program.names), "the subroutine has to be from this core's program"
+
+  // It changes only the one mark and the tree, and the tree only by unmarking.
+  claim identical(self, Machine { ..old self, marks: @marks, tree: @tree })
+  claim @marks == (old @marks).with_item_at(subroutine.number, is_marked)
+  claim if (old @marks)[subroutine.number] and not is_marked {
+    @tree.stored == (old @tree.stored).filter(kept => kept.routine != subroutine.number)
+  } else {
+    identical(@tree, old @tree)
+  }
 
   was_marked = replace(edit @marks[subroutine.number], is_marked)
   if was_marked and not is_marked { @tree.forget(subroutine.number) }
@@ -208,6 +227,10 @@ pub fn Machine.run(
       and reports_cycles(found.report, cycles)
   }
 
+  // A run that's asked for a profile has one, however it ends, and it adds up.
+  claim if succeeds { @has_profile(result, profiled) }
+  claim if fails Fault(found) { @has_profile(found.report, profiled) }
+
   @state.words[..arguments.size].copy_from(arguments)
 
   // A fault leaves its calls unfinished.
@@ -229,7 +252,7 @@ pub fn Machine.run(
     is_capped: plain_cycles > Int.max_value(),
   }
 
-  if take profiler is some(asked) { report.profile = asked.finish(report, @tree) }
+  if edit profiler is some(asked) { report.profile = asked.finish(report, @tree) }
   reason = fault else return report
 
   frame = @frames.last() else panic("only a running call can fault")
@@ -247,6 +270,8 @@ fn Machine.execute(
   spec ending = (old self).plain_call(routine, cycles_left)
   proved require @is_timed(cycles_left)
   proved require @frames.is_empty() and @recorder.watch() is none and @device_uses == 0
+  proved require @suits(profiler)
+  claim @suits(profiler) and (profiler is none) == (old profiler is none)
   claim @is_timed(result.0.cycles_left) and @meter.budget == old @meter.budget
   claim result.1 is not some(:out_of_cycles) or old @meter.limit is not none
   claim (ending.stop == :at_device) == (@device_uses > 0)
@@ -272,6 +297,7 @@ fn Machine.execute(
     invariant @plain() == (old self).plain() and @state.words.size == old @state.words.size
     invariant @recorder.capacity == old @recorder.capacity and @tree.capacity == old @tree.capacity
     invariant @meter.limit == old @meter.limit and @meter.budget == old @meter.budget
+    invariant @suits(profiler) and (profiler is none) == (old profiler is none)
     invariant @is_timed(progress.cycles_left)
     invariant @is_watching(@ahead(progress)) and @device_uses >= 0
     invariant if @device_uses == 0 {
@@ -340,15 +366,23 @@ fn Machine.execute(
 
 // Tells a profiler of the call that has just been skipped or started.
 fn Machine.profile_call(self, edit profiler: Profiler, routine: u32, cycles_left: Int) {
+  proved require profiler.marks() == @marks
+  claim profiler.marks() == @marks
+
   hint.no_inline()  // That would slow a run with no profile.
-  if @frames.size == profiler.depth() { return profiler.note_skip(routine) }
-  profiler.note_start(routine, @miss_of(routine), @meter.executed(cycles_left))
+  now = @meter.executed(cycles_left)
+  if not @marks[routine] {
+    profiler.note_start(routine, none, now)
+  } else if @frames.size > profiler.depth() {
+    profiler.note_start(routine, @miss_of(routine), now)
+  } else {
+    profiler.note_skip(routine)
+  }
 }
 
-// Why the call that has just started wasn't reused, if it's marked. Starting changed none of its
-// inputs, so this repeats the call's own search, and a run with no profile needn't keep that.
-fn Machine.miss_of(self, routine: u32) -> Miss? {
-  if not @marks[routine] { return none }
+// Why the marked call that has just started wasn't reused. Starting changed none of its inputs, so
+// this repeats the call's own search, and a run with no profile needn't keep that.
+fn Machine.miss_of(self, routine: u32) -> Miss {
   search = @tree.search(routine, @state)
   id = search.last else return :nothing_stored
   if search.is_match { :limited } else { :differed(@tree.differing_location(id, search.compared)) }

@@ -7,6 +7,7 @@
 
 import hint
 import ../registers { Register }
+import ./instruction { shared_count }
 import ./profile { Difference, Figures, Place, Profile }
 import ./report { Report }
 import ./state { Location, memory_start }
@@ -20,13 +21,48 @@ internal type Profiler {
   differences: Map<(u32, Location), Int> = Map(),  // A count for each subroutine and location.
   clock: Int = 0,  // When it was last told of something.
 }
+  claim own_total(@figures) == @clock and has_one_outcome_each(@figures)
+  claim every method { @marks() == (old self).marks() }
 
 type OpenCall { routine: u32, began: Int }
 
 // Why a marked call wasn't reused.
 internal type Miss = nothing_stored | differed(Location) | limited
 
+spec fn own_total(by_subroutine: [Figures]) -> Int {
+  by_subroutine.sum(figures => figures.own_cycles)
+}
+
+// Whether each marked call was either reused or given one reason, and no other call was.
+spec fn has_one_outcome_each(by_subroutine: [Figures]) -> Bool {
+  every figures in by_subroutine {
+    figures.reused + figures.nothing_stored + figures.differed + figures.limited
+      == if figures.is_marked { figures.calls } else { 0 }
+  }
+}
+
+spec fn marks_of(by_subroutine: [Figures]) -> [Bool] {
+  by_subroutine.map(figures => figures.is_marked)
+}
+
+internal spec fn Profiler.marks(self) -> [Bool] { marks_of(@figures) }
+
+// Whether a profile accounts for a run's executed cycles, the tree's entries and the marked calls.
+internal spec fn adds_up(
+  profile: Profile,
+  executed_cycles: Int,
+  tree: Tree,
+  marks: [Bool],
+) -> Bool {
+  own_total(profile.by_subroutine) == executed_cycles
+    and profile.by_subroutine.sum(figures => figures.entries) == tree.size()
+    and has_one_outcome_each(profile.by_subroutine)
+    and marks_of(profile.by_subroutine) == marks
+}
+
 internal fn Profiler.new(marks: [Bool], tree: Tree) -> Profiler {
+  claim result.marks() == marks
+
   hint.no_inline()
   Profiler {
     figures: marks.map(is_marked => Figures { is_marked }),
@@ -38,12 +74,16 @@ internal fn Profiler.new(marks: [Bool], tree: Tree) -> Profiler {
 internal fn Profiler.depth(self) -> Int { @under_way.size }
 
 internal fn Profiler.note_skip(edit self, routine: u32) {
+  proved require @marks().get(routine) == true
+
   @figures[routine].calls += 1
   @figures[routine].reused += 1
 }
 
 // `miss` is none if the subroutine isn't marked.
 internal fn Profiler.note_start(edit self, routine: u32, miss: Miss?, now: Int) {
+  proved require @marks().get(routine) == (miss is not none)
+
   @advance(now)
   edit figures = @figures[routine]
   figures.calls += 1
@@ -78,33 +118,46 @@ fn Profiler.advance(edit self, now: Int) {
   @clock = now
 }
 
-internal fn Profiler.finish(take self, report: Report, tree: Tree) -> Profile {
+internal fn Profiler.finish(edit self, report: Report, tree: Tree) -> Profile {
+  proved require tree.entries.size == @marks().size
+  claim adds_up(result, report.executed_cycles, tree, (old self).marks())
+
   hint.no_inline()
+  @advance(report.executed_cycles)
 
   // The calls that a fault cut off count up to there.
-  while not @under_way.is_empty() { @note_return(report.executed_cycles) }
+  while not @under_way.is_empty() {
+    invariant @clock == report.executed_cycles and @marks() == (old self).marks()
 
-  for routine, edit figures in @figures {
-    figures.evicted = tree.evicted[routine] - @earlier_evictions[routine]
-    figures.entries = tree.entries[routine]
-    counts = report.by_subroutine[routine]
-    figures.net_cycles_saved = counts.net_cycles_saved()
-    figures.is_saving_capped = report.is_capped and counts.skipped_cycles == Int.max_value()
+    @note_return(report.executed_cycles)
   }
 
   // The registers' locations come before memory's.
   var differences = @differences.entry_list()
+  var places = List.filled(@figures.size, List<Difference>())
   differences.sort_by(entry => (-entry.value, entry.key.1))
   for entry in differences {
     (routine, location) = entry.key
-    @figures[routine].places.push(Difference { place: place_at(location), count: entry.value })
+    places[routine].push(Difference { place: place_at(location), count: entry.value })
   }
 
-  Profile { by_subroutine: take @figures, names: report.names }
+  by_subroutine = List.filled_by(@figures.size, routine => {
+    counts = report.by_subroutine[routine]
+    Figures {
+      ..@figures[routine],
+      evicted: tree.evicted[routine] - @earlier_evictions[routine],
+      entries: tree.entries[routine],
+      places: places[routine],
+      net_cycles_saved: counts.net_cycles_saved(),
+      is_saving_capped: report.is_capped and counts.skipped_cycles == Int.max_value(),
+    }
+  })
+
+  Profile { by_subroutine, names: report.names }
 }
 
 fn place_at(location: Location) -> Place {
-  if location < memory_start {
+  if location < shared_count {
     :register(Register.all[location])
   } else {
     :memory(location - memory_start)

@@ -30,7 +30,7 @@ internal type Tree {
   internal readonly stored: ProofOnly<List<Stored>> = proof_only([]),
 }
   claim @answers.size + @cells.size <= @capacity and @forks.size <= @answers.size
-  claim @stored.size == @answers.size
+  claim @stored.size == @answers.size and @entries.sum() == @answers.size + @cells.size
   claim every id, answer in @answers { answer.stands_for(@stored[id], @cells) }
   claim every id, answer in @answers {
     answer.shared_inputs == 0 or is_linked(@answers, @stored, id)
@@ -44,7 +44,9 @@ internal type Tree {
     }
   }
   claim every key, id in @forks { is_fork(@answers, @stored, key, id) }
-  claim every method { @capacity == old @capacity }
+  claim every method {
+    @capacity == old @capacity and @entries.size == old @entries.size
+  }
 
 internal data Stored { routine: u32, call: PastCall }
 
@@ -104,7 +106,9 @@ internal data Search {
 }
 
 internal fn Tree.new(subroutine_count: Size, capacity: TreeSize) -> Tree {
-  claim result.capacity == capacity and result.stored == []
+  claim result.capacity == capacity
+    and result.stored == []
+    and result.entries.size == subroutine_count
 
   Tree {
     capacity,
