@@ -528,6 +528,8 @@ fn Machine.try_to_skip(edit self, routine: u32, cycles_left: Int) -> Int? {
   counts.reused += 1
   counts.overhead_cycles += outputs.size
   counts.skipped_cycles = counts.skipped_cycles.saturating_add(capped(answer.cycles))
+
+  // A skip doubles the bound on how long a call can be, which the stored calls still meet.
   proof stay_genuine(
     @plain(),
     @tree.stored,
