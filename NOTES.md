@@ -36,22 +36,8 @@ None.
 - A call that both touches a device and overflows counts as having touched a device.
 - A call that faults is never recorded. It counts in `calls`, and in none of the four outcomes.
 - A store of the value that's already there is still an output.
-- A profile covers one run and every subroutine. The report's counts cover only marked calls.
-- A profile's calls include a skipped one, but not those inside it, nor one that a limit kept from
-  starting.
-- A call has started once its `call` instruction has run, even if `max_cycles` then stops its first
-  instruction. The call that `run` makes always starts. That's as in the report's counts.
-- Own cycles are those of a subroutine's instructions that really ran. Calling is the caller's cost,
-  and leaving the callee's. Inclusive cycles are those of all that ran while any call of it was under
-  way, each counted once. Overhead and a faulting instruction are in neither.
-- A profile says how many of a subroutine's stored calls the run evicted, and how many entries its
-  calls hold at the end.
-- A marked call that isn't reused has one reason, which is settled when it's made: nothing stored, a
-  limit, or the first input that differs in the stored call that agrees for longest.
-- The places that differed are listed commonest first. In a tie, registers come before memory, and
-  then lower numbers first.
-- A profile's table has the subroutines that were called or hold or lost entries, most inclusive
-  cycles first, with ties in the order of declaring. A capped saving is shown as an "at least".
-- A core starts with the declared marks, which can be changed between runs, for that core alone.
-  Unmarking drops a subroutine's stored calls, which isn't an eviction. Every other call stays, in its
-  order of use. Marking drops nothing, and setting a mark as it already is changes nothing.
+- A call has started, and so counts in a profile, once its `call` instruction has run, even if
+  `max_cycles` then stops its first instruction. The call that `run` makes always starts. That's as in
+  the report's counts.
+- In a capped run, a subroutine's saving is an "at least" only if its own skipped cycles reach the
+  largest Int.

@@ -100,9 +100,92 @@ than 12 entries. Each call is measured as if it shared no inputs, so calls that 
 large tree: an edit distance of two 100-letter words does badly at the default size, and takes 20 ms
 at four times that.
 
+## Finding what's worth marking
+demo/marking.stet is this walk through as a program. It starts with nothing marked. `sweep` counts to
+10,000 in r4, and calls `scale` on 16 different numbers:
+
+```stet
+builder.define(scale, (edit code) => {
+  code.move(t7, r4)
+  code.multiply(r4, r0, 1000)
+  code.divide(r0, r4, 7)
+  code.move(r4, t7)
+})
+```
+
+**1. Profile it.** Pass `profiled: true` to `run` or `run_with`. After a fault, the profile is in
+`fault.report`.
+
+```stet
+report = core.run(sweep, profiled: true)
+if report.profile is some(profile) { Console.print("{profile}") }
+```
+```text
+subroutine  marked   calls      own  inclusive  reused  net saving  entries  evicted  nothing stored  limit  differed  at
+sweep       no           1   50,003    320,003       0           0        0        0               0      0         0
+scale       no      10,000  270,000    270,000       0           0        0        0               0      0         0
+```
+
+**2. Mark what's costly.** Look for many inclusive cycles, spread over many calls that might repeat.
+`sweep` is only called once, so try `scale`. There's no need to rebuild: call
+`core.set_marked(scale, true)`, and profile it again.
+
+```text
+subroutine  marked   calls      own  inclusive  reused  net saving  entries  evicted  nothing stored  limit  differed  at
+sweep       no           1   50,003    320,003       0           0        0        0               0      0         0
+scale       yes     10,000  270,000    270,000       0     -19,999   50,000        0               1      0     9,999  r4 (9,999)
+```
+
+**3. Find the input that spoils the mark.** Nothing was reused, and the last column says that the
+calls differed at r4. `scale` reads its caller's counter just to save it, which makes that an input.
+Have it work in t0 in place of r4, and only the first 16 calls run:
+
+```text
+subroutine  marked   calls     own  inclusive  reused  net saving  entries  evicted  nothing stored  limit  differed  at
+sweep       no           1  50,003     50,435       0           0        0        0               0      0         0
+scale       yes     10,000     432        432   9,984     239,585       48        0               1      0        15  r0 (15)
+```
+
+Where an input can't be avoided and the net saving stays negative, unmark the subroutine.
+
+### What a profile says
+A profile covers one run and every subroutine, marked or not. Asking for one changes nothing else.
+`profile.figures(subroutine)` has these, which are exact even in a capped run, apart from the saving.
+
+| Field of `Figures` | What it counts |
+|-|-|
+| `is_marked` | Whether it was marked in that run |
+| `calls` | A skipped call counts. Those inside it don't, nor one that a limit kept from starting. |
+| `own_cycles` | Its instructions that really ran. Calling is the caller's cost, and leaving the callee's. Overhead and a faulting instruction don't count. |
+| `inclusive_cycles` | All that really ran while any call of it was under way, up to any fault. Each counts once, even in a recursion. |
+| `evicted` | Its stored calls that were dropped to make room, whoever needed it |
+| `entries` | The tree's entries that its calls hold at the end, those of earlier runs included |
+| `reused`, `net_cycles_saved` | As in the report's counts. The saving is an "at least" if `is_saving_capped`. |
+
+Each marked call that isn't reused has one reason, which is settled when it's made, however it ends.
+
+| Field of `Figures` | The reason |
+|-|-|
+| `nothing_stored` | The tree had no call of this subroutine. If that goes on, see whether the report's counts say `touched_device` or `overflowed`, and whether its calls are evicted. |
+| `differed` | No stored call matched. The place is the first input that differs, in the stored call whose inputs agree for longest, in the order of reading. |
+| `limited` | It matched, but had to run because of `max_depth` or `max_cycles`. |
+
+`places` lists every shared register and word that differed, with its count, commonest first. In a
+tie, registers come before memory, and then lower numbers first. The table shows the first three. It
+has the subroutines that were called or hold or lost entries, most inclusive cycles first, with ties
+in the order of declaring.
+
+### Changing marks
+A core starts with the declared marks. Between runs, `core.set_marked(subroutine, is_marked)` changes
+one for that core alone, and `core.is_marked(subroutine)` reads it. Unmarking drops the subroutine's
+stored calls and frees their entries, which isn't an eviction. Every other call stays, in its order
+of use, even one that called that subroutine. Marking drops nothing, and setting a mark as it already
+is changes nothing.
+
 ## What's proved, and what's tested
 The proofs compare the core with a *plain processor*, which never skips a call (processor/plain.stet).
-They hold for every built program, all options, and any changes that you make between runs. For a
+They hold for every built program, all options, and any changes that you make between runs, with a
+profile or without. That includes changes to marks, which the plain processor never looks at. For a
 run with no `max_cycles`, the plain processor is given a number of cycles that it's proved not to
 use up. Any larger number is proved to give the same ending.
 
@@ -121,6 +204,15 @@ use up. Any larger number is proved to give the same ending.
   that would fault, so does the run, for the same reason, and it names the same subroutine and
   instruction. Either way its report is capped just when the plain processor takes more cycles than
   the largest Int, and `plain_cycles` is the lesser of the two.
+
+**Proved, of a profile** (`Machine.run`): a report has one just when the run asked, a fault's
+included, and it has the core's marks. Its own cycles add up to the report's executed cycles, and its
+entries to what the tree holds. In it, a marked subroutine's reused calls and reasons add up to its
+calls, and an unmarked one has neither.
+
+**Proved, of changing a mark** (`Machine.set_marked`): it changes only that mark and the tree.
+Unmarking a marked subroutine leaves just the others' stored calls. Marking, or setting a mark as it
+already is, leaves the tree as it was.
 
 **Proved, of the bounds:** the tree never holds more than `tree_size` entries, and a finished
 recording never has more than `recording_size` inputs, or more than that many outputs.
@@ -147,17 +239,25 @@ Random programs that take about the largest Int of cycles, or far more, are comp
 (tests/against_sums.tests). Example tests cover each rule, each register, eviction and the default
 limits.
 
+Of profiles and marks, these are only tested: that each figure goes to the right subroutine and each
+call gets the right reason; inclusive cycles, evictions, places and the table; the order of use after
+unmarking; that marks don't change a run with devices; and that asking for a profile changes no other
+figure, nor what the tree keeps. The random programs also run on a twin core that's profiled. Its
+reports have to equal the first core's, and its profiles the model's, while marks are changed too.
+
 **Checked at run time:** indexes and sums that aren't proved safe. Storing a call panics if it
 repeats one in the tree, or if it read a different location from an earlier call after the same
 values. Either would be a bug in the core. Passing `run` more than 16 arguments panics. So would a run
 whose executed cycles didn't fit in an Int, which would take centuries.
 
-A `Subroutine` or a `Label` from another `Builder` is refused: `define` fails, and `run` and
-`counts` panic. A subroutine is known by its name and its place in the order of declaring, so two
-builders that agree on both accept each other's. A `Label` that was kept from another definition of
-the same subroutine isn't noticed.
+A `Subroutine` or a `Label` from another `Builder` is refused: `define` fails, and `run`, `counts`,
+`figures`, `is_marked` and `set_marked` panic. A subroutine is known by its name and its place in the
+order of declaring, so two builders that agree on both accept each other's. A `Label` that was kept
+from another definition of the same subroutine isn't noticed.
 
 ## Speed
 bench/main.stet times long runs. On one core of a modest server, an instruction takes about 2 ns, or
 4 ns while it's being recorded. A short call takes about 35 ns if it's skipped, and 150 ns if it's
 recorded in a tree that keeps filling. Skipping a call with 200 inputs takes about 200 ns.
+A profile adds about 10 ns to a short call, and a call that isn't reused searches the tree twice.
+Unmarking copies the tree and rebuilds it, so it takes time and memory in proportion to its size.
