@@ -1,6 +1,5 @@
 // The inside of a Core, which runs a program and decides which calls to skip.
 
-import hint
 import ../devices { Devices }
 import ./frames {
   Frame, advance, ahead, is_watching, outcome, outcome_ignores_past, popped, resumed,
@@ -369,7 +368,6 @@ fn Machine.profile_call(self, edit profiler: Profiler, routine: u32, cycles_left
   proved require profiler.marks() == @marks
   claim profiler.marks() == @marks
 
-  hint.no_inline()  // That would slow a run with no profile.
   now = @meter.executed(cycles_left)
   if not @marks[routine] {
     profiler.note_start(routine, none, now)

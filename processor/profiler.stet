@@ -2,10 +2,7 @@
 // the machine never reads it, so it can't change a run.
 //
 // Its clock is the run's executed cycles, which a skipped call doesn't move.
-//
-// Its larger functions aren't inlined, since that would slow a short run with no profile.
 
-import hint
 import ../registers { Register }
 import ./instruction { shared_count }
 import ./profile { Difference, Figures, Place, Profile }
@@ -63,7 +60,6 @@ internal spec fn adds_up(
 internal fn Profiler.new(marks: [Bool], tree: Tree) -> Profiler {
   claim result.marks() == marks
 
-  hint.no_inline()
   Profiler {
     figures: marks.map(is_marked => Figures { is_marked }),
     open_calls: List.filled(marks.size, 0),
@@ -122,7 +118,6 @@ internal fn Profiler.finish(edit self, report: Report, tree: Tree) -> Profile {
   proved require tree.entries.size == @marks().size
   claim adds_up(result, report.executed_cycles, tree, (old self).marks())
 
-  hint.no_inline()
   @advance(report.executed_cycles)
 
   // The calls that a fault cut off count up to there.
