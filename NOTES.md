@@ -1,7 +1,10 @@
 # Notes
 
 ## Open questions about the spec
-None.
+- What's a profile's reason for a call that matches, but has to run because it would store to a
+  protected word? The ticket adds no reason, and rule 11 needs one, so it counts as `limited`.
+- Does a range of no words lie within memory wherever it starts? For now its first address has to be
+  from 0 to `memory_size`, and the core gives it back as it was set.
 
 ## Rules that must always hold
 1. A call is skipped only when every value it would read matches the recording, including the
@@ -23,6 +26,8 @@ None.
     to what the tree holds, and a marked subroutine's reused calls and reasons to its calls.
 12. However I change the marks, every run gives the same registers, memory, device traffic, faults
     and plain cycles.
+13. No run changes a protected word.
+14. On a core where I never set a range, protection changes no result, fault or figure.
 
 ## Other rules
 - A call is *used* when it's stored, and each time that it's reused. The calls inside a skipped call
@@ -30,7 +35,10 @@ None.
 - When a new call has no room, the tree keeps the most recently used calls, newest first, in up to
   half of its size. Each is measured as if it shared no inputs, and one that doesn't fit is passed
   over. If the new call still has no room, they all go. Making room costs no cycles.
-- A match is skipped even at a loss.
+- A match is skipped even at a loss. One that would fault, at a limit or a protected word, has to
+  run, since rule 2 comes before rule 6.
+- Setting a range drops no stored call, and leaves their order of use alone. One that stores to a
+  protected word can be reused again once that word isn't protected.
 - A device or an overflow spoils the call and those around it, never the subroutine.
 - A call that's too large for the whole tree counts as overflowed, and evicts nothing.
 - A call that both touches a device and overflows counts as having touched a device.
