@@ -30,6 +30,7 @@ pub type Figures = profile.Figures
 pub type Place = profile.Place
 pub type Profile = profile.Profile
 
+pub type AddressRange = state.AddressRange
 pub type Cycles = meter.Cycles
 pub type Depth = machine.Depth
 pub type MemorySize = state.MemorySize
@@ -56,6 +57,13 @@ pub fn Core.is_marked(self, subroutine: Subroutine) -> Bool { @inside.is_marked(
 pub fn Core.set_marked(edit self, subroutine: Subroutine, is_marked: Bool) {
   @inside.set_marked(subroutine, is_marked)
 }
+
+// The words of memory that no run may store to. There are none at first.
+pub fn Core.protected(self) -> AddressRange { @inside.protected }
+
+// Protects `size` words from the address `first`, in place of any others, on this core alone. They
+// have to lie within memory. They may still be changed through `memory`.
+pub fn Core.set_protected(edit self, first: Int, size: Int) { @inside.set_protected(first, size) }
 
 // Puts the arguments in r0, r1 and so on, and calls a subroutine. After a fault the registers and
 // memory are as the program left them, and the core can run again.

@@ -15,7 +15,7 @@ import ./program { Program, Subroutine }
 import ./recorder { Recorder, has_noted }
 import ./replay { run_is_accounted_for }
 import ./report { Counts, Fault, FaultReason, Report }
-import ./state { MemorySize, PastCall, State, locals_of, memory_start, with_locals }
+import ./state { AddressRange, MemorySize, PastCall, State, locals_of, memory_start, with_locals }
 import ./trace { Event, lists_inputs, place_count }
 import ./tree { Stored, Tree, TreeSize }
 
@@ -34,6 +34,7 @@ pub type Machine {
   program: Program,
   max_depth: Depth,
   marks: List<Bool>,  // For each subroutine. The plain processor knows nothing of them.
+  pub readonly protected: AddressRange = AddressRange {},
   state: State,
   recorder: Recorder,
   tree: Tree,
@@ -190,6 +191,12 @@ pub fn Machine.set_marked(edit self, subroutine: Subroutine, is_marked: Bool) {
 
   was_marked = replace(edit @marks[subroutine.number], is_marked)
   if was_marked and not is_marked { @tree.forget(subroutine.number) }
+}
+
+pub fn Machine.set_protected(edit self, first: Int, size: Int) {
+  require first >= 0 and 0 <= size <= @memory().size - first, "the range has to lie within memory"
+
+  @protected = AddressRange { first, size }
 }
 
 pub fn Machine.run(

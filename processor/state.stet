@@ -8,6 +8,9 @@ internal const memory_start = zero_slot + 1
 // In words. Each has to have a Location.
 pub type MemorySize = Int where 0 <= it <= (1 << 32) - memory_start
 
+// The `size` words of memory from the address `first`.
+pub data AddressRange { first: MemorySize = 0, size: MemorySize = 0 }
+
 internal type Locals = [u32; local_count]
 
 // A shared register's slot, or memory_start plus an address.
