@@ -5,7 +5,7 @@ import ./meter { Total }
 import ./plain { PlainCore, Point, accesses, fault_of }
 import ./recorder { Recorder, has_noted }
 import ./report { FaultReason }
-import ./state { State, location_of, memory_start }
+import ./state { AddressRange, State, location_of, memory_start }
 import ./trace { Event }
 
 // Where a run has got to. See meter.stet for what comes out of its cycles.
@@ -38,6 +38,7 @@ internal spec fn pause_of(instruction: Instruction, point: Point) -> Pause? {
 // The last four parameters are only for the claims. `trace` is set to the accesses that it made.
 internal fn interpret(
   code: [Instruction],
+  protected: AddressRange,
   edit state: State,
   edit recorder: Recorder,
   edit progress: Progress,
@@ -67,6 +68,7 @@ internal fn interpret(
   pause = if recorder.is_recording() {
     run_loop(
       code,
+      protected,
       edit state,
       edit recorder,
       edit own,
@@ -79,6 +81,7 @@ internal fn interpret(
   } else {
     run_loop(
       code,
+      protected,
       edit state,
       edit recorder,
       edit own,
@@ -102,6 +105,7 @@ proof fn step_once(plain: PlainCore, point: Point, instruction: Instruction) {
 
 inline fn run_loop(
   code: [Instruction],
+  protected: AddressRange,
   edit state: State,
   edit recorder: Recorder,
   edit progress: Progress,
@@ -125,7 +129,8 @@ inline fn run_loop(
 
     spec point = progress.point(words, depth, spare.cycles)
     instruction = code[progress.at]
-    if step(instruction, edit words, edit recorder, edit progress, is_watched) is some(pause) {
+    if step(instruction, protected, edit words, edit recorder, edit progress, is_watched)
+        is some(pause) {
       return pause
     }
 
@@ -137,6 +142,7 @@ inline fn run_loop(
 // Runs one instruction, or says why it can't.
 inline fn step(
   instruction: Instruction,
+  protected: AddressRange,
   edit words: [u32],
   edit recorder: Recorder,
   edit progress: Progress,
@@ -192,6 +198,7 @@ inline fn step(
     }
     :store => {
       if right >= memory_size { return :fault(:bad_address(right)) }
+      if protected.has(right) { return :fault(:protected_address(right)) }
       words[memory_start + Int(right)] = left
       if is_watched { recorder.note_write(location_of(right)) }
     }

@@ -316,6 +316,7 @@ fn Machine.execute(
     var trace: ProofOnly<List<Event>> = proof_only([])
     pause = interpret(
       @program.code,
+      @protected,
       edit @state,
       edit @recorder,
       edit progress,
@@ -517,12 +518,15 @@ fn Machine.try_to_skip(edit self, routine: u32, cycles_left: Int) -> Int? {
   deepest = @frames.size + 1 + answer.nesting
   if deepest > @max_depth or not @meter.can_skip(answer.cycles, cycles_left) { return none }
 
+  // So does one that was recorded before a word that it stores to was protected.
+  outputs = @tree.outputs(id)
+  if @protected.has_any(outputs) { return none }
+
   spec start = @entered(routine, cycles_left)
   spec longest = @meter.longest.cycles
   proof match_is_described(@plain(), @tree.stored[id], start, @recorder.capacity, longest)
   proof run_is_accounted_for(@plain(), start)
 
-  outputs = @tree.outputs(id)
   if @recorder.is_recording() {
     @tree.gather_inputs(id, edit @scratch.inputs)
     @recorder.note_skipped(@scratch.inputs, outputs, deepest, proof_only(@plain().run(start).trace))

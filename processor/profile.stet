@@ -24,7 +24,7 @@ pub data Figures {
   reused: Int = 0,
   nothing_stored: Int = 0,  // The tree had no call of this subroutine.
   differed: Int = 0,        // Each stored call had an input that differs.
-  limited: Int = 0,         // It matched, but had to run because of max_depth or max_cycles.
+  limited: Int = 0,         // It matched, but would pass a limit or store to a protected word.
 
   // Where they differed, commonest first. In a tie, registers come first, and then lower numbers.
   places: List<Difference> = [],

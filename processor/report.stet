@@ -57,7 +57,13 @@ pub fn Report.total(self) -> Counts {
   total
 }
 
-pub type FaultReason = bad_address(u32) | no_device(u32) | divide_by_zero | too_deep | out_of_cycles
+pub type FaultReason =
+  | bad_address(u32)
+  | protected_address(u32)
+  | no_device(u32)
+  | divide_by_zero
+  | too_deep
+  | out_of_cycles
 
 // The run stopped before an instruction, which has changed nothing.
 pub data Fault {
@@ -71,6 +77,7 @@ pub Fault is Shown {
   fn text(self) -> Text {
     problem = match @reason {
       :bad_address(address) => "address {address} is outside memory_size"
+      :protected_address(address) => "address {address} is protected"
       :no_device(channel) => "no device answers on channel {channel}"
       :divide_by_zero => "division by zero"
       :too_deep => "calls are nested deeper than max_depth"

@@ -11,6 +11,8 @@ pub type MemorySize = Int where 0 <= it <= (1 << 32) - memory_start
 // The `size` words of memory from the address `first`.
 pub data AddressRange { first: MemorySize = 0, size: MemorySize = 0 }
 
+internal fn AddressRange.has(self, address: Int) -> Bool { @first <= address < @first + @size }
+
 internal type Locals = [u32; local_count]
 
 // A shared register's slot, or memory_start plus an address.
@@ -19,6 +21,10 @@ internal type Location = u32
 internal fn location_of(address: u32) -> Location { address + memory_start }
 
 internal data Access { location: Location, value: u32 }
+
+internal fn AddressRange.has_any(self, accesses: [Access]) -> Bool {
+  @size > 0 and accesses.any(access => @has(Int(access.location) - memory_start))
+}
 
 internal spec fn has_location(accesses: [Access], location: Int) -> Bool {
   any access in accesses { access.location == location }

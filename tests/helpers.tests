@@ -1,7 +1,7 @@
 import sim
 import tasks
 import ../devices { Devices }
-import ../recall { Builder, Code, Core, Options, Report, Subroutine }
+import ../recall { Builder, Code, Core, Fault, Figures, Options, Report, Subroutine }
 import ./model { Stopped }
 
 // Declares and defines a subroutine that doesn't call itself.
@@ -25,6 +25,22 @@ pub fn panics(action: concurrent fn()) -> Bool {
   sim.allow_panics(1)
   tasks.isolated(() => action()) catch _ { return true }
   false
+}
+
+// The fault of a profiled run that has to fail.
+pub fn fault_of(
+  edit core: Core,
+  subroutine: Subroutine,
+  arguments: [u32],
+  max_cycles: Int? = none,
+) -> Fault {
+  _ = core.run(subroutine, arguments, max_cycles, profiled: true) catch fault { return fault }
+  panic("the run has to fail")
+}
+
+pub fn figures_of(report: Report, subroutine: Subroutine) -> Figures {
+  profile = report.profile else panic("the run was asked for a profile")
+  profile.figures(subroutine)
 }
 
 // Runs a subroutine of a program that `programs.assemble` built.

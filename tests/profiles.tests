@@ -2,30 +2,14 @@
 
 import ../recall { Builder, Code, Core, Difference, Fault, Figures, Options, Report, Subroutine }
 import ../registers { Register, r0, r1, r2, r3, r4, r9, t0, t7 }
-import ./helpers { Counter, marked, panics, plain, small_core }
+import ./helpers { Counter, fault_of, figures_of, marked, panics, plain, small_core }
 import ./recursions { fibonacci }
-
-fn figures_of(report: Report, subroutine: Subroutine) -> Figures {
-  profile = report.profile else panic("the run was asked for a profile")
-  profile.figures(subroutine)
-}
 
 fn at_register(register: Register, count: Int) -> Difference {
   Difference { place: :register(register), count }
 }
 
 fn at_word(address: u32, count: Int) -> Difference { Difference { place: :memory(address), count } }
-
-// The fault of a profiled run that has to fail.
-fn fault_of(
-  edit core: Core,
-  subroutine: Subroutine,
-  arguments: [u32],
-  max_cycles: Int? = none,
-) -> Fault {
-  _ = core.run(subroutine, arguments, max_cycles, profiled: true) catch fault { return fault }
-  panic("the run has to fail")
-}
 
 test "fib is profiled unmarked, then marked, and then in a capped run" {
   var builder = Builder.new()
