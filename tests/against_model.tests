@@ -22,6 +22,15 @@ fn disturb(edit rng: random.Rng, palette: Palette, edit core: Core, edit model: 
   }
 }
 
+// Protects any range of memory, which may have no words.
+fn move_range(edit rng: random.Rng, edit core: Core, edit twin: Core, edit model: Model) {
+  first = rng.below(memory_size)
+  size = rng.below(memory_size - first + 1)
+  core.set_protected(first, size)
+  twin.set_protected(first, size)
+  model.protected = List.filled_by(size, offset => first + offset)
+}
+
 fn expect_totals(report: Report, model: Model) {
   total = Counts {
     calls: model.counts.sum(counts => counts.calls),
@@ -61,6 +70,7 @@ type Reached {
   totals: List<Counts> = [],
   evictions: List<Eviction> = [],
   figures: List<Figures> = [],
+  stopped_stores: List<Profile> = [],  // Of the runs that ended at a protected word.
 }
 
 fn any_options(edit rng: random.Rng) -> Options {
@@ -84,6 +94,7 @@ fn compare(
   runs: Int,
   edit reached: Reached,
   changes_marks: Bool = false,
+  changes_range: Bool = false,
 ) {
   palette = random_palette(edit rng)
   var program = random_program(edit rng, palette)
@@ -113,6 +124,9 @@ fn compare(
       }
     }
 
+    if changes_range and rng.chance(0.2) { move_range(edit rng, edit core, edit twin, edit model) }
+    before = copy core.memory()
+
     routine = rng.below(program.size)
     max_cycles = if rng.chance(0.85) { 400 } else { rng.below(30) }
     expected = model.run(program, routine, max_cycles)
@@ -126,6 +140,7 @@ fn compare(
 
     expect stopped == expected and not report.is_capped
     expect core.registers() == model.registers and core.memory() == model.memory
+    expect model.protected.all(address => core.memory()[address] == before[address])
     expect device.count == model.device_count and device.written == model.device_log
     expect report.result == model.registers[0] and report.plain_cycles == model.cycles
     expect report.by_subroutine == model.counts
@@ -141,6 +156,7 @@ fn compare(
     if twin_report.profile is some(profile) {
       expect_profile(profile, report, model)
       reached.figures.extend(profile.by_subroutine)
+      if stopped?.reason is some(:protected_address(_)) { reached.stopped_stores.push(profile) }
     }
   }
 
@@ -165,6 +181,27 @@ test "the core agrees with the model however its marks are changed" (seed: u64) 
     compare(edit rng, any_options(edit rng), 60, edit reached, changes_marks: true)
     compare(edit rng, crowded_options(edit rng), 100, edit reached, changes_marks: true)
   }
+}
+
+test "the core agrees with the model however its protected range is changed" (seed: u64) {
+  var rng = random.new(seed), reached = Reached {}
+  for changes_marks in [false, true] {
+    compare(edit rng, any_options(edit rng), 60, edit reached, changes_marks, changes_range: true)
+    crowded = crowded_options(edit rng)
+    compare(edit rng, crowded, 100, edit reached, changes_marks, changes_range: true)
+  }
+}
+
+test "random programs often store to a protected word, even in a call that matches" {
+  var rng = random.new(1), reached = Reached {}
+  for _ in 0..500 {
+    compare(edit rng, any_options(edit rng), 40, edit reached, changes_range: true)
+  }
+
+  stopped = reached.stopped_stores
+  expect stopped.size > 500
+  expect stopped.count(profile => profile.by_subroutine.any(figures => figures.limited > 0)) > 50
+  expect reached.totals.count(total => total.reused > 0) > 2000
 }
 
 test "random programs often reach each thing that can become of a call" {

@@ -55,6 +55,7 @@ pub data Model {
   tree_size: Int,
   registers: List<u32> = List.filled(16, u32(0)),
   memory: List<u32> = List.filled(memory_size, u32(0)),
+  protected: List<Int> = [],  // Each address that mustn't be stored to.
   device_count: u32 = 0,
   device_log: List<u32> = [],
   max_cycles: Int = 0,
@@ -114,7 +115,7 @@ fn Model.call(edit self, program: [Routine], routine: Int) fails Stopped {
     if difference is none { repeated = position }
   }
 
-  // A repeated call is held to have met a limit, until it returns.
+  // A repeated call is held to have met a limit or a protected word, until it returns.
   if repeated is not none {
     @figures[routine].limited += 1
   } else if @past.any(past => past.routine == routine) {
@@ -270,7 +271,9 @@ fn Model.perform(edit self, step: Step) -> Bool fails FaultReason {
     }
     :store(from, base, offset) => {
       value = @get(from)
-      @write(:memory(@address(base, offset)), value)
+      address = @address(base, offset)
+      if @protected.has(address) { fail :protected_address(address) }
+      @write(:memory(address), value)
     }
     :input(to, channel) => {
       @select_device(channel)
