@@ -49,7 +49,24 @@ fn window_sum(edit builder: Builder, size: Int, marked: Bool = true) -> Subrouti
   subroutine
 }
 
-// A run in which a driver calls window_sum.
+// r0 becomes the sum of the `size` numbers from r0, each of which is stored at its own address.
+fn window_fill(edit builder: Builder, size: Int, marked: Bool) -> Subroutine {
+  subroutine = builder.declare("window_fill", marked)
+  builder.define(subroutine, (edit code) => {
+    again = code.label()
+    code.add(t0, r0, size)
+    code.place(again)
+    code.store(r0, r0)
+    code.add(t2, t2, r0)
+    code.add(r0, r0, 1)
+    code.branch(r0, :less, t0, again)
+    code.move(r0, t2)
+  })
+
+  subroutine
+}
+
+// A run in which a driver calls window_sum or window_fill.
 type Case {
   title: Str,
   calls: Int,
@@ -59,16 +76,24 @@ type Case {
   is_driver_marked: Bool = false,
   tree_size: Int = 1 << 16,
   is_profiled: Bool = false,
+  stores: Bool = false,
+  has_range: Bool = false,  // Whether the last word is protected. No call reaches it.
 }
 
 fn time(case: Case, divisor: Int) -> Bool {
   calls = case.calls / divisor
   var builder = Builder.new()
-  callee = window_sum(edit builder, case.size, case.is_marked)
+  callee = if case.stores {
+    window_fill(edit builder, case.size, case.is_marked)
+  } else {
+    window_sum(edit builder, case.size, case.is_marked)
+  }
+
   top = driver(edit builder, callee, case.period, case.is_driver_marked)
   options = Options { memory_size: case.period + case.size, tree_size: case.tree_size }
   var core = Core.new(builder.finish(), options)
   for address, edit word in core.memory() { word = u32(address) }
+  if case.has_range { core.set_protected(options.memory_size - 1, 1) }
 
   start = Clock.monotonic()
   total = core.run(top, [0, u32(calls)], profiled: case.is_profiled).total()
@@ -138,6 +163,23 @@ fn main() -> u8 {
       size: 1,
       period: 1 << 20,
       is_profiled: true,
+    },
+    Case {
+      title: "unmarked, 200 stores",
+      calls: 500_000,
+      size: 200,
+      period: 16,
+      is_marked: false,
+      stores: true,
+    },
+    Case { title: "hits, 200 stores", calls: 3_000_000, size: 200, period: 16, stores: true },
+    Case {
+      title: "hits beside a protected word, 200 stores",
+      calls: 3_000_000,
+      size: 200,
+      period: 16,
+      stores: true,
+      has_range: true,
     },
   ] {
     if not time(case, divisor) { is_right = false }
