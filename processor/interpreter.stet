@@ -2,7 +2,7 @@
 
 import ./instruction { Instruction, zero_slot }
 import ./meter { Total }
-import ./plain { PlainCore, Point, accesses, fault_of }
+import ./plain { PlainCore, Point, accesses, refusal_of }
 import ./recorder { Recorder, has_noted }
 import ./report { FaultReason }
 import ./state { AddressRange, State, location_of, memory_start }
@@ -23,9 +23,13 @@ internal spec fn Progress.point(self, words: [u32], depth: Int, spare: Int) -> P
 }
 
 // Why the loop has to stop at a point, if it does.
-internal spec fn pause_of(instruction: Instruction, point: Point) -> Pause? {
+internal spec fn pause_of(
+  instruction: Instruction,
+  point: Point,
+  protected: AddressRange,
+) -> Pause? {
   if point.cycles_left < instruction.opcode.cycles { return Pause.fault(:out_of_cycles) }
-  if fault_of(instruction, point.words) is some(reason) { return Pause.fault(reason) }
+  if refusal_of(instruction, point.words, protected) is some(reason) { return Pause.fault(reason) }
   match instruction.opcode {
     :call => :call
     :leave => :leave
@@ -48,13 +52,14 @@ internal fn interpret(
   edit trace: ProofOnly<List<Event>>,
 ) -> Pause {
   proved require code == plain.program.code and state.words.size == recorder.location_count()
-  proved require spare.cycles >= 0
+  proved require spare.cycles >= 0 and protected == plain.protected
+  claim protected.is_intact(old state.words, state.words)
   claim state.words.size == old state.words.size
     and state.words[zero_slot] == old state.words[zero_slot]
   claim recorder.capacity == old recorder.capacity and recorder.location_count() == state.words.size
   claim min(old progress.cycles_left, 0) <= progress.cycles_left <= old progress.cycles_left
   claim code.get(progress.at) is some(next)
-    and result == pause_of(next, progress.point(state.words, depth, 0))
+    and result == pause_of(next, progress.point(state.words, depth, 0), protected)
 
   // It does what the plain processor does, and tells the recorder of it all.
   claim plain.run((old progress).point(old state.words, depth, spare.cycles))
@@ -98,7 +103,8 @@ internal fn interpret(
 }
 
 proof fn step_once(plain: PlainCore, point: Point, instruction: Instruction) {
-  require plain.program.code.get(point.at) == instruction, pause_of(instruction, point) is none
+  require plain.program.code.get(point.at) == instruction
+  require pause_of(instruction, point, plain.protected) is none
   claim plain.run(point)
     == plain.run(point.stepped(instruction)).after(accesses(instruction, point.words), point.depth)
 }
@@ -116,7 +122,7 @@ inline fn run_loop(
   is_watched: Bool,
 ) -> Pause {
   proved require code == plain.program.code and state.words.size == recorder.location_count()
-  proved require spare.cycles >= 0
+  proved require spare.cycles >= 0 and protected == plain.protected
   proved require is_watched or recorder.watch() is none
 
   trace = proof_only([])
@@ -126,6 +132,7 @@ inline fn run_loop(
       == plain.run(progress.point(words, depth, spare.cycles)).after(trace, depth)
     invariant min(old progress.cycles_left, 0) <= progress.cycles_left <= old progress.cycles_left
     invariant has_noted((old recorder).watch(), recorder.watch(), trace, 0)
+    invariant protected.is_intact(old state.words, words)
 
     spec point = progress.point(words, depth, spare.cycles)
     instruction = code[progress.at]
@@ -152,7 +159,7 @@ inline fn step(
   proved require instruction.is_decoded() and words.size == recorder.location_count()
   proved require is_watched or recorder.watch() is none
   claim recorder.capacity == old recorder.capacity and recorder.location_count() == words.size
-  claim result == pause_of(instruction, before)
+  claim result == pause_of(instruction, before, protected)
   claim progress.point(words, 0, 0)
     == if result is none { before.stepped(instruction) } else { before }
   claim if result is none {

@@ -13,7 +13,7 @@ import ./plain { Ending, PlainCore, Point }
 import ./profiler { Miss, Profiler, adds_up }
 import ./program { Program, Subroutine }
 import ./recorder { Recorder, has_noted }
-import ./replay { run_is_accounted_for }
+import ./replay { range_only_stops_stores, run_is_accounted_for }
 import ./report { Counts, Fault, FaultReason, Report }
 import ./state { AddressRange, MemorySize, PastCall, State, locals_of, memory_start, with_locals }
 import ./trace { Event, lists_inputs, place_count }
@@ -48,10 +48,12 @@ pub type Machine {
 }
   claim @state.words.size == @recorder.location_count() and @state.words[zero_slot] == 0
   claim @marks.size == @tree.entries.size
-  // The tree has only calls that really happened. None of them touched a device or overflowed.
+  claim memory_start + @protected.first + @protected.size <= @state.words.size
+  // The tree has only calls that really happened. None of them touched a device or overflowed, but
+  // one may have stored to a word that's protected now.
   claim every stored in @tree.stored {
     is_genuine(
-      PlainCore { program: @program, max_depth: @max_depth },
+      PlainCore { program: @program, max_depth: @max_depth, protected: AddressRange {} },
       stored,
       @state.words.size,
       @recorder.capacity,
@@ -59,13 +61,23 @@ pub type Machine {
     )
   }
   claim every method except [registers, memory] {
-    @plain() == (old self).plain()
+    @unprotected() == (old self).unprotected()
       and @state.words.size == old @state.words.size
       and @recorder.capacity == old @recorder.capacity
       and @tree.capacity == old @tree.capacity
   }
+  // No run changes a protected word, or the range, even if it uses a device or faults.
+  claim every method except [registers, memory, set_protected] {
+    @protected == old @protected and @protected.is_intact(old @state.words, @state.words)
+  }
 
-spec fn Machine.plain(self) -> PlainCore { PlainCore { program: @program, max_depth: @max_depth } }
+spec fn Machine.plain(self) -> PlainCore {
+  PlainCore { program: @program, max_depth: @max_depth, protected: @protected }
+}
+
+spec fn Machine.unprotected(self) -> PlainCore {
+  PlainCore { ..@plain(), protected: AddressRange {} }
+}
 
 // Where the plain processor would be.
 spec fn Machine.point(self, progress: Progress) -> Point {
@@ -153,7 +165,8 @@ spec fn Machine.suits(self, profiler: Profiler?) -> Bool {
 pub fn Machine.new(take program: Program, options: Options) -> Machine {
   claim result.tree.capacity == options.tree_size
   claim result.recorder.capacity == options.recording_size
-  claim result.plain() == PlainCore { program, max_depth: options.max_depth }
+  claim result.plain()
+    == PlainCore { program, max_depth: options.max_depth, protected: AddressRange {} }
   claim result.state.words.size == memory_start + options.memory_size
 
   Machine {
@@ -194,7 +207,11 @@ pub fn Machine.set_marked(edit self, subroutine: Subroutine, is_marked: Bool) {
 }
 
 pub fn Machine.set_protected(edit self, first: Int, size: Int) {
-  require first >= 0 and 0 <= size <= @memory().size - first, "the range has to lie within memory"
+  require first >= 0 and 0 <= size <= @state.words.size - memory_start - first,
+    "the range has to lie within memory"
+
+  // It changes only the range, so every stored call stays.
+  claim identical(self, Machine { ..old self, protected: AddressRange { first, size } })
 
   @protected = AddressRange { first, size }
 }
@@ -231,6 +248,11 @@ pub fn Machine.run(
       and @is_fault_at(found, ending.callee else subroutine.number, ending.at)
       and found.report.result == ending.words[0]
       and reports_cycles(found.report, cycles)
+  }
+
+  // Only a word that's protected is ever said to be, so with no range there's no such fault.
+  claim if fails Fault(found) and found.reason is :protected_address(address) {
+    @protected.covers(memory_start + address)
   }
 
   // A run that's asked for a profile has one, however it ends, and it adds up.
@@ -280,6 +302,8 @@ fn Machine.execute(
   claim @suits(profiler) and (profiler is none) == (old profiler is none)
   claim @is_timed(result.0.cycles_left) and @meter.budget == old @meter.budget
   claim result.1 is not some(:out_of_cycles) or old @meter.limit is not none
+  claim result.1 is not some(:protected_address(address))
+    or @protected.covers(memory_start + address)
   claim (ending.stop == :at_device) == (@device_uses > 0)
   claim if ending.stop != :at_device {
     @is_like(ending)
@@ -302,6 +326,7 @@ fn Machine.execute(
   while not @frames.is_empty() {
     invariant @plain() == (old self).plain() and @state.words.size == old @state.words.size
     invariant @recorder.capacity == old @recorder.capacity and @tree.capacity == old @tree.capacity
+    invariant @protected.is_intact(old @state.words, @state.words)
     invariant @meter.limit == old @meter.limit and @meter.budget == old @meter.budget
     invariant @suits(profiler) and (profiler is none) == (old profiler is none)
     invariant @is_timed(progress.cycles_left)
@@ -524,7 +549,8 @@ fn Machine.try_to_skip(edit self, routine: u32, cycles_left: Int) -> Int? {
 
   spec start = @entered(routine, cycles_left)
   spec longest = @meter.longest.cycles
-  proof match_is_described(@plain(), @tree.stored[id], start, @recorder.capacity, longest)
+  proof match_is_described(@unprotected(), @tree.stored[id], start, @recorder.capacity, longest)
+  proof range_only_stops_stores(@unprotected(), start, @protected)
   proof run_is_accounted_for(@plain(), start)
 
   if @recorder.is_recording() {
@@ -540,7 +566,7 @@ fn Machine.try_to_skip(edit self, routine: u32, cycles_left: Int) -> Int? {
 
   // A skip doubles the bound on how long a call can be, which the stored calls still meet.
   proof stay_genuine(
-    @plain(),
+    @unprotected(),
     @tree.stored,
     @state.words.size,
     @recorder.capacity,
@@ -612,8 +638,9 @@ fn Machine.remember(edit self, frame: Frame, cycles_left: Int) {
   if @recorder.is_recording_at(@frames.size + 1) {
     @recorder.finish(@state, @meter.now(cycles_left), edit @scratch)
     proof run_is_accounted_for(@plain(), frame.start)
+    proof range_only_stops_stores(@plain(), frame.start, AddressRange {})
     prove is_genuine(
-      @plain(),
+      @unprotected(),
       Stored { routine: frame.routine, call: @scratch },
       @state.words.size,
       @recorder.capacity,

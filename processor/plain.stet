@@ -4,10 +4,10 @@
 import ./instruction { Instruction, Opcode, local_count, shared_count }
 import ./program { Program }
 import ./report { FaultReason }
-import ./state { locals_of, memory_start, with_locals }
+import ./state { AddressRange, locals_of, memory_start, with_locals }
 import ./trace { Event, use_in }
 
-internal spec data PlainCore { program: Program, max_depth: Int }
+internal spec data PlainCore { program: Program, max_depth: Int, protected: AddressRange }
 
 // A call that's about to run the instruction at `at`. The one that `run` makes has a depth of 1.
 internal spec data Point { words: List<u32>, at: Int, cycles_left: Int, depth: Int }
@@ -50,7 +50,10 @@ internal spec fn PlainCore.run(self, point: Point) -> Ending {
       @run(back).after(inner.trace, inner.deepest)
     }
     else => {
-      if fault_of(instruction, point.words) is some(reason) { return point.stopped(:fault(reason)) }
+      if refusal_of(instruction, point.words, @protected) is some(reason) {
+        return point.stopped(:fault(reason))
+      }
+
       @run(point.stepped(instruction)).after(accesses(instruction, point.words), point.depth)
     }
   }
@@ -102,6 +105,7 @@ internal spec fn right_of(instruction: Instruction, words: [u32]) -> u32 {
   words[instruction.right] +% instruction.constant
 }
 
+// Why it can't run, whatever is protected.
 internal spec fn fault_of(instruction: Instruction, words: [u32]) -> FaultReason? {
   require words.size >= memory_start
 
@@ -111,6 +115,23 @@ internal spec fn fault_of(instruction: Instruction, words: [u32]) -> FaultReason
     :load | :store if memory_start + right >= words.size => :bad_address(right)
     else => none
   }
+}
+
+// Why it can't run on a core that protects this range.
+internal spec fn refusal_of(
+  instruction: Instruction,
+  words: [u32],
+  protected: AddressRange,
+) -> FaultReason? {
+  require words.size >= memory_start
+
+  address = right_of(instruction, words)
+  if fault_of(instruction, words) is some(reason) { return reason }
+  if instruction.opcode is :store and protected.covers(memory_start + address) {
+    return FaultReason.protected_address(address)
+  }
+
+  none
 }
 
 internal spec fn Point.stepped(self, instruction: Instruction) -> Point {

@@ -1,9 +1,9 @@
 // Why skipping works at all: a call's inputs decide all that it does. None of this is built.
 
 import ./instruction { Instruction, zero_slot }
-import ./plain { Ending, PlainCore, Point, accesses, fault_of }
-import ./state { locals_of, memory_start }
-import ./trace { Event, is_shared, use_in }
+import ./plain { Ending, PlainCore, Point, accesses, fault_of, refusal_of, right_of }
+import ./state { AddressRange, locals_of, memory_start }
+import ./trace { Event, is_shared, stays_out_of, use_in }
 
 // Whether a trace owns up to every change from `before` to `after`, and has the right inputs.
 internal spec fn accounts_for(trace: [Event], before: [u32], after: [u32]) -> Bool {
@@ -46,7 +46,7 @@ internal proof fn run_is_accounted_for(core: PlainCore, point: Point) {
         core.run(start).back_to(point.at + 1, locals_of(point.words), point.depth),
       )
     } else {
-      if fault_of(instruction, point.words) is not none { return }
+      if refusal_of(instruction, point.words, core.protected) is not none { return }
       step_is_accounted_for(point, instruction)
       run_is_accounted_for(core, point.stepped(instruction))
     }
@@ -76,9 +76,42 @@ internal proof fn spare_cycles_are_unused(core: PlainCore, point: Point, spare: 
       if core.run(start).stop != :returned { return }
       back = core.run(start).back_to(point.at + 1, locals_of(point.words), point.depth)
       spare_cycles_are_unused(core, back, spare)
-    } else if fault_of(instruction, point.words) is none {
+    } else if refusal_of(instruction, point.words, core.protected) is none {
       spare_cycles_are_unused(core, point.stepped(instruction), spare)
     }
+  }
+}
+
+// A call that returns goes just the same way under any other range that it doesn't store to.
+internal proof fn range_only_stops_stores(core: PlainCore, point: Point, range: AddressRange) {
+  spec ending = core.run(point)
+  spec other = PlainCore { ..core, protected: range }
+
+  require ending.stop == :returned, stays_out_of(ending.trace, range)
+  decreases max(point.cycles_left, 0)
+
+  claim other.run(point) == ending
+
+  unfold core.run(point)
+  unfold other.run(point)
+  instruction = core.program.code[point.at]
+  if instruction.opcode is :leave { return }
+  if instruction.opcode is :call {
+    cycles_left = point.cycles_left - instruction.opcode.cycles
+    start = core.entered(instruction.target, point.words, cycles_left, point.depth + 1)
+    back = core.run(start).back_to(point.at + 1, locals_of(point.words), point.depth)
+    prove ending.trace == core.run(start).trace + core.run(back).trace
+    range_only_stops_stores(core, start, range)
+    range_only_stops_stores(core, back, range)
+  } else {
+    trace = accesses(instruction, point.words)
+    next = point.stepped(instruction)
+    prove ending.trace == trace + core.run(next).trace
+    if instruction.opcode is :store {
+      prove use_in(ending.trace, memory_start + right_of(instruction, point.words)).is_written
+    }
+
+    range_only_stops_stores(core, next, range)
   }
 }
 

@@ -22,7 +22,21 @@ internal fn location_of(address: u32) -> Location { address + memory_start }
 
 internal data Access { location: Location, value: u32 }
 
+// The claims use this, and never `has`.
+internal spec fn AddressRange.covers(self, location: Int) -> Bool {
+  memory_start + @first <= location < memory_start + @first + @size
+}
+
+// Whether the words that it covers are the same in both.
+internal spec fn AddressRange.is_intact(self, before: [u32], after: [u32]) -> Bool {
+  before.size == after.size and every location in 0..before.size {
+    if @covers(location) { after[location] == before[location] }
+  }
+}
+
 internal fn AddressRange.has_any(self, accesses: [Access]) -> Bool {
+  claim result == any access in accesses { @covers(access.location) }
+
   @size > 0 and accesses.any(access => @has(Int(access.location) - memory_start))
 }
 

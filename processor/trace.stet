@@ -1,7 +1,7 @@
 // What a stretch of code reads and writes, in the terms that the claims use. None of it is built.
 
 import ./instruction { shared_count }
-import ./state { Access, has_location, memory_start }
+import ./state { Access, AddressRange, has_location, memory_start }
 
 // Whether a location is a shared register or a word of memory.
 internal spec fn is_shared(location: Int) -> Bool {
@@ -46,6 +46,13 @@ internal proof fn use_in_joined(first: [Event], second: [Event], location: Int) 
     == use_in(first, location).followed_by(use_in(second, location))
 
   if second.size > 0 { use_in_joined(first, second[..second.size - 1], location) }
+}
+
+// Whether a trace writes no word of a range.
+internal spec fn stays_out_of(trace: [Event], range: AddressRange) -> Bool {
+  every location: Int {
+    if range.covers(location) { not use_in(trace, location).is_written }
+  }
 }
 
 // In these, `size` is the number of locations.
