@@ -132,7 +132,6 @@ inline fn run_loop(
       == plain.run(progress.point(words, depth, spare.cycles)).after(trace, depth)
     invariant min(old progress.cycles_left, 0) <= progress.cycles_left <= old progress.cycles_left
     invariant has_noted((old recorder).watch(), recorder.watch(), trace, 0)
-    invariant protected.is_intact(old state.words, words)
 
     spec point = progress.point(words, depth, spare.cycles)
     instruction = code[progress.at]

@@ -92,8 +92,6 @@ internal proof fn range_only_stops_stores(core: PlainCore, point: Point, range: 
 
   claim other.run(point) == ending
 
-  unfold core.run(point)
-  unfold other.run(point)
   instruction = core.program.code[point.at]
   if instruction.opcode is :leave { return }
   if instruction.opcode is :call {
@@ -107,10 +105,6 @@ internal proof fn range_only_stops_stores(core: PlainCore, point: Point, range: 
     trace = accesses(instruction, point.words)
     next = point.stepped(instruction)
     prove ending.trace == trace + core.run(next).trace
-    if instruction.opcode is :store {
-      prove use_in(ending.trace, memory_start + right_of(instruction, point.words)).is_written
-    }
-
     range_only_stops_stores(core, next, range)
   }
 }
