@@ -168,6 +168,7 @@ pub fn Machine.new(take program: Program, options: Options) -> Machine {
   claim result.plain()
     == PlainCore { program, max_depth: options.max_depth, protected: AddressRange {} }
   claim result.state.words.size == memory_start + options.memory_size
+  claim result.protected.size == 0
 
   Machine {
     max_depth: options.max_depth,

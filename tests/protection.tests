@@ -2,7 +2,7 @@
 
 import ../recall { AddressRange, Builder, Code, Core, Counts, Fault, Figures, Options }
 import ../registers { r0, r1, t0, t1 }
-import ./helpers { fault_of, figures_of, marked, panics, plain }
+import ./helpers { Counter, fault_of, figures_of, marked, panics, plain }
 
 fn store_r1_at_r0(edit code: Code) { code.store(r1, r0) }
 
@@ -196,4 +196,22 @@ test "a call that was recorded before the table was protected runs up to its sto
   core.set_protected(102, 2)
   expect core.run(outer, [101, value]).counts(outer).reused == 1
   expect core.memory()[99..105] == [value, 0, value, 0, 0, value]
+}
+
+test "a store to the table fails after a device has been used, too" {
+  var builder = Builder.new(), counter = Counter {}
+  relay = marked(edit builder, "relay", (edit code) => {
+    code.input(r1, 0)
+    code.output(r1, 0)
+    code.store(r1, 100)
+  })
+
+  var core = core_with_table(builder)
+  expect core.run_with(edit counter, relay) fails Fault {
+    reason: :protected_address(100),
+    instruction: 2,
+    ..,
+  }
+
+  expect counter.written == [1] and core.memory()[100] == 0
 }
