@@ -75,10 +75,10 @@ The net saving is the cycles that the skipped calls would have taken, less the o
 for each marked call, 1 for each input compared and 1 for each output applied. Recording is free. A
 negative saving shows a mark that isn't worth having.
 
-`run` fails with a `Fault` on a bad address, a division by zero, a missing device, or on passing
-`max_depth` or `max_cycles`. It stops just where it would with nothing skipped, so skipped cycles
-count toward `max_cycles`. That's an argument of `run`. Without it a run never runs out of cycles,
-however much it skips, so set it for a program that might never end.
+`run` fails with a `Fault` on a bad address, a store to a protected word, a division by zero, a
+missing device, or on passing `max_depth` or `max_cycles`. It stops just where it would with nothing
+skipped, so skipped cycles count toward `max_cycles`. That's an argument of `run`. Without it a run
+never runs out of cycles, however much it skips, so set it for a program that might never end.
 
 A run with no limit can skip more cycles than an Int holds, as the example above does from fib(86).
 `report.is_capped` says whether the true plain cycles were more than the largest Int. If so,
@@ -99,6 +99,30 @@ tree whose half can't hold what a recursion is about to repeat will do badly, as
 than 12 entries. Each call is measured as if it shared no inputs, so calls that read a lot need a
 large tree: an edit distance of two 100-letter words does badly at the default size, and takes 20 ms
 at four times that.
+
+## Protecting a table
+A core has one protected range of memory, which has no words at first. A store to it stops the run,
+even if the word already has that value. Here `poke` stores r1 at address r0:
+
+```stet
+core.set_protected(100, 4)  // The 4 words from address 100.
+_ = core.run(poke, [100, 7]) catch fault { Console.print("{fault}") }
+```
+```text
+address 100 is protected, at instruction 0 of poke
+```
+
+The fault's reason is `:protected_address(100)`. As with a bad address, the store changes nothing and
+costs no cycles, what came before it stays done, and the core can run again. If `max_cycles` doesn't
+allow for the store, the run is out of cycles instead.
+
+- `core.set_protected(first, size)` replaces the range, for that core alone, and it lasts from run to
+  run. A size of 0 protects nothing. It panics if the range doesn't lie within memory.
+- `core.protected()` gives the range, as an `AddressRange { first, size }`.
+- Loads are as before, and calls that only read the table are still reused. You can still change its
+  words through `core.memory()`.
+- Setting a range drops no stored call. One that stores to a protected word isn't skipped: it runs,
+  and fails at that store.
 
 ## Finding what's worth marking
 demo/marking.stet is this walk through as a program. It starts with nothing marked. `sweep` counts to
@@ -168,7 +192,7 @@ Each marked call that isn't reused has one reason, which is settled when it's ma
 |-|-|
 | `nothing_stored` | The tree had no call of this subroutine. If that goes on, see whether the report's counts say `touched_device` or `overflowed`, and whether its calls are evicted. |
 | `differed` | No stored call matched. The place is the first input that differs, in the stored call whose inputs agree for longest, in the order of reading. |
-| `limited` | It matched, but had to run because of `max_depth` or `max_cycles`. |
+| `limited` | It matched, but had to run because of `max_depth`, `max_cycles` or a store to a protected word. |
 
 `places` lists every shared register and word that differed, with its count, commonest first. In a
 tie, registers come before memory, and then lower numbers first. The table shows the first three. It
@@ -185,9 +209,10 @@ is changes nothing.
 ## What's proved, and what's tested
 The proofs compare the core with a *plain processor*, which never skips a call (processor/plain.stet).
 They hold for every built program, all options, and any changes that you make between runs, with a
-profile or without. That includes changes to marks, which the plain processor never looks at. For a
-run with no `max_cycles`, the plain processor is given a number of cycles that it's proved not to
-use up. Any larger number is proved to give the same ending.
+profile or without. That includes changes to the protected range, which the plain processor obeys
+too, and to marks, which it never looks at. For a run with no `max_cycles`, the plain processor is
+given a number of cycles that it's proved not to use up. Any larger number is proved to give the
+same ending.
 
 **Proved, of each call that's skipped in any run** (`Machine.try_to_skip`):
 - Every value that it would read before writing it, in its nested calls too, matches a call in the
@@ -213,6 +238,10 @@ calls, and an unmarked one has neither.
 **Proved, of changing a mark** (`Machine.set_marked`): it changes only that mark and the tree.
 Unmarking a marked subroutine leaves just the others' stored calls. Marking, or setting a mark as it
 already is, leaves the tree as it was.
+
+**Proved, of the protected range** (the claims on `Machine`): no run changes a protected word or the
+range, even one that uses a device or faults. A run only fails with `:protected_address` for an
+address in the range, and a new core's has no words. Setting a range changes nothing else.
 
 **Proved, of the bounds:** the tree never holds more than `tree_size` entries, and a finished
 recording never has more than `recording_size` inputs, or more than that many outputs.
@@ -245,6 +274,10 @@ unmarking; that marks don't change a run with devices; and that asking for a pro
 figure, nor what the tree keeps. The random programs also run on a twin core that's profiled. Its
 reports have to equal the first core's, and its profiles the model's, while marks are changed too.
 
+Of protection, these are only tested: which ranges are refused; the fault's wording; that calls which
+don't store to the range are still reused; and that a store to it faults after a device has been
+used. The random programs also run while the range is changed.
+
 **Checked at run time:** indexes and sums that aren't proved safe. Storing a call panics if it
 repeats one in the tree, or if it read a different location from an earlier call after the same
 values. Either would be a bug in the core. Passing `run` more than 16 arguments panics. So would a run
@@ -260,4 +293,5 @@ bench/main.stet times long runs. On one core of a modest server, an instruction 
 4 ns while it's being recorded. A short call takes about 35 ns if it's skipped, and 150 ns if it's
 recorded in a tree that keeps filling. Skipping a call with 200 inputs takes about 200 ns.
 A profile adds about 10 ns to a short call, and a call that isn't reused searches the tree twice.
+While a range is protected, a skip checks each of its outputs, which takes about 0.4 ns apiece.
 Unmarking copies the tree and rebuilds it, so it takes time and memory in proportion to its size.
