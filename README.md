@@ -208,32 +208,30 @@ is changes nothing.
 
 ## What's proved, and what's tested
 The proofs compare the core with a *plain processor*, which never skips a call (processor/plain.stet).
-They hold for every built program, all options, and any changes that you make between runs, with a
-profile or without. That includes changes to the protected range, which the plain processor obeys
-too, and to marks, which it never looks at. For a run with no `max_cycles`, the plain processor is
-given a number of cycles that it's proved not to use up. Any larger number is proved to give the
-same ending.
+It ignores marks, and obeys the protected range. The proofs hold for every built program and all
+options, with a profile or without, whatever you change between runs.
 
 **Proved, of each call that's skipped in any run** (`Machine.try_to_skip`):
 - Every value that it would read before writing it, in its nested calls too, matches a call in the
   tree.
-- Skipping leaves exactly the registers and memory that running would, and counts the same cycles.
-- Running it would have used no device, raised no fault, and touched at most `recording_size`
-  locations. A call that does any of those is never stored either (the claims on `Machine`).
+- Skipping leaves exactly the registers and memory that running would, and uses as much of
+  `max_cycles`.
+- Running it wouldn't have used a device, faulted, or touched more than `recording_size` shared
+  registers and words. A call that does any of those is never stored either (the claims on `Machine`).
 
 **Proved, of a whole run** (`Machine.run`):
-- With no `max_cycles`, it never fails with `:out_of_cycles`. Skipping uses up none of the Int that
-  counts the instructions which really run. That count is checked at run time, as below.
-- It reaches an `input` or an `output` just when the plain processor would.
-- If it reaches none, it ends with the plain processor's shared registers, memory and result. If
-  that would fault, so does the run, for the same reason, and it names the same subroutine and
-  instruction. Either way its report is capped just when the plain processor takes more cycles than
-  the largest Int, and `plain_cycles` is the lesser of the two.
+- With no `max_cycles`, it never fails with `:out_of_cycles`, however much it skips.
+- It reaches an `input` or an `output` if, and only if, the plain processor would.
+- If it reaches neither, it ends with the plain processor's shared registers, memory and result. If
+  the plain processor would fault, so does the run, for the same reason and at the same instruction
+  of the same subroutine.
+- Such a run's `plain_cycles` are the plain processor's. If those are more than the largest Int, and
+  only then, the report is capped and gives the largest Int.
 
-**Proved, of a profile** (`Machine.run`): a report has one just when the run asked, a fault's
-included, and it has the core's marks. Its own cycles add up to the report's executed cycles, and its
-entries to what the tree holds. In it, a marked subroutine's reused calls and reasons add up to its
-calls, and an unmarked one has neither.
+**Proved, of a profile** (`Machine.run`): a run has one if, and only if, it asked, even after a fault.
+It shows the core's marks. Its own cycles add up to the report's `executed_cycles`, and its entries to
+what the tree holds. A marked subroutine's reused calls and reasons add up to its calls, and an
+unmarked one has neither. That's only that the figures add up, and not that each is right.
 
 **Proved, of changing a mark** (`Machine.set_marked`): it changes only that mark and the tree.
 Unmarking a marked subroutine leaves just the others' stored calls. Marking, or setting a mark as it
@@ -241,13 +239,14 @@ already is, leaves the tree as it was.
 
 **Proved, of the protected range** (the claims on `Machine`): no run changes a protected word or the
 range, even one that uses a device or faults. A run only fails with `:protected_address` for an
-address in the range, and a new core's has no words. Setting a range changes nothing else.
+address in the range. A new core protects nothing, and setting a range changes nothing else.
 
 **Proved, of the bounds:** the tree never holds more than `tree_size` entries, and a finished
 recording never has more than `recording_size` inputs, or more than that many outputs.
 
-**Proved, of `Builder.define`:** a subroutine's code can't branch or run on into another's, earlier
-code is left alone, and a failure changes nothing.
+**Proved, of `Builder.define`:** the code that it adds can't branch or run on into another
+subroutine's, earlier code is left alone, and a failure changes nothing. It's only tested that
+`Builder.finish` then puts that code in the program, with each subroutine starting in the right place.
 
 **Where the proofs stop:**
 - They don't say that any call *is* skipped. A core that never reused one would pass them.
@@ -258,30 +257,31 @@ code is left alone, and a failure changes nothing.
   run as a whole isn't.
 - They say nothing about a run that panics, and don't rule one out.
 
-**Only tested:** that a call which repeats one in the tree is skipped; that inputs are kept in the
-order they were read; which calls a full tree keeps; the counts, skipped cycles, overhead, net
-saving and `cycles()`; the rest of the `Builder`, and the prices; device traffic and the whole of a
-run that has some; and that `Core` passes its arguments on. Random programs over all 24 registers
-are run beside a second plain model (tests/model.tests), with small limits so that they overflow and
-evict. Every run's state, fault, traffic, counts and cycles are compared, whatever the tree's size.
-Random programs that take about the largest Int of cycles, or far more, are compared with exact sums
-(tests/against_sums.tests). Example tests cover each rule, each register, eviction and the default
-limits.
+**Only tested:**
+- Reuse: that a call which repeats one in the tree is skipped, that inputs are kept in the order they
+  were read, and which calls a full tree keeps.
+- Reports: the counts of calls, and every figure of cycles but `plain_cycles`. Those are
+  `executed_cycles`, `skipped_cycles`, the overhead, the net saving and `cycles()`.
+- Devices: their traffic, and how a run that uses one ends, even at a store to a protected word.
+- Profiles: each subroutine's figures, each call's reason, the places and the table. Also that asking
+  for one changes no other figure, nor what the tree keeps.
+- Marks: the order of use after unmarking, and that marks don't change a run with devices.
+- Protection: which ranges are refused, the fault's wording, and that calls which don't store to the
+  range are still reused.
+- The rest of the `Builder`, the cycle prices, and that `Core` passes its arguments on to `Machine`.
 
-Of profiles and marks, these are only tested: that each figure goes to the right subroutine and each
-call gets the right reason; inclusive cycles, evictions, places and the table; the order of use after
-unmarking; that marks don't change a run with devices; and that asking for a profile changes no other
-figure, nor what the tree keeps. The random programs also run on a twin core that's profiled. Its
-reports have to equal the first core's, and its profiles the model's, while marks are changed too.
-
-Of protection, these are only tested: which ranges are refused; the fault's wording; that calls which
-don't store to the range are still reused; and that a store to it faults after a device has been
-used. The random programs also run while the range is changed.
+Example tests cover each rule, each register, eviction and the default limits. Random programs over
+all 24 registers run beside a second plain model (tests/model.tests), with small limits so that they
+overflow and evict, and while the marks and the range are changed. Every run's state, fault, traffic,
+counts and cycles are compared, whatever the tree's size. They also run on a twin core that's
+profiled, whose reports have to equal the first core's, and its profiles the model's. Random programs
+that take about the largest Int of cycles, or far more, are compared with exact sums
+(tests/against_sums.tests).
 
 **Checked at run time:** indexes and sums that aren't proved safe. Storing a call panics if it
 repeats one in the tree, or if it read a different location from an earlier call after the same
-values. Either would be a bug in the core. Passing `run` more than 16 arguments panics. So would a run
-whose executed cycles didn't fit in an Int, which would take centuries.
+values. Either would be a bug in the core. Passing `run` more than 16 arguments panics. A run with no
+`max_cycles` would panic if it really executed more cycles than an Int holds, which takes centuries.
 
 A `Subroutine` or a `Label` from another `Builder` is refused: `define` fails, and `run`, `counts`,
 `figures`, `is_marked` and `set_marked` panic. A subroutine is known by its name and its place in the
