@@ -15,8 +15,8 @@
 4. A call that overflows the recording space is never reused.
 5. A full tree prefers the most recently used calls, and never outgrows its bound.
 6. A call that repeats one still in the tree is skipped.
-7. A program does what was written. No branch leaves its subroutine, and a `Subroutine` never stands
-   for one of another name.
+7. A program does what was written. No branch leaves its subroutine, a label never stands for one of
+   another subroutine, and a `Subroutine` never stands for one of another name.
 8. A run never stops for a limit of cycles that I didn't set, and stops at one that I did set just
    where it would with nothing skipped.
 9. Every figure in a report is exactly what happened, unless the report says that it's capped. Then

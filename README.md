@@ -288,6 +288,13 @@ A `Subroutine` or a `Label` from another `Builder` is refused: `define` fails, a
 order of declaring, so two builders that agree on both accept each other's. A `Label` that was kept
 from another definition of the same subroutine isn't noticed.
 
+A definition may begin with a copy of another subroutine's `Code`, but then it can't have any labels,
+whether they were made before the copy or after. If it has one, and no other mistake, `define` fails
+with `:copied_labels`: "g has labels in code copied from another subroutine". To share code that
+branches, write a function that adds it to each `Code`. A copy of a subroutine's own code may have
+labels. If you go back to one, drop the labels that you made since, as using them isn't always
+noticed.
+
 ## Speed
 bench/main.stet times long runs. On one core of a modest server, an instruction takes about 2 ns, or
 4 ns while it's being recorded. A short call takes about 35 ns if it's skipped, and 150 ns if it's

@@ -33,6 +33,7 @@ pub type BuildError =
   | foreign_label(Text)
   | foreign_subroutine(Text)
   | constant_too_wide(Text, Int)
+  | copied_labels(Text)
 
 BuildError is Shown {
   fn text(self) -> Text {
@@ -44,6 +45,7 @@ BuildError is Shown {
       :foreign_label(name) => "{name} uses another subroutine's label"
       :foreign_subroutine(name) => "{name} was declared by another builder"
       :constant_too_wide(name, constant) => "{name} uses {constant}, which doesn't fit in 32 bits"
+      :copied_labels(name) => "{name} has labels in code copied from another subroutine"
     }
   }
 }
@@ -97,6 +99,12 @@ pub fn Builder.define<E>(edit self, subroutine: Subroutine, write: fn(edit Code)
   code.leave()
   code.link_at(@code.size) catch mistake { fail blame(mistake, subroutine.name) }
   for callee in code.callees { @check_own(callee) }
+
+  // A copy goes on making labels in its first owner's name, so they can't be told from that one's.
+  if code.owner != subroutine and not code.label_positions.is_empty() {
+    fail BuildError.copied_labels(subroutine.name)
+  }
+
   @declarations[subroutine.number].entry = u32(@code.size)
   @code.extend(code.instructions)
 }
@@ -126,9 +134,10 @@ pub fn Builder.finish(self) -> Program fails BuildError {
 // The body of one subroutine. Each method adds one instruction, apart from `label` and `place`.
 // Arithmetic is on unsigned words, and wraps. No method fails: `define` reports the first mistake.
 //
-// It may be copied into another subroutine, so only `define` knows its name and its address.
+// It may be copied into another subroutine, so only `define` knows its name and its address. Such a
+// copy can't have any labels, whether they're made before it's copied or after.
 pub type Code {
-  owner: Subroutine,
+  owner: Subroutine,                     // The one that it was begun for.
   instructions: List<Instruction> = [],  // A branch has a label's number as its target, for now.
   label_positions: List<Size?> = [],
   callees: List<Subroutine> = [],

@@ -7,11 +7,10 @@ import ./helpers { panics, plain, small_core }
 test "a subroutine can begin with a copy of another's code" {
   var builder = Builder.new(), beginnings = List<Code>()
   add_one = plain(edit builder, "add_one", (edit code) => {
-    // r0 becomes its absolute value.
-    positive = code.label()
-    code.branch(r0, :signed_at_least, 0, positive)
-    code.subtract(r0, t0, r0)
-    code.place(positive)
+    // r0 becomes its absolute value, with no label.
+    code.shift_right_signed(t0, r0, 31)
+    code.bit_xor(r0, r0, t0)
+    code.subtract(r0, r0, t0)
     beginnings.push(code)
     code.add(r0, r0, 1)
   })
