@@ -1,0 +1,60 @@
+// Checks, by the real clock, that subroutines with no stored calls cost the tree no time.
+
+import recall { Builder, Core, Options, Subroutine, TreeSize }
+import recall/registers { r0, t0, t1 }
+
+type Failed { expected: Text }
+
+Failed is Shown {
+  fn text(self) -> Text { "expected that {@expected}" }
+}
+
+fn check(holds: Bool, expected: Str) {
+  if not holds { fail Failed { expected } }
+}
+
+// sweep(n) calls square on 0 to n - 1. Nothing calls the idle subroutines, which are marked.
+type Setup { core: Core, square: Subroutine, sweep: Subroutine, idle: List<Subroutine> }
+
+fn Setup.new(tree_size: TreeSize, idle_count: Size) -> Setup {
+  var builder = Builder.new(), idle = List<Subroutine>()
+  square = builder.declare("square", marked: true)
+  builder.define(square, (edit code) => code.multiply(r0, r0, r0))
+  sweep = builder.declare("sweep")
+  builder.define(sweep, (edit code) => {
+    again = code.label()
+    code.move(t1, r0)
+    code.place(again)
+    code.move(r0, t0)
+    code.call(square)
+    code.add(t0, t0, 1)
+    code.branch(t0, :less, t1, again)
+  })
+
+  for number in 0..idle_count {
+    subroutine = builder.declare("idle {number}", marked: true)
+    builder.define(subroutine, (edit code) => code.add(r0, r0, 1))
+    idle.push(subroutine)
+  }
+
+  Setup { core: Core.new(builder.finish(), Options { tree_size }), square, sweep, idle }
+}
+
+fn unmarking_beside_a_large_tree() {
+  var setup = Setup.new(1 << 20, 1000)
+  _ = setup.core.run(setup.sweep, [300_000])
+
+  start = Clock.monotonic()
+  for subroutine in setup.idle {
+    setup.core.set_marked(subroutine, false)
+    check(Clock.monotonic() - start < 1s, "unmarking takes under a second in all")
+  }
+
+  check(not setup.idle.any(idle => setup.core.is_marked(idle)), "each is unmarked")
+  report = setup.core.run(setup.sweep, [300_000], profiled: true)
+  profile = report.profile else panic("the run was asked for a profile")
+  figures = profile.figures(setup.square)
+  check(figures.reused == 300_000 and figures.entries == 900_000, "every call is still stored")
+}
+
+fn main() { unmarking_beside_a_large_tree() }
