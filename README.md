@@ -235,7 +235,8 @@ unmarked one has neither. That's only that the figures add up, and not that each
 
 **Proved, of changing a mark** (`Machine.set_marked`): it changes only that mark and the tree.
 Unmarking a marked subroutine leaves just the others' stored calls. Marking, or setting a mark as it
-already is, leaves the tree as it was.
+already is, leaves the tree as it was. If the subroutine has no stored calls, the work doesn't grow
+with the tree or the program. That's counted in Stet's model of steps, and real time is only tested.
 
 **Proved, of the protected range** (the claims on `Machine`): no run changes a protected word or the
 range, even one that uses a device or faults. A run only fails with `:protected_address` for an
@@ -301,4 +302,7 @@ bench/main.stet times long runs. On one core of a modest server, an instruction 
 recorded in a tree that keeps filling. Skipping a call with 200 inputs takes about 200 ns.
 A profile adds about 10 ns to a short call, and a call that isn't reused searches the tree twice.
 While a range is protected, a skip checks each of its outputs, which takes about 0.4 ns apiece.
-Unmarking copies the tree and rebuilds it, so it takes time and memory in proportion to its size.
+
+Unmarking a subroutine with no stored calls takes next to no time. Unmarking one that has some copies
+the tree and rebuilds it. That takes memory in proportion to the tree's size, and time that also grows
+with the inputs that calls share, since each call that stays is put back with all of its inputs.

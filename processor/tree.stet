@@ -43,6 +43,7 @@ internal type Tree {
       id < @answers.size and @answers[id].routine == routine and @answers[id].shared_inputs == 0
     }
   }
+  claim every answer in @answers { @roots.get(answer.routine) is some(some(_)) }
   claim every key, id in @forks { is_fork(@answers, @stored, key, id) }
   claim every method {
     @capacity == old @capacity and @entries.size == old @entries.size
@@ -312,6 +313,8 @@ fn Tree.keep_most_recent(edit self, entries: Int) {
 // Drops one subroutine's calls. The others stay, and so does their order of use.
 internal fn Tree.forget(edit self, routine: u32) {
   claim @stored == (old @stored).filter(kept => kept.routine != routine)
+
+  if @roots[routine] is none { return }
 
   // The calls are moved one at a time, since they could be far larger if none shared its inputs.
   before = copy self

@@ -60,6 +60,21 @@ test "unmarking frees its entries at once, and the other calls keep their order 
   expect (core.run(square, [number]).total().reused == 1) == (number is 1 | 5 | 6)
 }
 
+test "unmarking a subroutine with no stored calls leaves the order of use alone" {
+  var builder = Builder.new()
+  square = marked(edit builder, "square", (edit code) => code.multiply(r0, r0, r0))
+  idle = marked(edit builder, "idle", (edit code) => code.add(r0, r0, r0))
+  var core = Core.new(builder.finish(), Options { tree_size: 12 })
+  for number in [u32(1), 2, 3, 4, 1] { _ = core.run(square, [number]) }
+  core.set_marked(idle, false)
+  expect not core.is_marked(idle)
+
+  for (number, reused) in [(u32(5), 0), (4, 1), (1, 1), (5, 1), (3, 0)] {
+    counts = core.run(square, [number]).counts(square)
+    expect counts.reused == reused and counts.recorded == 1 - reused
+  }
+}
+
 test "a mark can be changed after a fault" {
   var builder = Builder.new()
   ratio = builder.declare("ratio", marked: each(false, true))
