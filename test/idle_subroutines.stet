@@ -1,6 +1,6 @@
 // Checks, by the real clock, that subroutines with no stored calls cost the tree no time.
 
-import recall { Builder, Core, Options, Subroutine, TreeSize }
+import recall { Builder, Core, Figures, Options, Report, Subroutine, TreeSize }
 import recall/registers { r0, t0, t1 }
 
 type Failed { expected: Text }
@@ -40,6 +40,11 @@ fn Setup.new(tree_size: TreeSize, idle_count: Size) -> Setup {
   Setup { core: Core.new(builder.finish(), Options { tree_size }), square, sweep, idle }
 }
 
+fn Setup.figures_of_square(self, report: Report) -> Figures {
+  profile = report.profile else panic("the run was asked for a profile")
+  profile.figures(@square)
+}
+
 fn unmarking_beside_a_large_tree() {
   var setup = Setup.new(1 << 20, 1000)
   _ = setup.core.run(setup.sweep, [300_000])
@@ -52,9 +57,34 @@ fn unmarking_beside_a_large_tree() {
 
   check(not setup.idle.any(idle => setup.core.is_marked(idle)), "each is unmarked")
   report = setup.core.run(setup.sweep, [300_000], profiled: true)
-  profile = report.profile else panic("the run was asked for a profile")
-  figures = profile.figures(setup.square)
+  figures = setup.figures_of_square(report)
   check(figures.reused == 300_000 and figures.entries == 900_000, "every call is still stored")
 }
 
-fn main() { unmarking_beside_a_large_tree() }
+// The best of three tries, since the machine may be busy.
+fn time_of_misses(idle_count: Size) -> Duration {
+  var best: Duration = 24h
+  for _ in 0..3 {
+    var setup = Setup.new(12, idle_count)
+    start = Clock.monotonic()
+    report = setup.core.run(setup.sweep, [2_000_000], profiled: true)
+    best = min(best, Clock.monotonic() - start)
+
+    figures = setup.figures_of_square(report)
+    check(figures.calls == 2_000_000 and report.total().recorded == 2_000_000, "all are recorded")
+    check(figures.evicted == 1_999_996 and figures.entries == 12, "all but four are evicted")
+  }
+
+  best
+}
+
+fn making_room_beside_many_subroutines() {
+  alone = time_of_misses(0)
+  crowded = time_of_misses(100_000)
+  check(crowded < alone * 3, "{crowded} with idle subroutines is about the {alone} without")
+}
+
+fn main() {
+  unmarking_beside_a_large_tree()
+  making_room_beside_many_subroutines()
+}
