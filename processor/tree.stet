@@ -5,6 +5,7 @@
 // inputs from where it leaves its parent to its end, side by side, and so a search is a linear scan
 // with one hash lookup for each fork that it takes.
 
+import cost
 import ./state { Access, Location, PastCall, State, has_values }
 
 // In entries. A call takes one, one for each output, and one for each input after those that it
@@ -338,6 +339,9 @@ fn Tree.whole_call(self, id: AnswerId) -> PastCall {
 }
 
 fn Tree.clear(edit self) {
+  // A small tree is cleared every few calls, so this mustn't grow with the number of subroutines.
+  claim cost.steps() <= 10 * ((old self).size() + 1)
+
   @roots.fill(none)
   @answers.clear()
   @cells.clear()
