@@ -302,6 +302,8 @@ bench/main.stet times long runs. On one core of a modest server, an instruction 
 recorded in a tree that keeps filling. Skipping a call with 200 inputs takes about 200 ns.
 A profile adds about 10 ns to a short call, and a call that isn't reused searches the tree twice.
 While a range is protected, a skip checks each of its outputs, which takes about 0.4 ns apiece.
+Setting up a run and its report takes time for each declared subroutine, but making room in a full
+tree takes none for those with no stored calls.
 
 Unmarking a subroutine with no stored calls takes next to no time. Unmarking one that has some copies
 the tree and rebuilds it. That takes memory in proportion to the tree's size, and time that also grows

@@ -45,6 +45,8 @@ internal type Tree {
     }
   }
   claim every answer in @answers { @roots.get(answer.routine) is some(some(_)) }
+  claim @roots.size == @entries.size
+  claim every routine, root in @roots { root is not none or @entries[routine] == 0 }
   claim every key, id in @forks { is_fork(@answers, @stored, key, id) }
   claim every method {
     @capacity == old @capacity and @entries.size == old @entries.size
@@ -342,11 +344,14 @@ fn Tree.clear(edit self) {
   // A small tree is cleared every few calls, so this mustn't grow with the number of subroutines.
   claim cost.steps() <= 10 * ((old self).size() + 1)
 
-  @roots.fill(none)
+  for answer in @answers {
+    @roots[answer.routine] = none
+    @entries[answer.routine] = 0
+  }
+
   @answers.clear()
   @cells.clear()
   @forks.clear()
-  @entries.fill(0)
   @stored = proof_only([])
 }
 
