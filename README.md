@@ -97,8 +97,40 @@ the instructions that really ran.
 A full tree keeps the calls that were most recently stored or reused, in up to half of its size. A
 tree whose half can't hold what a recursion is about to repeat will do badly, as fib will with fewer
 than 12 entries. Each call is measured as if it shared no inputs, so calls that read a lot need a
-large tree: an edit distance of two 100-letter words does badly at the default size, and takes 20 ms
-at four times that.
+large tree.
+
+## Choosing the sizes for a recursion
+**A recursion that outgrows either `recording_size` or `tree_size` may in effect never finish,** since
+it goes back to repeating its calls. Raising one doesn't make up for the other. A recursive edit
+distance of two 140-letter words is stuck at the defaults, and still is with a `tree_size` of 100
+million. With these options it takes about 0.05 s:
+
+```stet
+var core = Core.new(builder.finish(), Options { recording_size: 512, tree_size: 1_048_576 })
+```
+
+To see which size is short, profile a smaller run, and enlarge its input a little at a time until one
+of these signs shows. Raise that size and go on, since the other may be short too.
+- **`recording_size`:** the report's counts have calls that `overflowed`. A call touches all that its
+  nested calls do, so the outermost overflow first. A call that's too large for the whole tree counts
+  there too, but that can't happen if `tree_size` is more than twice `recording_size`.
+- **`tree_size`:** the profile has calls that were `evicted`, and the counts' `recorded` is more than
+  the number of different calls, or falls when you try a larger tree. Evictions alone do no harm if
+  those calls aren't needed again.
+
+Two words of n letters, with none in common, make (n + 1)² different calls:
+
+| Letters | `recording_size` | `tree_size` | Different calls | `recorded` | `overflowed` | `evicted` | What's short |
+|-:|-:|-:|-:|-:|-:|-:|-|
+| 80 | 256 | 65,536 | 6,561 | 6,561 | 0 | 6,155 | Neither |
+| 85 | 256 | 65,536 | 7,396 | 42,806 | 0 | 42,373 | `tree_size` |
+| 85 | 256 | 1,048,576 | 7,396 | 7,396 | 0 | 0 | Neither |
+| 130 | 256 | 1,048,576 | 17,161 | 17,140 | 119 | 13,393 | `recording_size` |
+| 140 | 512 | 1,048,576 | 19,881 | 19,881 | 0 | 16,241 | Neither |
+
+**A large `recording_size` has a price: a deep recursion can take quadratic time,** since each level
+records all that the levels below it touched. A marked recursive sum of 100,000 words took 19 s with
+a `recording_size` of 1,048,576, and 0.03 s with the default. So raise it only as far as you need.
 
 ## Protecting a table
 A core has one protected range of memory, which has no words at first. A store to it stops the run,
