@@ -1,10 +1,9 @@
 # Notes
 
 ## Open questions about the spec
-- What's a profile's reason for a call that matches, but has to run because it would store to a
-  protected word? The ticket adds no reason, and rule 11 needs one, so it counts as `limited`.
-- Does a range of no words lie within memory wherever it starts? For now its first address has to be
-  from 0 to `memory_size`, and the core gives it back as it was set.
+- Should a label be refused if it was made in one copy of a subroutine's own code, and is used in
+  another? Going back to an earlier copy, and then making a label, can give one that equals a label
+  made in between. Such copies have to keep working, so for now that isn't noticed.
 
 ## Rules that must always hold
 1. A call is skipped only when every value it would read matches the recording, including the
@@ -39,6 +38,7 @@
   run, since rule 2 comes before rule 6.
 - Setting a range drops no stored call, and leaves their order of use alone. One that stores to a
   protected word can be reused again once that word isn't protected.
+- A range of no words has to start from 0 to `memory_size`, and the core gives it back as it was set.
 - A device or an overflow spoils the call and those around it, never the subroutine.
 - A call that's too large for the whole tree counts as overflowed, and evicts nothing.
 - A call that both touches a device and overflows counts as having touched a device.

@@ -301,7 +301,10 @@ subroutine's, earlier code is left alone, and a failure changes nothing. It's on
 - Marks: the order of use after unmarking, and that marks don't change a run with devices.
 - Protection: which ranges are refused, the fault's wording, and that calls which don't store to the
   range are still reused.
-- The rest of the `Builder`, the cycle prices, and that `Core` passes its arguments on to `Machine`.
+- The rest of the `Builder`, including which labels and copies of code it refuses.
+- The cycle prices, and that `Core` passes its arguments on to `Machine`.
+- That making room takes no time for subroutines with no stored calls (test/idle_subroutines.stet).
+  It's proved only of one part, which is emptying the tree.
 
 Example tests cover each rule, each register, eviction and the default limits. Random programs over
 all 24 registers run beside a second plain model (tests/model.tests), with small limits so that they
@@ -309,7 +312,8 @@ overflow and evict, and while the marks and the range are changed. Every run's s
 counts and cycles are compared, whatever the tree's size. They also run on a twin core that's
 profiled, whose reports have to equal the first core's, and its profiles the model's. Random programs
 that take about the largest Int of cycles, or far more, are compared with exact sums
-(tests/against_sums.tests).
+(tests/against_sums.tests). Random definitions pass code and labels around, to check that no label
+stands for another subroutine's (tests/copied_code.tests).
 
 **Checked at run time:** indexes and sums that aren't proved safe. Storing a call panics if it
 repeats one in the tree, or if it read a different location from an earlier call after the same
