@@ -267,8 +267,7 @@ unmarked one has neither. That's only that the figures add up, and not that each
 
 **Proved, of changing a mark** (`Machine.set_marked`): it changes only that mark and the tree.
 Unmarking a marked subroutine leaves just the others' stored calls. Marking, or setting a mark as it
-already is, leaves the tree as it was. If the subroutine has no stored calls, the work doesn't grow
-with the tree or the program. That's counted in Stet's model of steps, and real time is only tested.
+already is, leaves the tree as it was.
 
 **Proved, of the protected range** (the claims on `Machine`): no run changes a protected word or the
 range, even one that uses a device or faults. A run only fails with `:protected_address` for an
@@ -303,8 +302,8 @@ subroutine's, earlier code is left alone, and a failure changes nothing. It's on
   range are still reused.
 - The rest of the `Builder`, including which labels and copies of code it refuses.
 - The cycle prices, and that `Core` passes its arguments on to `Machine`.
-- That making room takes no time for subroutines with no stored calls (test/idle_subroutines.stet).
-  It's proved only of one part, which is emptying the tree.
+- Time: that a subroutine with no stored calls is quick to unmark, and doesn't slow down making room
+  (test/idle_subroutines.stet).
 
 Example tests cover each rule, each register, eviction and the default limits. Random programs over
 all 24 registers run beside a second plain model (tests/model.tests), with small limits so that they

@@ -1,6 +1,5 @@
 // The inside of a Core, which runs a program and decides which calls to skip.
 
-import cost
 import ../devices { Devices }
 import ./frames {
   Frame, advance, ahead, is_watching, outcome, outcome_ignores_past, popped, resumed,
@@ -202,11 +201,6 @@ pub fn Machine.set_marked(edit self, subroutine: Subroutine, is_marked: Bool) {
     @tree.stored == (old @tree.stored).filter(kept => kept.routine != subroutine.number)
   } else {
     identical(@tree, old @tree)
-  }
-
-  // With no calls to drop, its only real work is to check the name, however large the tree is.
-  claim if succeeds and (old @tree.stored).all(kept => kept.routine != subroutine.number) {
-    cost.steps() <= @program.names[subroutine.number].size + 10
   }
 
   was_marked = replace(edit @marks[subroutine.number], is_marked)

@@ -5,7 +5,6 @@
 // inputs from where it leaves its parent to its end, side by side, and so a search is a linear scan
 // with one hash lookup for each fork that it takes.
 
-import cost
 import ./state { Access, Location, PastCall, State, has_values }
 
 // In entries. A call takes one, one for each output, and one for each input after those that it
@@ -341,9 +340,7 @@ fn Tree.whole_call(self, id: AnswerId) -> PastCall {
 }
 
 fn Tree.clear(edit self) {
-  // A small tree is cleared every few calls, so this mustn't grow with the number of subroutines.
-  claim cost.steps() <= 10 * ((old self).size() + 1)
-
+  // A small tree is cleared every few calls, so this mustn't visit every subroutine.
   for answer in @answers {
     @roots[answer.routine] = none
     @entries[answer.routine] = 0

@@ -13,10 +13,13 @@ fn check(holds: Bool, expected: Str) {
   if not holds { fail Failed { expected } }
 }
 
-// sweep(n) calls square on 0 to n - 1. Nothing calls the idle subroutines, which are marked.
+// How the idle subroutines come to have no stored calls.
+type Past = never_called | calls_dropped
+
+// sweep(n) calls square on 0 to n - 1. The idle subroutines are marked, and the tree is empty.
 type Setup { core: Core, square: Subroutine, sweep: Subroutine, idle: List<Subroutine> }
 
-fn Setup.new(tree_size: TreeSize, idle_count: Size) -> Setup {
+fn Setup.new(tree_size: TreeSize, idle_count: Size, past: Past) -> Setup {
   var builder = Builder.new(), idle = List<Subroutine>()
   square = builder.declare("square", marked: true)
   builder.define(square, (edit code) => code.multiply(r0, r0, r0))
@@ -37,7 +40,22 @@ fn Setup.new(tree_size: TreeSize, idle_count: Size) -> Setup {
     idle.push(subroutine)
   }
 
-  Setup { core: Core.new(builder.finish(), Options { tree_size }), square, sweep, idle }
+  call_each = builder.declare("call_each")
+  builder.define(call_each, (edit code) => {
+    for subroutine in idle { code.call(subroutine) }
+  })
+
+  var core = Core.new(builder.finish(), Options { tree_size })
+  if past is :calls_dropped {
+    // A small tree evicts most of these calls, and unmarking drops the rest.
+    check(core.run(call_each).total().recorded == idle_count, "each has had a stored call")
+    for subroutine in idle {
+      core.set_marked(subroutine, false)
+      core.set_marked(subroutine, true)
+    }
+  }
+
+  Setup { core, square, sweep, idle }
 }
 
 fn Setup.figures_of_square(self, report: Report) -> Figures {
@@ -45,8 +63,8 @@ fn Setup.figures_of_square(self, report: Report) -> Figures {
   profile.figures(@square)
 }
 
-fn unmarking_beside_a_large_tree() {
-  var setup = Setup.new(1 << 20, 1000)
+fn unmarking_beside_a_large_tree(past: Past) {
+  var setup = Setup.new(1 << 20, 1000, past)
   _ = setup.core.run(setup.sweep, [300_000])
 
   start = Clock.monotonic()
@@ -62,10 +80,10 @@ fn unmarking_beside_a_large_tree() {
 }
 
 // The best of three tries, since the machine may be busy.
-fn time_of_misses(idle_count: Size) -> Duration {
+fn time_of_misses(idle_count: Size, past: Past) -> Duration {
   var best: Duration = 24h
   for _ in 0..3 {
-    var setup = Setup.new(12, idle_count)
+    var setup = Setup.new(12, idle_count, past)
     start = Clock.monotonic()
     report = setup.core.run(setup.sweep, [2_000_000], profiled: true)
     best = min(best, Clock.monotonic() - start)
@@ -78,13 +96,15 @@ fn time_of_misses(idle_count: Size) -> Duration {
   best
 }
 
-fn making_room_beside_many_subroutines() {
-  alone = time_of_misses(0)
-  crowded = time_of_misses(100_000)
+fn making_room_beside_many_subroutines(past: Past) {
+  alone = time_of_misses(0, past)
+  crowded = time_of_misses(100_000, past)
   check(crowded < alone * 3, "{crowded} with idle subroutines is about the {alone} without")
 }
 
 fn main() {
-  unmarking_beside_a_large_tree()
-  making_room_beside_many_subroutines()
+  for past in Past.all {
+    unmarking_beside_a_large_tree(past)
+    making_room_beside_many_subroutines(past)
+  }
 }
