@@ -340,6 +340,6 @@ While a range is protected, a skip checks each of its outputs, which takes about
 Setting up a run and its report takes time for each declared subroutine, but making room in a full
 tree takes none for those with no stored calls.
 
-Unmarking a subroutine with no stored calls takes next to no time. Unmarking one that has some copies
-the tree and rebuilds it. That takes memory in proportion to the tree's size, and time that also grows
-with the inputs that calls share, since each call that stays is put back with all of its inputs.
+Unmarking a subroutine with no stored calls takes next to no time. Otherwise the tree is copied and
+rebuilt. That takes memory in proportion to the tree's size, and time that also grows with the inputs
+that calls share, since each call that stays is put back with all of its inputs.
