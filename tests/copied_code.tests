@@ -2,15 +2,9 @@
 
 import ../recall { Builder, Code, Label, Subroutine }
 import ../registers { r0 }
-import ./helpers { plain, small_core }
+import ./helpers { plain, refusal, small_core }
 
 const copied_labels = "g has labels in code copied from another subroutine"
-
-// What `define` says of a definition, or none if it's accepted.
-fn refusal(edit builder: Builder, subroutine: Subroutine, write: fn(edit Code)) -> Text? {
-  builder.define(subroutine, write) catch error { return "{error}" }
-  none
-}
 
 test "a label that was made after a copy isn't taken for one of the copy's" {
   var home = Builder.new(), copies = List<Code>(), labels = List<Label>()

@@ -2,6 +2,7 @@ import sim
 import tasks
 import ../devices { Devices }
 import ../recall { Builder, Code, Core, Fault, Figures, Options, Report, Subroutine }
+import ../registers { r0 }
 import ./model { Stopped }
 
 // Declares and defines a subroutine that doesn't call itself.
@@ -15,6 +16,17 @@ pub fn marked(edit builder: Builder, name: Str, write: fn(edit Code)) -> Subrout
   subroutine = builder.declare(name, marked: true)
   builder.define(subroutine, write)
   subroutine
+}
+
+// It's marked, and multiplies r0 by itself.
+pub fn add_square(edit builder: Builder) -> Subroutine {
+  marked(edit builder, "square", (edit code) => code.multiply(r0, r0, r0))
+}
+
+// What `define` says of a definition, or none if it's accepted.
+pub fn refusal(edit builder: Builder, subroutine: Subroutine, write: fn(edit Code)) -> Text? {
+  builder.define(subroutine, write) catch error { return "{error}" }
+  none
 }
 
 pub fn small_core(builder: Builder) -> Core {

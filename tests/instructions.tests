@@ -1,6 +1,6 @@
 import ../recall { Builder, Code, Condition, Core, Fault, Options, Report }
 import ../registers { r0, r1, r15, t0, t7 }
-import ./helpers { Counter, plain, small_core }
+import ./helpers { Counter, fault_of, panics, plain, small_core }
 
 fn run(arguments: [u32], write: fn(edit Code)) -> Report {
   var builder = Builder.new()
@@ -72,6 +72,19 @@ test "the host and the program share registers and memory, from one run to the n
   expect core.memory()[63] == 42 and core.registers()[15] == 42 and core.registers().size == 16
 }
 
+test "a run takes up to 16 arguments, and leaves the registers after them alone" {
+  var builder = Builder.new()
+  last = plain(edit builder, "last", (edit code) => code.move(r0, r15))
+  var core = Core.new(builder.finish())
+  numbers = List.filled_by(17, n => u32(n + 1))
+  expect core.run(last, numbers[..16]).result == 16
+  expect core.run(last, [7]).result == 16
+  expect panics(() => {
+    var own_core = copy core
+    _ = own_core.run(last, numbers) catch _ { return }
+  })
+}
+
 test "a call's own registers start at 0, and survive the calls that it makes" {
   var builder = Builder.new()
   inner = plain(edit builder, "inner", (edit code) => {
@@ -121,6 +134,28 @@ test "a fault says what went wrong, and where" {
   expect message == "address 64 is outside memory_size, at instruction 1 of peek"
   expect core.registers()[..2] == [64, 7]
   expect core.run(top, [63]).result == 0
+}
+
+test "a fault's text gives its reason, and its report the cycles before it" {
+  var builder = Builder.new()
+  f = plain(edit builder, "f", (edit code) => {
+    code.move(r1, 0)
+    code.divide(r0, r0, r1)
+  })
+
+  g = plain(edit builder, "g", (edit code) => code.input(r0, 3))
+  h = builder.declare("h")
+  builder.define(h, (edit code) => code.call(h))
+
+  var core = Core.new(builder.finish())
+  for (subroutine, text, plain_cycles) in [
+    (f, "division by zero, at instruction 1 of f", 1),
+    (g, "no device answers on channel 3, at instruction 0 of g", 0),
+    (h, "calls are nested deeper than max_depth, at instruction 0 of h", 19_998),
+  ] {
+    fault = fault_of(edit core, subroutine, [])
+    expect "{fault}" == text and fault.report.plain_cycles == plain_cycles
+  }
 }
 
 test "endless recursion stops at max_depth" {

@@ -1,6 +1,6 @@
 // The calls that have to run, even though their inputs repeat.
 
-import ../recall { Builder, Core, Fault, Options, Subroutine }
+import ../recall { Builder, Code, Core, Counts, Fault, Options, Subroutine }
 import ../registers { r0, r1, t0, t1 }
 import ./helpers { Counter, marked, plain, small_core }
 
@@ -83,6 +83,32 @@ test "a call that's too large for the whole tree counts as an overflow" {
   var core = Core.new(builder.finish(), Options { tree_size: 4 })
   expect core.run(f, [2]).total().recorded == 1
   for _ in 0..2 { expect core.run(f, [3]).total().overflowed == 1 }
+}
+
+fn load_three_words(edit code: Code) {
+  for address in 0..3 { code.load(t0, address) }
+}
+
+test "a call that overflows and touches a device counts for the device, whichever came first" {
+  var builder = Builder.new(), counter = Counter {}
+  f = marked(edit builder, "f", (edit code) => {
+    load_three_words(edit code)
+    code.output(t0, 0)
+  })
+
+  g = marked(edit builder, "g", (edit code) => {
+    code.output(t0, 0)
+    load_three_words(edit code)
+  })
+
+  h = marked(edit builder, "h", load_three_words)
+  var core = Core.new(builder.finish(), Options { recording_size: 2 })
+  for subroutine in [f, g] {
+    expect core.run_with(edit counter, subroutine).total()
+      is Counts { touched_device: 1, overflowed: 0, .. }
+  }
+
+  expect core.run_with(edit counter, h).total() is Counts { touched_device: 0, overflowed: 1, .. }
 }
 
 test "a call that faults is never recorded" {
