@@ -6,6 +6,7 @@ pub module
 import ./devices { Devices, NoDevices }
 import ./processor/machine { Machine }
 import ./processor/meter
+import ./processor/options
 import ./processor/profile
 import ./processor/program
 import ./processor/report
@@ -32,9 +33,9 @@ pub type Profile = profile.Profile
 
 pub type AddressRange = state.AddressRange
 pub type Cycles = meter.Cycles
-pub type Depth = machine.Depth
+pub type Depth = options.Depth
 pub type MemorySize = state.MemorySize
-pub type Options = machine.Options
+pub type Options = options.Options
 pub type TreeSize = tree.TreeSize
 
 // Its registers and memory start at 0. They last from one run to the next, as its past calls do.

@@ -1,0 +1,203 @@
+// A run, from its arguments to its report or its fault.
+
+part of machine
+
+pub fn Machine.run(
+  edit self,
+  edit devices: any Devices,
+  subroutine: Subroutine,
+  arguments: [u32],
+  max_cycles: Cycles?,
+  profiled: Bool = false,
+) -> Report fails Fault {
+  spec budget = (old @meter).budget_for(max_cycles)
+  spec ending = (old self).plain_run(subroutine, arguments, budget)
+  spec cycles = budget - ending.cycles_left
+  require arguments.size <= shared_count
+  require subroutine.is_among(@program.names), "the subroutine has to be from this core's program"
+
+  // Only a run that was given a limit can run out of cycles. With none, the plain processor's
+  // budget is more than it needs, and any larger one would do as well (`spare_cycles_are_unused`).
+  claim ending.stop != :fault(:out_of_cycles) or max_cycles is not none
+  claim if fails Fault(found) { found.reason != :out_of_cycles or max_cycles is not none }
+
+  // A run uses a device just when the plain processor would. If it doesn't, it ends the same way.
+  claim (@device_uses > 0) == (ending.stop == :at_device)
+  claim @device_uses > 0 or @is_like(ending)
+  claim if ending.stop == :returned {
+    succeeds and result.result == ending.words[0] and reports_cycles(result, cycles)
+  }
+
+  claim if ending.stop is :fault(expected) {
+    fails Fault(found)
+      and found.reason == expected
+      and @is_fault_at(found, ending.callee else subroutine.number, ending.at)
+      and found.report.result == ending.words[0]
+      and reports_cycles(found.report, cycles)
+  }
+
+  // Only a word that's protected is ever said to be, so with no range there's no such fault.
+  claim if fails Fault(found) and found.reason is :protected_address(address) {
+    @protected.covers(memory_start + address)
+  }
+
+  // A run that's asked for a profile has one, however it ends, and it adds up.
+  claim if succeeds { @has_profile(result, profiled) }
+  claim if fails Fault(found) { @has_profile(found.report, profiled) }
+
+  @state.words[..arguments.size].copy_from(arguments)
+
+  // A fault leaves its calls unfinished.
+  @frames.clear()
+  @recorder.abandon()
+  @counts = List.filled(@program.routines.size, Counts {})
+  @device_uses = 0
+  @meter.restart(max_cycles)
+
+  var profiler: Profiler? = if profiled { Profiler.new(@marks, @tree) } else { none }
+  (progress, fault) = @execute(edit devices, edit profiler, subroutine.number, @meter.allowance())
+  plain_cycles = @meter.now(progress.cycles_left)
+  var report = Report {
+    result: @state.words[0],
+    plain_cycles: capped(plain_cycles),
+    executed_cycles: @meter.executed(progress.cycles_left),
+    by_subroutine: replace(edit @counts, []),
+    names: @program.names,
+    is_capped: plain_cycles > Int.max_value(),
+  }
+
+  if edit profiler is some(asked) { report.profile = asked.finish(report, @tree) }
+  reason = fault else return report
+
+  frame = @frames.last() else panic("only a running call can fault")
+  instruction = progress.at - @program.routines[frame.routine].entry
+  fail Fault { reason, subroutine: @program.names[frame.routine], instruction, report }
+}
+
+fn Machine.execute(
+  edit self,
+  edit devices: any Devices,
+  edit profiler: Profiler?,
+  routine: u32,
+  cycles_left: Cycles,
+) -> (Progress, FaultReason?) {
+  spec ending = (old self).plain_call(routine, cycles_left)
+  proved require @is_timed(cycles_left)
+  proved require @frames.is_empty() and @recorder.watch() is none and @device_uses == 0
+  proved require @suits(profiler)
+  claim @suits(profiler) and (profiler is none) == (old profiler is none)
+  claim @is_timed(result.0.cycles_left) and @meter.budget == old @meter.budget
+  claim result.1 is not some(:out_of_cycles) or old @meter.limit is not none
+  claim result.1 is not some(:protected_address(address))
+    or @protected.covers(memory_start + address)
+  claim (ending.stop == :at_device) == (@device_uses > 0)
+  claim if ending.stop != :at_device {
+    @is_like(ending)
+      and result.0.cycles_left + @meter.spare.cycles == ending.cycles_left
+      and if result.1 is some(reason) {
+        ending.stop == :fault(reason)
+          and result.0.at == ending.at
+          and @frames.last() is some(frame)
+          and frame.routine == (ending.callee else routine)
+      } else {
+        ending.stop == :returned
+      }
+  }
+
+  var progress = Progress { at: 0, cycles_left }
+  spec goal = @outcome(@after_calling(routine, progress))
+  proof stop_ends_the_run(@plain(), @frames, @after_calling(routine, progress))
+  progress = @call(routine, progress)
+  if edit profiler is some(asked) { @profile_call(edit asked, routine, progress.cycles_left) }
+  while not @frames.is_empty() {
+    invariant @plain() == (old self).plain() and @state.words.size == old @state.words.size
+    invariant @recorder.capacity == old @recorder.capacity and @tree.capacity == old @tree.capacity
+    invariant @protected.is_intact(old @state.words, @state.words)
+    invariant @meter.limit == old @meter.limit and @meter.budget == old @meter.budget
+    invariant @suits(profiler) and (profiler is none) == (old profiler is none)
+    invariant @is_timed(progress.cycles_left)
+    invariant @is_watching(@ahead(progress)) and @device_uses >= 0
+    invariant if @device_uses == 0 {
+      @outcome(@ahead(progress)) == goal
+    } else {
+      goal.stop == :at_device
+    }
+
+    spec watch = @recorder.watch()
+    var trace: ProofOnly<List<Event>> = proof_only([])
+    pause = interpret(
+      @program.code,
+      @protected,
+      edit @state,
+      edit @recorder,
+      edit progress,
+      proof_only(@plain()),
+      proof_only(@frames.size),
+      @meter.spare,
+      edit trace,
+    )
+
+    proof {
+      point = @point(progress)
+      rest = @plain().run(point)
+      unfold @plain().run(point)
+      outcome_ignores_past(@plain(), @frames, rest, trace, @frames.size)
+      if rest.stop != :returned { stop_ends_the_run(@plain(), @frames, rest) }
+      if pause is :call | :leave {
+        prove rest.after(trace, @frames.size) == rest.after(trace, 0)
+        advance(@plain(), @frames, rest, trace, 0, watch, @recorder.watch())
+      }
+    }
+
+    instruction = @program.code[progress.at]
+    after = Progress { at: progress.at + 1, cycles_left: progress.cycles_left - instruction.cycles }
+    progress = match pause {
+      :fault(:out_of_cycles) if @meter.limit is none => {
+        panic("it takes centuries to really run more cycles than an Int can count")
+      }
+      :fault(reason) => return (progress, reason)
+      :call if @frames.size >= @max_depth => return (progress, :too_deep)
+      :call => @call(instruction.target, after)
+      :leave => @leave(Progress { ..after, at: progress.at })
+      :input | :output => {
+        channel = @state.words[instruction.right] +% instruction.constant
+        if not @use_device(edit devices, instruction, channel) {
+          return (progress, :no_device(channel))
+        }
+
+        after
+      }
+    }
+
+    if edit profiler is some(asked) {
+      if pause is :call {
+        @profile_call(edit asked, instruction.target, progress.cycles_left)
+      }
+
+      if pause is :leave { asked.note_return(@meter.executed(progress.cycles_left)) }
+    }
+  }
+
+  proof stop_ends_the_run(@plain(), @frames, @ahead(progress))
+  (progress, none)
+}
+
+// Returns whether a device answered.
+fn Machine.use_device(
+  edit self,
+  edit devices: any Devices,
+  instruction: Instruction,
+  channel: u32,
+) -> Bool {
+  proved require instruction.opcode is :input | :output
+  claim not @recorder.is_recording() and @device_uses == old @device_uses + 1
+
+  @device_uses += 1
+  @recorder.abandon()
+  if instruction.opcode is :output {
+    return devices.output(channel, @state.words[instruction.left])
+  }
+
+  @state.words[instruction.to] = devices.input(channel) else return false
+  true
+}
