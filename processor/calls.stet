@@ -1,28 +1,25 @@
 // One call, from its start to its skip or its return.
+//
+// `call` asks `try_to_skip` about a marked call, and a skip is the end of it. Any other call goes
+// on to `start`, and its instructions run in run.stet's loop. The last of them brings it to
+// `leave`, which has `remember` store it if it's marked.
 
 part of machine
 
 // Skips a call or starts it. `after` is just past the instruction that makes it.
-fn Machine.call(edit self, number: u32, after: Progress) -> Progress {
-  proved require @is_watching(@after_calling(number, after)) and @is_timed(after.cycles_left)
+fn Machine.call(edit self, edit profiler: Profiler?, routine: u32, after: Progress) -> Progress {
+  proved require @is_watching(@after_calling(routine, after)) and @is_timed(after.cycles_left)
+  proved require @suits(profiler)
+  claim @suits(profiler) and (profiler is none) == (old profiler is none)
   claim @is_watching(@ahead(result)) and @is_timed(result.cycles_left)
   claim @meter.limit == old @meter.limit and @meter.budget == old @meter.budget
-  claim @outcome(@ahead(result)) == (old self).outcome((old self).after_calling(number, after))
+  claim @outcome(@ahead(result)) == (old self).outcome((old self).after_calling(routine, after))
 
   spec watch = @recorder.watch()
-  spec called = @after_calling(number, after)
-  spec start = @entered(number, after.cycles_left)
-  spec ending = @plain().run(start)
+  spec called = @after_calling(routine, after)
+  spec ending = @plain_call(routine, after.cycles_left)
 
-  entry = @program.routines[number].entry
-  is_marked = @marks[number]
-  depth = @frames.size + 1
-  if not is_marked {
-    @recorder.note_depth(depth)
-    prove called.after([], depth) == called
-    proof advance(@plain(), @frames, called, [], depth, watch, @recorder.watch())
-    proof unfold is_watching(@plain(), @frames, called, watch)
-  } else if @try_to_skip(number, after.cycles_left) is some(cycles_left) {
+  if @marks[routine] and @try_to_skip(routine, after.cycles_left) is some(cycles_left) {
     next = Progress { ..after, cycles_left }
     proof {
       rest = @ahead(next)
@@ -31,30 +28,15 @@ fn Machine.call(edit self, number: u32, after: Progress) -> Progress {
       outcome_ignores_past(@plain(), @frames, rest, ending.trace, ending.deepest)
     }
 
+    if edit profiler is some(asked) { asked.note_skip(routine) }
     return next
-  } else {
-    @recorder.begin(depth, @meter.now(after.cycles_left))
   }
 
-  @frames.push(Frame {
-    routine: number,
-    is_marked,
-    return_to: after.at,
-    earlier_device_uses: @device_uses,
-    caller_locals: @state.swap_locals([0; local_count]),
-    start: proof_only(start),
-    began: proof_only(Total { cycles: @meter.time(after.cycles_left) }),
-  })
-
-  prove @frames[..@frames.size - 1] == old @frames
-  prove popped(@plain(), @frames, ending) == called
-  prove @ahead(Progress { ..after, at: entry }) == ending
-  proof unfold outcome(@plain(), @frames, ending)
-  prove @is_watching(ending) by {
-    unfold is_watching(@plain(), @frames, ending, @recorder.watch())
+  if edit profiler is some(asked) {
+    asked.note_start(routine, @miss_of(routine), @meter.executed(after.cycles_left))
   }
 
-  Progress { ..after, at: entry }
+  @start(routine, after)
 }
 
 // If a call repeats one in the tree, does what it would, and returns the cycles that are left.
@@ -142,10 +124,65 @@ fn Machine.try_to_skip(edit self, routine: u32, cycles_left: Int) -> Int? {
   left
 }
 
+// Why a call wasn't skipped, or none if it isn't marked. This repeats the call's own search, so
+// that a run with no profile needn't keep that.
+fn Machine.miss_of(self, routine: u32) -> Miss? {
+  if not @marks[routine] { return none }
+  search = @tree.search(routine, @state)
+  id = search.last else return :nothing_stored
+  if search.is_match { :limited } else { :differed(@tree.differing_location(id, search.compared)) }
+}
+
+// Gives a call a frame and its own registers, and begins recording it if it's marked.
+inline fn Machine.start(edit self, routine: u32, after: Progress) -> Progress {
+  proved require @is_watching(@after_calling(routine, after)) and @is_timed(after.cycles_left)
+  claim @is_watching(@ahead(result)) and @is_timed(result.cycles_left) and @meter == old @meter
+  claim @outcome(@ahead(result)) == (old self).outcome((old self).after_calling(routine, after))
+
+  spec watch = @recorder.watch()
+  spec called = @after_calling(routine, after)
+  spec start = @entered(routine, after.cycles_left)
+  spec ending = @plain().run(start)
+
+  entry = @program.routines[routine].entry
+  is_marked = @marks[routine]
+  depth = @frames.size + 1
+  if is_marked {
+    @recorder.begin(depth, @meter.now(after.cycles_left))
+  } else {
+    @recorder.note_depth(depth)
+    prove called.after([], depth) == called
+    proof advance(@plain(), @frames, called, [], depth, watch, @recorder.watch())
+    proof unfold is_watching(@plain(), @frames, called, watch)
+  }
+
+  @frames.push(Frame {
+    routine,
+    is_marked,
+    return_to: after.at,
+    earlier_device_uses: @device_uses,
+    caller_locals: @state.swap_locals([0; local_count]),
+    start: proof_only(start),
+    began: proof_only(Total { cycles: @meter.time(after.cycles_left) }),
+  })
+
+  prove @frames[..@frames.size - 1] == old @frames
+  prove popped(@plain(), @frames, ending) == called
+  prove @ahead(Progress { ..after, at: entry }) == ending
+  proof unfold outcome(@plain(), @frames, ending)
+  prove @is_watching(ending) by {
+    unfold is_watching(@plain(), @frames, ending, @recorder.watch())
+  }
+
+  Progress { ..after, at: entry }
+}
+
 // Returns from the running call. `last` is at its final instruction, with that one paid for.
-fn Machine.leave(edit self, last: Progress) -> Progress {
+fn Machine.leave(edit self, edit profiler: Profiler?, last: Progress) -> Progress {
   spec ending = (old self).point(last).stopped(:returned)
   proved require @is_watching(ending) and @is_timed(last.cycles_left)
+  proved require @suits(profiler)
+  claim @suits(profiler) and (profiler is none) == (old profiler is none)
   claim @is_watching(@ahead(result)) and @is_timed(result.cycles_left) and @meter == old @meter
   claim @outcome(@ahead(result)) == (old self).outcome(ending)
 
@@ -153,6 +190,8 @@ fn Machine.leave(edit self, last: Progress) -> Progress {
   frame = @frames.pop() else panic("only a running call can return")
   _ = @state.swap_locals(frame.caller_locals)
   if frame.is_marked { @remember(frame, last.cycles_left) }
+  if edit profiler is some(asked) { asked.note_return(@meter.executed(last.cycles_left)) }
+
   next = Progress { ..last, at: frame.return_to }
   prove popped(@plain(), old @frames, ending) == @ahead(next).after([], ending.deepest)
   proof outcome_ignores_past(@plain(), @frames, @ahead(next), [], ending.deepest)
@@ -215,27 +254,4 @@ fn Machine.remember(edit self, frame: Frame, cycles_left: Int) {
   } else {
     counts.overflowed += 1
   }
-}
-
-// Tells a profiler of the call that has just been skipped or started.
-fn Machine.profile_call(self, edit profiler: Profiler, routine: u32, cycles_left: Int) {
-  proved require profiler.marks() == @marks
-  claim profiler.marks() == @marks
-
-  now = @meter.executed(cycles_left)
-  if not @marks[routine] {
-    profiler.note_start(routine, none, now)
-  } else if @frames.size > profiler.depth() {
-    profiler.note_start(routine, @miss_of(routine), now)
-  } else {
-    profiler.note_skip(routine)
-  }
-}
-
-// Why the marked call that has just started wasn't reused. Starting changed none of its inputs, so
-// this repeats the call's own search, and a run with no profile needn't keep that.
-fn Machine.miss_of(self, routine: u32) -> Miss {
-  search = @tree.search(routine, @state)
-  id = search.last else return :nothing_stored
-  if search.is_match { :limited } else { :differed(@tree.differing_location(id, search.compared)) }
 }

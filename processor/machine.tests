@@ -10,7 +10,11 @@ test "a fault's unfinished recording is dropped by the next run" {
   builder.define(other, (edit code) => code.move(r0, 1))
 
   var machine = Machine.new(builder.finish(), Options { memory_size: 0 }), devices = NoDevices {}
-  expect machine.run(edit devices, faulty, [], 100) fails Fault { reason: :divide_by_zero, .. }
-  _ = machine.run(edit devices, other, [], 100)
+  expect machine.run(edit devices, faulty, [], 100, profiled: false) fails Fault {
+    reason: :divide_by_zero,
+    ..,
+  }
+
+  _ = machine.run(edit devices, other, [], 100, profiled: false)
   expect not machine.recorder.is_recording()
 }

@@ -1,4 +1,4 @@
-// Works out a run's profile. It's told of each call and return once the machine has made it, and
+// Works out a run's profile. It's told of each call and return as the machine makes it, and
 // the machine never reads it, so it can't change a run.
 //
 // Its clock is the run's executed cycles, which a skipped call doesn't move.
@@ -66,8 +66,6 @@ internal fn Profiler.new(marks: [Bool], tree: Tree) -> Profiler {
     earlier_evictions: tree.evicted,
   }
 }
-
-internal fn Profiler.depth(self) -> Int { @under_way.size }
 
 internal fn Profiler.note_skip(edit self, routine: u32) {
   proved require @marks().get(routine) == true

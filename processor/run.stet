@@ -8,7 +8,7 @@ pub fn Machine.run(
   subroutine: Subroutine,
   arguments: [u32],
   max_cycles: Cycles?,
-  profiled: Bool = false,
+  profiled: Bool,
 ) -> Report fails Fault {
   spec budget = (old @meter).budget_for(max_cycles)
   spec ending = (old self).plain_run(subroutine, arguments, budget)
@@ -107,8 +107,7 @@ fn Machine.execute(
   var progress = Progress { at: 0, cycles_left }
   spec goal = @outcome(@after_calling(routine, progress))
   proof stop_ends_the_run(@plain(), @frames, @after_calling(routine, progress))
-  progress = @call(routine, progress)
-  if edit profiler is some(asked) { @profile_call(edit asked, routine, progress.cycles_left) }
+  progress = @call(edit profiler, routine, progress)
   while not @frames.is_empty() {
     invariant @plain() == (old self).plain() and @state.words.size == old @state.words.size
     invariant @recorder.capacity == old @recorder.capacity and @tree.capacity == old @tree.capacity
@@ -157,8 +156,8 @@ fn Machine.execute(
       }
       :fault(reason) => return (progress, reason)
       :call if @frames.size >= @max_depth => return (progress, :too_deep)
-      :call => @call(instruction.target, after)
-      :leave => @leave(Progress { ..after, at: progress.at })
+      :call => @call(edit profiler, instruction.target, after)
+      :leave => @leave(edit profiler, Progress { ..after, at: progress.at })
       :input | :output => {
         channel = @state.words[instruction.right] +% instruction.constant
         if not @use_device(edit devices, instruction, channel) {
@@ -167,14 +166,6 @@ fn Machine.execute(
 
         after
       }
-    }
-
-    if edit profiler is some(asked) {
-      if pause is :call {
-        @profile_call(edit asked, instruction.target, progress.cycles_left)
-      }
-
-      if pause is :leave { asked.note_return(@meter.executed(progress.cycles_left)) }
     }
   }
 
