@@ -11,7 +11,7 @@ import ./frames {
   stop_ends_the_run,
 }
 import ./instruction { Instruction, local_count, shared_count, zero_slot }
-import ./interpreter { Progress, interpret }
+import ./interpreter { Pause, Progress, interpret, pause_of }
 import ./meter { Cycles, Meter, Total, capped }
 import ./options { Depth, Options }
 import ./past { cycles_of, is_entry, is_genuine, match_is_described, stay_genuine }

@@ -74,6 +74,8 @@ pub fn Machine.run(
   fail Fault { reason, subroutine: @program.names[frame.routine], instruction, report }
 }
 
+// Calls a subroutine, and goes on until it returns or there's a fault. The interpreter runs most
+// instructions, and pauses for those that are dealt with here.
 fn Machine.execute(
   edit self,
   edit devices: any Devices,
@@ -91,18 +93,7 @@ fn Machine.execute(
   claim result.1 is not some(:protected_address(address))
     or @protected.covers(memory_start + address)
   claim (ending.stop == :at_device) == (@device_uses > 0)
-  claim if ending.stop != :at_device {
-    @is_like(ending)
-      and result.0.cycles_left + @meter.spare.cycles == ending.cycles_left
-      and if result.1 is some(reason) {
-        ending.stop == :fault(reason)
-          and result.0.at == ending.at
-          and @frames.last() is some(frame)
-          and frame.routine == (ending.callee else routine)
-      } else {
-        ending.stop == :returned
-      }
-  }
+  claim if ending.stop != :at_device { @has_stopped_like(ending, routine, result.0, result.1) }
 
   var progress = Progress { at: 0, cycles_left }
   spec goal = @outcome(@after_calling(routine, progress))
@@ -114,38 +105,14 @@ fn Machine.execute(
     invariant @protected.is_intact(old @state.words, @state.words)
     invariant @meter.limit == old @meter.limit and @meter.budget == old @meter.budget
     invariant @suits(profiler) and (profiler is none) == (old profiler is none)
-    invariant @is_timed(progress.cycles_left)
-    invariant @is_watching(@ahead(progress)) and @device_uses >= 0
-    invariant if @device_uses == 0 {
-      @outcome(@ahead(progress)) == goal
-    } else {
-      goal.stop == :at_device
-    }
+    invariant @is_timed(progress.cycles_left) and @is_watching(@ahead(progress))
+    invariant @is_heading_for(goal, progress)
 
-    spec watch = @recorder.watch()
-    var trace: ProofOnly<List<Event>> = proof_only([])
-    pause = interpret(
-      @program.code,
-      @protected,
-      edit @state,
-      edit @recorder,
-      edit progress,
-      proof_only(@plain()),
-      proof_only(@frames.size),
-      @meter.spare,
-      edit trace,
-    )
-
+    pause = @run_to_pause(edit progress)
     proof {
-      point = @point(progress)
-      rest = @plain().run(point)
-      unfold @plain().run(point)
-      outcome_ignores_past(@plain(), @frames, rest, trace, @frames.size)
+      rest = @plain().run(@point(progress))
+      unfold @plain().run(@point(progress))
       if rest.stop != :returned { stop_ends_the_run(@plain(), @frames, rest) }
-      if pause is :call | :leave {
-        prove rest.after(trace, @frames.size) == rest.after(trace, 0)
-        advance(@plain(), @frames, rest, trace, 0, watch, @recorder.watch())
-      }
     }
 
     instruction = @program.code[progress.at]
@@ -171,6 +138,43 @@ fn Machine.execute(
 
   proof stop_ends_the_run(@plain(), @frames, @ahead(progress))
   (progress, none)
+}
+
+// Runs instructions up to the next call, return, device or fault.
+inline fn Machine.run_to_pause(edit self, edit progress: Progress) -> Pause {
+  proved require @is_timed(progress.cycles_left) and @is_watching(@ahead(progress))
+  proved require not @frames.is_empty()
+  claim identical(self, Machine { ..old self, state: @state, recorder: @recorder })
+  claim @program.code.get(progress.at) is some(next)
+    and result == pause_of(next, progress.point(@state.words, @frames.size, 0), @protected)
+  claim @is_timed(progress.cycles_left)
+  claim if result is :call | :leave { @is_watching(@ahead(progress)) }
+  claim @outcome(@ahead(progress)) == (old self).outcome((old self).ahead(old progress))
+
+  spec watch = @recorder.watch()
+  var trace: ProofOnly<List<Event>> = proof_only([])
+  pause = interpret(
+    @program.code,
+    @protected,
+    edit @state,
+    edit @recorder,
+    edit progress,
+    proof_only(@plain()),
+    proof_only(@frames.size),
+    @meter.spare,
+    edit trace,
+  )
+
+  proof {
+    rest = @ahead(progress)
+    outcome_ignores_past(@plain(), @frames, rest, trace, @frames.size)
+    if pause is :call | :leave {
+      prove rest.after(trace, @frames.size) == rest.after(trace, 0)
+      advance(@plain(), @frames, rest, trace, 0, watch, @recorder.watch())
+    }
+  }
+
+  pause
 }
 
 // Returns whether a device answered.

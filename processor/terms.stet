@@ -43,6 +43,12 @@ spec fn Machine.after_calling(self, routine: u32, after: Progress) -> Ending {
 // How the whole run would end, if the running call ended like this.
 spec fn Machine.outcome(self, ending: Ending) -> Ending { outcome(@plain(), @frames, ending) }
 
+// Whether the run will still end as `goal` does. Past a device, it only matters that both use one.
+spec fn Machine.is_heading_for(self, goal: Ending, progress: Progress) -> Bool {
+  @device_uses >= 0
+    and if @device_uses == 0 { @outcome(@ahead(progress)) == goal } else { goal.stop == :at_device }
+}
+
 // How a run would end on the plain processor, with these arguments in the first registers.
 spec fn Machine.plain_run(
   self,
@@ -59,12 +65,33 @@ spec fn Machine.is_like(self, ending: Ending) -> Bool {
   @registers() == ending.words[..shared_count] and @memory() == ending.words[memory_start..]
 }
 
+// Whether a run of a subroutine has stopped where, when and how the plain processor's did.
+spec fn Machine.has_stopped_like(
+  self,
+  ending: Ending,
+  routine: u32,
+  progress: Progress,
+  fault: FaultReason?,
+) -> Bool {
+  @is_like(ending)
+    and progress.cycles_left + @meter.spare.cycles == ending.cycles_left
+    and if fault is some(reason) {
+      ending.stop == :fault(reason)
+        and progress.at == ending.at
+        and @frames.last() is some(frame)
+        and frame.routine == (ending.callee else routine)
+    } else {
+      ending.stop == :returned
+    }
+}
+
 // Whether a fault names this subroutine, and the instruction at this address.
 spec fn Machine.is_fault_at(self, fault: Fault, routine: Int, at: Int) -> Bool {
   @program.names.get(routine) == fault.subroutine
     and @plain().entry_of(routine) + fault.instruction == at
 }
 
+// Whether the open recordings have seen all that their calls have done, given how this one ends.
 spec fn Machine.is_watching(self, ending: Ending) -> Bool {
   is_watching(@plain(), @frames, ending, @recorder.watch())
 }
@@ -84,11 +111,13 @@ spec fn reports_cycles(report: Report, cycles: Int) -> Bool {
     and report.is_capped == (cycles > Int.max_value())
 }
 
+// Whether a report has a profile just if one was asked for, and that profile adds up.
 spec fn Machine.has_profile(self, report: Report, profiled: Bool) -> Bool {
   profile = report.profile else return not profiled
   profiled and adds_up(profile, report.executed_cycles, @tree, @marks)
 }
 
+// Whether the profiler, if there is one, knows which subroutines are marked.
 spec fn Machine.suits(self, profiler: Profiler?) -> Bool {
   profiler is not some(asked) or asked.marks() == @marks
 }
