@@ -11,6 +11,9 @@ import ./state { Access, Location, PastCall, State, has_values }
 // shares with an earlier call.
 pub type TreeSize = Int where 0 <= it < 1 << 32
 
+// The entries that a call takes, if it shares none of these inputs.
+inline fn entries_for(input_count: Int, output_count: Int) -> Int { 1 + input_count + output_count }
+
 internal type AnswerId = u32
 
 internal type Tree {
@@ -29,24 +32,31 @@ internal type Tree {
   // The call that each answer stands for, as it was given to `store`.
   internal readonly stored: ProofOnly<List<Stored>> = proof_only([]),
 }
+  // It stays within its bound, and each entry is counted against a subroutine.
   claim @answers.size + @cells.size <= @capacity and @forks.size <= @answers.size
   claim @stored.size == @answers.size and @entries.sum() == @answers.size + @cells.size
+  // Each call can be got back just as it was stored, from its own cells and its ancestors'.
   claim every id, answer in @answers { answer.stands_for(@stored[id], @cells) }
   claim every id, answer in @answers {
     answer.shared_inputs == 0 or is_linked(@answers, @stored, id)
   }
+  // No two answers share a cell, so a fork's key belongs to one parent.
   claim every later in 0..@answers.size {
     every id in 0..later { @answers[id].end <= @answers[later].start }
   }
+  // A search starts at a call of the right subroutine, and a fork takes it only to a call that
+  // agrees with all that it has compared.
   claim every routine, root in @roots {
     if root is some(id) {
       id < @answers.size and @answers[id].routine == routine and @answers[id].shared_inputs == 0
     }
   }
+  claim every key, id in @forks { is_fork(@answers, @stored, key, id) }
+  // A subroutine with no root has no calls and no entries, so `forget` and `clear` can pass it by.
   claim every answer in @answers { @roots.get(answer.routine) is some(some(_)) }
   claim @roots.size == @entries.size
   claim every routine, root in @roots { root is not none or @entries[routine] == 0 }
-  claim every key, id in @forks { is_fork(@answers, @stored, key, id) }
+  // Its bound and its number of subroutines never change.
   claim every method {
     @capacity == old @capacity and @entries.size == old @entries.size
   }
@@ -66,6 +76,9 @@ internal data Answer {
 }
 
 fn Answer.input_count(self) -> Int { Int(@shared_inputs) + (@outputs_start - @start) }
+
+// The cell that holds one of its own inputs, given that input's position in the order of reading.
+inline fn Answer.cell_of(self, position: Int) -> Int { Int(@start) + position - @shared_inputs }
 
 spec fn Answer.stands_for(self, stored: Stored, cells: [Access]) -> Bool {
   call = stored.call
@@ -187,8 +200,7 @@ internal inline fn Tree.search(self, routine: u32, state: State) -> Search {
 // Where a search that found some calls, but no match, came to an end. No call of that subroutine
 // agrees for longer than the last one that it looked at.
 internal fn Tree.differing_location(self, id: AnswerId, compared: Size) -> Location {
-  answer = @answers[id]
-  @cells[Int(answer.start) + compared - 1 - answer.shared_inputs].location
+  @cells[@answers[id].cell_of(compared - 1)].location
 }
 
 // `read_at` is given an input's position in the order of reading and its location, and returns what
@@ -228,7 +240,7 @@ inline fn Tree.follow(self, routine: u32, read_at: fn(Int, Location) -> Access) 
     answer = @answers[id]
 
     // After a fork, an answer's first input is the one that has just been compared.
-    first = Int(answer.start) + compared - answer.shared_inputs
+    first = answer.cell_of(compared)
     inputs = @cells[first..answer.outputs_start]
     matched = count_matching(inputs, (i, at) => read_at(compared + i, at))
     if matched == inputs.size {
@@ -272,7 +284,7 @@ internal fn Tree.store(edit self, routine: u32, call: PastCall) -> Bool {
   claim result == (1 + call.inputs.size + call.outputs.size <= @capacity)
   claim if result { @stored.last() == Stored { routine, call } } else { @stored == old @stored }
 
-  if 1 + call.inputs.size + call.outputs.size > @capacity { return false }
+  if entries_for(call.inputs.size, call.outputs.size) > @capacity { return false }
 
   @uses += 1
   var room = @capacity / 2
@@ -284,25 +296,25 @@ internal fn Tree.store(edit self, routine: u32, call: PastCall) -> Bool {
   true
 }
 
-// Empties the tree, except for the most recently used calls that fit in this many entries. Those
+// Empties the tree, except for the most recently used calls that fit in `room` entries. Those
 // are the ones that a recursion is about to repeat.
-fn Tree.keep_most_recent(edit self, entries: Int) {
+fn Tree.keep_most_recent(edit self, room: Int) {
   claim every survivor in @stored { (old @stored).has(survivor) }
 
   var newest_first = List.filled_by(@answers.size, id => u32(id))
   newest_first.sort_by_int(id => -@answers[id].last_use)
-  var kept = List<(Stored, Int)>(), room = entries
+  var kept = List<(Stored, Int)>(), room_left = room
   for id in newest_first {
     invariant every survivor in kept { @stored.has(survivor.0) }
 
     answer = @answers[id]
-    size = 1 + answer.input_count() + @outputs(id).size
-    if size > room {
+    needed = entries_for(answer.input_count(), @outputs(id).size)
+    if needed > room_left {
       @evicted[answer.routine] += 1
       continue
     }
 
-    room -= size
+    room_left -= needed
     kept.push((Stored { routine: answer.routine, call: @whole_call(id) }, answer.last_use))
   }
 
@@ -316,6 +328,7 @@ fn Tree.keep_most_recent(edit self, entries: Int) {
 internal fn Tree.forget(edit self, routine: u32) {
   claim @stored == (old @stored).filter(kept => kept.routine != routine)
 
+  // It has no calls, so rebuilding the tree would take time and change nothing.
   if @roots[routine] is none { return }
 
   // The calls are moved one at a time, since they could be far larger if none shared its inputs.
@@ -363,14 +376,13 @@ fn Tree.insert(edit self, routine: u32, call: PastCall, last_use: Int) -> Bool {
 
   shared = if search.last is none { 0 } else { search.compared - 1 }
   own_inputs = call.inputs[shared..]
-  needed = 1 + own_inputs.size + call.outputs.size
+  needed = entries_for(own_inputs.size, call.outputs.size)
   if @size() + needed > @capacity { return false }
 
   @entries[routine] += needed
   id = u32(@answers.size)
   if search.last is some(parent) {
-    cell = Int(@answers[parent].start) + shared - @answers[parent].shared_inputs
-    @forks[fork_key(cell, own_inputs[0].value)] = id
+    @forks[fork_key(@answers[parent].cell_of(shared), own_inputs[0].value)] = id
   } else {
     @roots[routine] = id
   }
