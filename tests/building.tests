@@ -2,7 +2,7 @@
 
 import ../recall { Builder, Code, Counts, Label, Subroutine }
 import ../registers { r0, t0 }
-import ./helpers { panics, plain, small_core }
+import ./helpers { MixUp, mix_up, panics, plain, small_core }
 
 test "a subroutine can begin with a copy of another's code" {
   var builder = Builder.new(), beginnings = List<Code>()
@@ -36,21 +36,19 @@ test "a mistake in copied code is blamed on the subroutine that's being defined"
 }
 
 test "a core doesn't run its own subroutine in place of another builder's" {
-  var first = Builder.new(), second = Builder.new()
-  double = plain(edit first, "double", (edit code) => code.add(r0, r0, r0))
-  _ = plain(edit second, "square", (edit code) => code.multiply(r0, r0, r0))
+  MixUp { builder, foreign_double, .. } = mix_up()
   expect panics(() => {
-    var core = small_core(second) catch _ { return }
-    _ = core.run(double, [10]) catch _ { return }
+    var core = small_core(builder) catch _ { return }
+    _ = core.run(foreign_double, [10]) catch _ { return }
   })
 }
 
 test "a call of another builder's subroutine is refused" {
-  var first = Builder.new(), second = Builder.new()
-  double = plain(edit first, "double", (edit code) => code.add(r0, r0, r0))
-  _ = plain(edit second, "square", (edit code) => code.multiply(r0, r0, r0))
-  caller = second.declare("caller")
-  expect second.define(caller, (edit code) => code.call(double)) fails :foreign_subroutine("double")
+  MixUp { builder, foreign_double, .. } = mix_up()
+  var calling = copy builder
+  expect plain(edit calling, "caller", (edit code) => {
+    code.call(foreign_double)
+  }) fails :foreign_subroutine("double")
 }
 
 test "a label from another builder is refused" {

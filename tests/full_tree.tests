@@ -1,15 +1,14 @@
 // Which calls a full tree keeps.
 
 import ../recall { Builder, Core, Options, TreeSize }
-import ../registers { r0 }
-import ./helpers { marked }
+import ./helpers { add_square }
 import ./recursions { binomial, fibonacci }
 
 // Squares each number in a run of its own, and says which runs were reused, counting from 1. Each
 // call takes 3 entries.
 fn reused_squares(tree_size: TreeSize, numbers: [u32]) -> List<Int> {
   var builder = Builder.new(), reused = List<Int>()
-  square = marked(edit builder, "square", (edit code) => code.multiply(r0, r0, r0))
+  square = add_square(edit builder)
   var core = Core.new(builder.finish(), Options { memory_size: 0, tree_size })
   for earlier_runs, number in numbers {
     total = core.run(square, [number]).total()

@@ -18,9 +18,25 @@ pub fn marked(edit builder: Builder, name: Str, write: fn(edit Code)) -> Subrout
   subroutine
 }
 
-// It's marked, and multiplies r0 by itself.
-pub fn add_square(edit builder: Builder) -> Subroutine {
-  marked(edit builder, "square", (edit code) => code.multiply(r0, r0, r0))
+pub fn add_square(edit builder: Builder, is_marked: Bool = true) -> Subroutine {
+  square = builder.declare("square", is_marked)
+  builder.define(square, (edit code) => code.multiply(r0, r0, r0))
+  square
+}
+
+pub fn add_double(edit builder: Builder, is_marked: Bool = true) -> Subroutine {
+  double = builder.declare("double", is_marked)
+  builder.define(double, (edit code) => code.add(r0, r0, r0))
+  double
+}
+
+// A builder that has only square, and the double that another builder declared in the same place.
+pub data MixUp { builder: Builder, square: Subroutine, foreign_double: Subroutine }
+
+pub fn mix_up() -> MixUp {
+  var builder = Builder.new(), other = Builder.new()
+  square = add_square(edit builder, is_marked: false)
+  MixUp { builder, square, foreign_double: add_double(edit other, is_marked: false) }
 }
 
 // What `define` says of a definition, or none if it's accepted.

@@ -2,7 +2,7 @@
 
 import ../recall { Builder, Core, Fault, Options }
 import ../registers { r0, r1, t0, t1 }
-import ./helpers { marked }
+import ./helpers { add_square, marked }
 
 test "recordings can be nested as deep as calls can" {
   // r0 becomes the sum of the numbers up to r0, each multiplied by the first word of memory.
@@ -59,9 +59,9 @@ test "a change to any one of a call's many inputs is noticed" {
   }
 }
 
-test "answers stay right while a full tree is cleared again and again" {
+test "answers stay right while a full tree makes room again and again" {
   var builder = Builder.new()
-  square = marked(edit builder, "square", (edit code) => code.multiply(r0, r0, r0))
+  square = add_square(edit builder)
   pairs = marked(edit builder, "pairs", (edit code) => {
     top = code.label()
     code.place(top)

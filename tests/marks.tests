@@ -2,12 +2,12 @@
 
 import ../recall { Builder, Core, Counts, Fault, Options }
 import ../registers { r0 }
-import ./helpers { marked, panics, plain, small_core }
+import ./helpers { MixUp, add_double, add_square, marked, mix_up, panics, small_core }
 
 test "a core starts with the declared marks, and changes only its own" {
   var builder = Builder.new()
-  square = marked(edit builder, "square", (edit code) => code.multiply(r0, r0, r0))
-  double = plain(edit builder, "double", (edit code) => code.add(r0, r0, r0))
+  square = add_square(edit builder)
+  double = add_double(edit builder, is_marked: false)
   program = builder.finish()
   var core = Core.new(program), other = Core.new(program)
   earlier = core.run(square, [3])
@@ -24,7 +24,7 @@ test "a core starts with the declared marks, and changes only its own" {
 
 test "unmarking drops a subroutine's calls, and not those that called it" {
   var builder = Builder.new()
-  square = marked(edit builder, "square", (edit code) => code.multiply(r0, r0, r0))
+  square = add_square(edit builder)
   outer = marked(edit builder, "outer", (edit code) => code.call(square))
   var core = small_core(builder)
   _ = core.run(outer, [3])
@@ -36,8 +36,8 @@ test "unmarking drops a subroutine's calls, and not those that called it" {
 
 test "marking drops nothing, and nor does setting a mark as it already is" {
   var builder = Builder.new()
-  square = marked(edit builder, "square", (edit code) => code.multiply(r0, r0, r0))
-  double = plain(edit builder, "double", (edit code) => code.add(r0, r0, r0))
+  square = add_square(edit builder)
+  double = add_double(edit builder, is_marked: false)
   var core = small_core(builder)
   _ = core.run(square, [3])
   core.set_marked(square, true)
@@ -48,8 +48,8 @@ test "marking drops nothing, and nor does setting a mark as it already is" {
 test "unmarking frees its entries at once, and the other calls keep their order of use" {
   // The tree has room for five calls, and keeps two when it's full.
   var builder = Builder.new()
-  square = marked(edit builder, "square", (edit code) => code.multiply(r0, r0, r0))
-  double = marked(edit builder, "double", (edit code) => code.add(r0, r0, r0))
+  square = add_square(edit builder)
+  double = add_double(edit builder)
   var core = Core.new(builder.finish(), Options { memory_size: 0, tree_size: 15 })
   for number in [u32(1), 2, 3, 4, 2, 1] { _ = core.run(square, [number]) }
   _ = core.run(double, [1])
@@ -62,7 +62,7 @@ test "unmarking frees its entries at once, and the other calls keep their order 
 
 test "unmarking a subroutine with no stored calls leaves the order of use alone" {
   var builder = Builder.new()
-  square = marked(edit builder, "square", (edit code) => code.multiply(r0, r0, r0))
+  square = add_square(edit builder)
   idle = marked(edit builder, "idle", (edit code) => code.add(r0, r0, r0))
   var core = Core.new(builder.finish(), Options { tree_size: 12 })
   for number in [u32(1), 2, 3, 4, 1] { _ = core.run(square, [number]) }
@@ -87,14 +87,12 @@ test "a mark can be changed after a fault" {
 }
 
 test "another builder's subroutine has no mark here" {
-  var first = Builder.new(), second = Builder.new()
-  double = plain(edit first, "double", (edit code) => code.add(r0, r0, r0))
-  _ = plain(edit second, "square", (edit code) => code.multiply(r0, r0, r0))
-  core = small_core(second)
-  expect panics(() => { _ = core.is_marked(double) })
+  MixUp { builder, foreign_double, .. } = mix_up()
+  core = small_core(builder)
+  expect panics(() => { _ = core.is_marked(foreign_double) })
   is_marked = each(false, true)
   expect panics(() => {
     var own_core = copy core
-    own_core.set_marked(double, is_marked)
+    own_core.set_marked(foreign_double, is_marked)
   })
 }

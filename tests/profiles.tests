@@ -2,7 +2,10 @@
 
 import ../recall { Builder, Code, Core, Difference, Fault, Figures, Options, Report, Subroutine }
 import ../registers { Register, r0, r1, r2, r3, r4, r9, t0, t7 }
-import ./helpers { Counter, fault_of, figures_of, marked, panics, plain, small_core }
+import ./helpers {
+  Counter, MixUp, add_double, add_square, fault_of, figures_of, marked, mix_up, panics, plain,
+  small_core,
+}
 import ./recursions { fibonacci }
 
 fn at_register(register: Register, count: Int) -> Difference {
@@ -161,7 +164,7 @@ test "so has a match that would pass max_depth" {
 
 test "a call that touches a device has nothing stored, time after time" {
   var builder = Builder.new()
-  square = marked(edit builder, "square", (edit code) => code.multiply(r0, r0, r0))
+  square = add_square(edit builder)
   control = marked(edit builder, "control", (edit code) => {
     code.input(r0, 0)
     code.call(square)
@@ -191,8 +194,8 @@ test "a call that touches a device has nothing stored, time after time" {
 
 test "an eviction is counted against the subroutine that loses a call, in that run alone" {
   var builder = Builder.new()
-  square = marked(edit builder, "square", (edit code) => code.multiply(r0, r0, r0))
-  double = marked(edit builder, "double", (edit code) => code.add(r0, r0, r0))
+  square = add_square(edit builder)
+  double = add_double(edit builder)
   var core = Core.new(builder.finish(), Options { tree_size: 12 })
   for number in 1..=4 { _ = core.run(square, [u32(number)], profiled: true) }
   report = core.run(double, [1], profiled: true)
@@ -206,7 +209,7 @@ test "an eviction is counted against the subroutine that loses a call, in that r
 
 test "unmarking isn't an eviction, and the subroutine's callers are still reused" {
   var builder = Builder.new()
-  square = marked(edit builder, "square", (edit code) => code.multiply(r0, r0, r0))
+  square = add_square(edit builder)
   outer = marked(edit builder, "outer", (edit code) => {
     code.call(square)
     code.add(r0, r0, 1)
@@ -288,11 +291,9 @@ test "a call counts once its call instruction has run" {
 }
 
 test "a run has a profile only if it asks, and that refuses another builder's subroutine" {
-  var first = Builder.new(), second = Builder.new()
-  double = plain(edit first, "double", (edit code) => code.add(r0, r0, r0))
-  square = plain(edit second, "square", (edit code) => code.multiply(r0, r0, r0))
-  var core = small_core(second)
+  MixUp { builder, square, foreign_double } = mix_up()
+  var core = small_core(builder)
   report = core.run(square, profiled: true)
-  expect panics(() => { _ = figures_of(report, double) })
+  expect panics(() => { _ = figures_of(report, foreign_double) })
   expect core.run(square).profile is none
 }

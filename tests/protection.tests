@@ -2,7 +2,7 @@
 
 import ../recall { AddressRange, Builder, Code, Core, Counts, Fault, Figures, Options }
 import ../registers { r0, r1, t0, t1 }
-import ./helpers { Counter, fault_of, figures_of, marked, panics, plain }
+import ./helpers { Counter, add_square, fault_of, figures_of, marked, panics, plain }
 
 fn store_r1_at_r0(edit code: Code) { code.store(r1, r0) }
 
@@ -156,7 +156,7 @@ test "only a core's own latest range stops its stores" {
 test "all of memory can be protected, and registers are still written" {
   var builder = Builder.new()
   poke = plain(edit builder, "poke", store_r1_at_r0)
-  square = marked(edit builder, "square", (edit code) => code.multiply(r0, r0, r0))
+  square = add_square(edit builder)
   var core = Core.new(builder.finish())
   core.set_protected(0, 65_536)
   address = u32(each(0, 65_535))

@@ -1,6 +1,6 @@
 import ../recall { Builder, Core, Counts, Fault, Options }
 import ../registers { r0, r1, r2, t0 }
-import ./helpers { marked, plain, small_core }
+import ./helpers { add_square, marked, plain, small_core }
 import ./recursions { fibonacci }
 
 test "a repeated call is skipped, and its writes are applied" {
@@ -100,7 +100,7 @@ test "recursive Fibonacci runs each different call once" {
 
 test "calls that never repeat don't push out one that does" {
   var builder = Builder.new()
-  square = marked(edit builder, "square", (edit code) => code.multiply(r0, r0, r0))
+  square = add_square(edit builder)
   var core = Core.new(builder.finish(), Options { tree_size: 30 })
   for _ in 0..2 { _ = core.run(square, [12]) }
   for other in 100..200 {
