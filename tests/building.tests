@@ -1,39 +1,8 @@
-// A program does what was written, however the Builder's values were passed around.
+// A subroutine or a label from one builder is never taken for one of another's.
 
-import ../recall { Builder, Code, Counts, Label, Subroutine }
-import ../registers { r0, t0 }
-import ./helpers { MixUp, mix_up, panics, plain, small_core }
-
-test "a subroutine can begin with a copy of another's code" {
-  var builder = Builder.new(), beginnings = List<Code>()
-  add_one = plain(edit builder, "add_one", (edit code) => {
-    // r0 becomes its absolute value, with no label.
-    code.shift_right_signed(t0, r0, 31)
-    code.bit_xor(r0, r0, t0)
-    code.subtract(r0, r0, t0)
-    beginnings.push(code)
-    code.add(r0, r0, 1)
-  })
-
-  scale = plain(edit builder, "scale", (edit code) => {
-    code = copy beginnings[0]
-    code.multiply(r0, r0, 100)
-  })
-
-  var core = small_core(builder)
-  argument = u32.wrap(each(5, -5))
-  expect core.run(add_one, [argument]).result == 6
-  expect core.run(scale, [argument]).result == 500
-}
-
-test "a mistake in copied code is blamed on the subroutine that's being defined" {
-  var builder = Builder.new(), beginnings = List<Code>()
-  _ = plain(edit builder, "first", (edit code) => beginnings.push(code))
-  expect plain(edit builder, "second", (edit code) => {
-    code = copy beginnings[0]
-    code.jump(code.label())
-  }) fails :label_never_placed("second")
-}
+import ../recall { Builder, Counts, Label, Subroutine }
+import ../registers { r0 }
+import ./helpers { MixUp, mix_up, panics, plain, refusal, small_core }
 
 test "a core doesn't run its own subroutine in place of another builder's" {
   MixUp { builder, foreign_double, .. } = mix_up()
@@ -119,18 +88,16 @@ test "whichever builder a subroutine or a label came from, it's never taken for 
     // This builder has yet to define our subroutines.
     var blank = Builder.new()
     declared = ours.first_items(3).map(kind => blank.declare(kind.name))
-    expect defines(blank, subroutine, (edit code) => code.leave()) == is_ours_too
+    var attempt = copy blank
+    expect (refusal(edit attempt, subroutine, (edit code) => code.leave()) is none) == is_ours_too
     for position, own in declared {
-      expect defines(blank, own, (edit code) => {
+      attempt = copy blank
+      error = refusal(edit attempt, own, (edit code) => {
         code.place(code.label())
         code.jump(there.labels[at])
-      }) == (is_ours_too and position == at)
+      })
+
+      expect (error is none) == (is_ours_too and position == at)
     }
   }
-}
-
-// Whether a copy of the builder accepts a definition.
-fn defines(take builder: Builder, subroutine: Subroutine, write: fn(edit Code)) -> Bool {
-  builder.define(subroutine, write) catch _ { return false }
-  true
 }

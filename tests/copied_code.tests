@@ -1,10 +1,41 @@
 // Definitions that begin with a copy of some code.
 
 import ../recall { Builder, Code, Label, Subroutine }
-import ../registers { r0 }
+import ../registers { r0, t0 }
 import ./helpers { plain, refusal, small_core }
 
 const copied_labels = "g has labels in code copied from another subroutine"
+
+test "a subroutine can begin with a copy of another's code" {
+  var builder = Builder.new(), beginnings = List<Code>()
+  add_one = plain(edit builder, "add_one", (edit code) => {
+    // r0 becomes its absolute value, with no label.
+    code.shift_right_signed(t0, r0, 31)
+    code.bit_xor(r0, r0, t0)
+    code.subtract(r0, r0, t0)
+    beginnings.push(code)
+    code.add(r0, r0, 1)
+  })
+
+  scale = plain(edit builder, "scale", (edit code) => {
+    code = copy beginnings[0]
+    code.multiply(r0, r0, 100)
+  })
+
+  var core = small_core(builder)
+  argument = u32.wrap(each(5, -5))
+  expect core.run(add_one, [argument]).result == 6
+  expect core.run(scale, [argument]).result == 500
+}
+
+test "a mistake in copied code is blamed on the subroutine that's being defined" {
+  var builder = Builder.new(), beginnings = List<Code>()
+  _ = plain(edit builder, "first", (edit code) => beginnings.push(code))
+  expect plain(edit builder, "second", (edit code) => {
+    code = copy beginnings[0]
+    code.jump(code.label())
+  }) fails :label_never_placed("second")
+}
 
 test "a label that was made after a copy isn't taken for one of the copy's" {
   var home = Builder.new(), copies = List<Code>(), labels = List<Label>()
