@@ -4,7 +4,7 @@
 import random
 import ../recall { Builder, Core, Counts, Options, Report }
 import ../registers { t0 }
-import ./helpers { Counter, run_numbered }
+import ./helpers { Counter, profile_of, run_numbered }
 import ./model { Stopped, price }
 import ./programs { Routine, Step, assemble, pick }
 
@@ -130,7 +130,7 @@ fn compare(edit rng: random.Rng) -> List<Sums> {
     expect stopped == sums.run(program, routine, edit known)
     expect_figures(report, sums)
     if profiled {
-      profile = report.profile else panic("it was asked for")
+      profile = profile_of(report)
       expect profile.by_subroutine.map(figures => figures.own_cycles) == sums.own
       expect profile.figures(subroutines[routine]).inclusive_cycles == sums.own.sum()
       for number, figures in profile.by_subroutine {

@@ -1,7 +1,7 @@
 import sim
 import tasks
 import ../devices { Devices }
-import ../recall { Builder, Code, Core, Fault, Figures, Options, Report, Subroutine }
+import ../recall { Builder, Code, Core, Fault, Figures, Options, Profile, Report, Subroutine }
 import ../registers { r0 }
 import ./model { Stopped }
 
@@ -55,20 +55,24 @@ pub fn panics(action: concurrent fn()) -> Bool {
   false
 }
 
-// The fault of a profiled run that has to fail.
+// The fault of a run that has to fail.
 pub fn fault_of(
   edit core: Core,
   subroutine: Subroutine,
   arguments: [u32],
   max_cycles: Int? = none,
+  profiled: Bool = true,
 ) -> Fault {
-  _ = core.run(subroutine, arguments, max_cycles, profiled: true) catch fault { return fault }
+  _ = core.run(subroutine, arguments, max_cycles, profiled) catch fault { return fault }
   panic("the run has to fail")
 }
 
+pub fn profile_of(report: Report) -> Profile {
+  report.profile else panic("the run was asked for a profile")
+}
+
 pub fn figures_of(report: Report, subroutine: Subroutine) -> Figures {
-  profile = report.profile else panic("the run was asked for a profile")
-  profile.figures(subroutine)
+  profile_of(report).figures(subroutine)
 }
 
 // Runs a subroutine of a program that `programs.assemble` built.

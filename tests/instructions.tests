@@ -129,9 +129,9 @@ test "a fault says what went wrong, and where" {
   })
 
   top = plain(edit builder, "top", (edit code) => code.call(peek))
-  var core = small_core(builder), message = ""
-  _ = core.run(top, [64]) catch fault { message = "{fault}" }
-  expect message == "address 64 is outside memory_size, at instruction 1 of peek"
+  var core = small_core(builder)
+  fault = fault_of(edit core, top, [64], profiled: false)
+  expect "{fault}" == "address 64 is outside memory_size, at instruction 1 of peek"
   expect core.registers()[..2] == [64, 7]
   expect core.run(top, [63]).result == 0
 }
@@ -153,7 +153,7 @@ test "a fault's text gives its reason, and its report the cycles before it" {
     (g, "no device answers on channel 3, at instruction 0 of g", 0),
     (h, "calls are nested deeper than max_depth, at instruction 0 of h", 19_998),
   ] {
-    fault = fault_of(edit core, subroutine, [])
+    fault = fault_of(edit core, subroutine, [], profiled: false)
     expect "{fault}" == text and fault.report.plain_cycles == plain_cycles
   }
 }

@@ -2,7 +2,7 @@
 
 import ../recall { Builder, Core, Fault, Report }
 import ../registers { r0, r1 }
-import ./helpers { plain }
+import ./helpers { fault_of, plain }
 import ./recursions { binomial, fibonacci }
 
 const largest = Int.max_value()
@@ -72,13 +72,9 @@ test "a capped report's figures are exact where they fit, and a fault's report c
   expect report.total().skipped_cycles == largest
 
   core = Core.new(builder.finish())
-  _ = core.run(both, [0, 0]) catch fault {
-    expect fault.reason == :divide_by_zero and fault.instruction == 4
-    expect fault.report.is_capped and fault.report.cycles() == 2704
-    return
-  }
-
-  panic("it divides by zero")
+  fault = fault_of(edit core, both, [0, 0], profiled: false)
+  expect fault.reason == :divide_by_zero and fault.instruction == 4
+  expect fault.report.is_capped and fault.report.cycles() == 2704
 }
 
 test "choose finishes, though it skips about 2 to the 1000 cycles" {

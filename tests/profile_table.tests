@@ -2,13 +2,10 @@
 
 import ../recall { Builder, Core, Options, Report }
 import ../registers { r0, r1, r2, t0 }
-import ./helpers { marked, plain }
+import ./helpers { fault_of, marked, plain, profile_of }
 import ./recursions { fibonacci }
 
-fn table_of(report: Report) -> Text {
-  profile = report.profile else panic("the run was asked for a profile")
-  "{profile}"
-}
+fn table_of(report: Report) -> Text { "{profile_of(report)}" }
 
 test "the table has those that were called or hold or lost entries, the costliest first" {
   var builder = Builder.new()
@@ -89,13 +86,8 @@ test "the table counts the calls that met a limit" {
   fib = fibonacci(edit builder)
   var core = Core.new(builder.finish())
   _ = core.run(fib, [10])
-  _ = core.run(fib, [10], max_cycles: 0, profiled: true) catch fault {
-    expect table_of(fault.report) == """
-      subroutine  marked  calls  own  inclusive  reused  net saving  entries  evicted  nothing stored  limit  differed  at
-      fib         yes         1    0          0       0          -2       31        0               0      1         0
-      """
-    return
-  }
-
-  panic("it runs out of cycles")
+  expect table_of(fault_of(edit core, fib, [10], max_cycles: 0).report) == """
+    subroutine  marked  calls  own  inclusive  reused  net saving  entries  evicted  nothing stored  limit  differed  at
+    fib         yes         1    0          0       0          -2       31        0               0      1         0
+    """
 }
