@@ -1,34 +1,115 @@
 // Runs random programs on the core and on the model, and compares all that a host can see.
 
 import random
-import ../recall { Builder, Core, Counts, Figures, Options, Profile, Report }
+import ../recall { Builder, Core, Counts, Figures, Options, Profile, Report, Subroutine }
 import ./helpers { Counter, run_numbered }
-import ./model { Eviction, Model }
-import ./programs { Palette, assemble, memory_size, pick, random_palette, random_program }
+import ./model { Eviction, Model, Stopped }
+import ./programs { Palette, Routine, assemble, memory_size, pick, random_palette, random_program }
+
+// One random program, on a core and on the model.
+type Trial {
+  palette: Palette,
+  program: List<Routine>,
+  subroutines: List<Subroutine>,
+  model: Model,
+  core: Core,
+  device: Counter = Counter {},
+
+  // The twin does all that the core does, but is asked for a profile in most runs.
+  twin: Core,
+  twin_device: Counter = Counter {},
+}
+
+// A run that the core has made, and how it ended.
+type Run { subroutine: Subroutine, limit: Int?, report: Report, stopped: Stopped? }
+
+fn Trial.new(edit rng: random.Rng, options: Options) -> Trial {
+  palette = random_palette(edit rng)
+  program = random_program(edit rng, palette)
+  var builder = Builder.new()
+  subroutines = assemble(edit builder, program)
+  core = Core.new(builder.finish(), options)
+  model = Model {
+    max_depth: options.max_depth,
+    recording_size: options.recording_size,
+    tree_size: options.tree_size,
+  }
+
+  Trial { palette, program, subroutines, model, core, twin: core }
+}
 
 // Changes up to three registers or words, as a host might between runs.
-fn disturb(edit rng: random.Rng, palette: Palette, edit core: Core, edit model: Model) {
+fn Trial.disturb(edit self, edit rng: random.Rng) {
   for _ in 0..rng.below(4) {
     value = u32(rng.below(3))
     if rng.chance(0.5) {
-      number = Int(pick(edit rng, palette.shared))
-      core.registers()[number] = value
-      model.registers[number] = value
+      number = Int(pick(edit rng, @palette.shared))
+      @core.registers()[number] = value
+      @twin.registers()[number] = value
+      @model.registers[number] = value
     } else {
       address = rng.below(memory_size)
-      core.memory()[address] = value
-      model.memory[address] = value
+      @core.memory()[address] = value
+      @twin.memory()[address] = value
+      @model.memory[address] = value
     }
   }
 }
 
+// Marks or unmarks any routine, which may leave it as it was.
+fn Trial.change_mark(edit self, edit rng: random.Rng) {
+  routine = rng.below(@program.size)
+  is_marked = rng.chance(0.7)
+  @core.set_marked(@subroutines[routine], is_marked)
+  @twin.set_marked(@subroutines[routine], is_marked)
+  @program[routine].is_marked = is_marked
+  if not is_marked { @model.forget(routine) }
+  for at, subroutine in @subroutines {
+    expect @core.is_marked(subroutine) == @program[at].is_marked
+  }
+}
+
 // Protects any range of memory, which may have no words.
-fn move_range(edit rng: random.Rng, edit core: Core, edit twin: Core, edit model: Model) {
+fn Trial.move_range(edit self, edit rng: random.Rng) {
   first = rng.below(memory_size)
   size = rng.below(memory_size - first + 1)
-  core.set_protected(first, size)
-  twin.set_protected(first, size)
-  model.protected = List.filled_by(size, offset => first + offset)
+  @core.set_protected(first, size)
+  @twin.set_protected(first, size)
+  @model.protected = List.filled_by(size, offset => first + offset)
+}
+
+// Runs any routine on the model and on the core, which have to agree.
+fn Trial.run_beside_model(edit self, edit rng: random.Rng) -> Run {
+  before = copy @core.memory()
+  routine = rng.below(@program.size)
+  max_cycles = if rng.chance(0.85) { 400 } else { rng.below(30) }
+  expected = @model.run(@program, routine, max_cycles)
+
+  // A run that doesn't reach its limit has to go the same way with none.
+  is_limited = expected?.reason == :out_of_cycles or rng.chance(0.5)
+  limit: Int? = if is_limited { max_cycles } else { none }
+  subroutine = @subroutines[routine]
+  (report, stopped) = run_numbered(edit @core, edit @device, subroutine, limit)
+
+  expect stopped == expected and not report.is_capped
+  expect @core.registers() == @model.registers and @core.memory() == @model.memory
+  expect @model.protected.all(address => @core.memory()[address] == before[address])
+  expect @device.count == @model.device_count and @device.written == @model.device_log
+  expect report.result == @model.registers[0] and report.plain_cycles == @model.cycles
+  expect report.by_subroutine == @model.counts
+  expect_totals(report, @model)
+  Run { subroutine, limit, report, stopped }
+}
+
+// Makes the same run on the twin, which may differ only by having a profile. Returns that profile.
+fn Trial.repeat_on_twin(edit self, run: Run, profiled: Bool) -> Profile? {
+  (report, stopped) =
+    run_numbered(edit @twin, edit @twin_device, run.subroutine, run.limit, profiled)
+  expect Report { ..report, profile: none } == run.report and stopped == run.stopped
+  expect @twin.registers() == @core.registers() and @twin.memory() == @core.memory()
+  expect @twin_device == @device and (report.profile is not none) == profiled
+  if report.profile is some(profile) { expect_profile(profile, run.report, @model) }
+  report.profile
 }
 
 fn expect_totals(report: Report, model: Model) {
@@ -73,6 +154,14 @@ type Reached {
   stopped_stores: List<Profile> = [],  // Of the runs that ended at a protected word.
 }
 
+fn Reached.note(edit self, run: Run, profile: Profile?) {
+  @totals.push(run.report.total())
+  if profile is some(asked) {
+    @figures.extend(asked.by_subroutine)
+    if run.stopped?.reason is some(:protected_address(_)) { @stopped_stores.push(asked) }
+  }
+}
+
 fn any_options(edit rng: random.Rng) -> Options {
   Options {
     memory_size,
@@ -88,6 +177,7 @@ fn crowded_options(edit rng: random.Rng) -> Options {
   Options { memory_size, max_depth, recording_size: 8, tree_size: 1 + rng.below(50) }
 }
 
+// Makes some runs of one random program, with changes in between.
 fn compare(
   edit rng: random.Rng,
   options: Options,
@@ -96,71 +186,18 @@ fn compare(
   changes_marks: Bool = false,
   changes_range: Bool = false,
 ) {
-  palette = random_palette(edit rng)
-  var program = random_program(edit rng, palette)
-  var builder = Builder.new(), device = Counter {}
-  subroutines = assemble(edit builder, program)
-  var core = Core.new(builder.finish(), options)
+  var trial = Trial.new(edit rng, options)
+  for earlier_runs in 0..runs {
+    trial.disturb(edit rng)
+    if changes_marks and rng.chance(0.2) { trial.change_mark(edit rng) }
+    if changes_range and rng.chance(0.2) { trial.move_range(edit rng) }
 
-  // The twin does all that the core does, but is asked for a profile in most runs.
-  var twin = copy core, twin_device = Counter {}
-  var model = Model {
-    max_depth: options.max_depth,
-    recording_size: options.recording_size,
-    tree_size: options.tree_size,
+    run = trial.run_beside_model(edit rng)
+    profile = trial.repeat_on_twin(run, profiled: earlier_runs % 4 != 1)
+    reached.note(run, profile)
   }
 
-  for run in 0..runs {
-    disturb(edit rng, palette, edit core, edit model)
-    if changes_marks and rng.chance(0.2) {
-      number = rng.below(program.size)
-      is_marked = rng.chance(0.7)
-      core.set_marked(subroutines[number], is_marked)
-      twin.set_marked(subroutines[number], is_marked)
-      program[number].is_marked = is_marked
-      if not is_marked { model.forget(number) }
-      for at, subroutine in subroutines {
-        expect core.is_marked(subroutine) == program[at].is_marked
-      }
-    }
-
-    if changes_range and rng.chance(0.2) { move_range(edit rng, edit core, edit twin, edit model) }
-    before = copy core.memory()
-
-    routine = rng.below(program.size)
-    max_cycles = if rng.chance(0.85) { 400 } else { rng.below(30) }
-    expected = model.run(program, routine, max_cycles)
-
-    // A run that doesn't reach its limit has to go the same way with none.
-    is_limited = expected?.reason == :out_of_cycles or rng.chance(0.5)
-    limit: Int? = if is_limited { max_cycles } else { none }
-    twin.registers().copy_from(core.registers())
-    twin.memory().copy_from(core.memory())
-    (report, stopped) = run_numbered(edit core, edit device, subroutines[routine], limit)
-
-    expect stopped == expected and not report.is_capped
-    expect core.registers() == model.registers and core.memory() == model.memory
-    expect model.protected.all(address => core.memory()[address] == before[address])
-    expect device.count == model.device_count and device.written == model.device_log
-    expect report.result == model.registers[0] and report.plain_cycles == model.cycles
-    expect report.by_subroutine == model.counts
-    expect_totals(report, model)
-    reached.totals.push(report.total())
-
-    profiled = run % 4 != 1
-    (twin_report, twin_stopped) =
-      run_numbered(edit twin, edit twin_device, subroutines[routine], limit, profiled)
-    expect Report { ..twin_report, profile: none } == report and twin_stopped == stopped
-    expect twin.registers() == core.registers() and twin.memory() == core.memory()
-    expect twin_device == device and (twin_report.profile is not none) == profiled
-    if twin_report.profile is some(profile) {
-      expect_profile(profile, report, model)
-      reached.figures.extend(profile.by_subroutine)
-      if stopped?.reason is some(:protected_address(_)) { reached.stopped_stores.push(profile) }
-    }
-  }
-
-  reached.evictions.extend(model.evictions)
+  reached.evictions.extend(trial.model.evictions)
 }
 
 test "the core agrees with the model on random programs" (seed: u64) {
