@@ -2,7 +2,7 @@
 
 import ./instruction { Instruction, zero_slot }
 import ./meter { Total }
-import ./plain { PlainCore, Point, accesses, refusal_of }
+import ./plain { PlainCore, Point, accesses, fault_with_range }
 import ./recorder { Recorder, has_noted }
 import ./report { FaultReason }
 import ./state { AddressRange, State, location_of, memory_start }
@@ -29,7 +29,10 @@ internal spec fn pause_of(
   protected: AddressRange,
 ) -> Pause? {
   if point.cycles_left < instruction.opcode.cycles { return Pause.fault(:out_of_cycles) }
-  if refusal_of(instruction, point.words, protected) is some(reason) { return Pause.fault(reason) }
+  if fault_with_range(instruction, point.words, protected) is some(reason) {
+    return Pause.fault(reason)
+  }
+
   match instruction.opcode {
     :call => :call
     :leave => :leave

@@ -50,7 +50,7 @@ internal spec fn PlainCore.run(self, point: Point) -> Ending {
       @run(back).after(inner.trace, inner.deepest)
     }
     else => {
-      if refusal_of(instruction, point.words, @protected) is some(reason) {
+      if fault_with_range(instruction, point.words, @protected) is some(reason) {
         return point.stopped(:fault(reason))
       }
 
@@ -105,8 +105,8 @@ internal spec fn right_of(instruction: Instruction, words: [u32]) -> u32 {
   words[instruction.right] +% instruction.constant
 }
 
-// Why it can't run, whatever is protected.
-internal spec fn fault_of(instruction: Instruction, words: [u32]) -> FaultReason? {
+// Why it can't run, even on a core that protects nothing.
+internal spec fn fault_with_no_range(instruction: Instruction, words: [u32]) -> FaultReason? {
   require words.size >= memory_start
 
   right = right_of(instruction, words)
@@ -117,8 +117,8 @@ internal spec fn fault_of(instruction: Instruction, words: [u32]) -> FaultReason
   }
 }
 
-// Why it can't run on a core that protects this range.
-internal spec fn refusal_of(
+// Why it can't run on a core that protects this range: for one of those reasons, or else the range.
+internal spec fn fault_with_range(
   instruction: Instruction,
   words: [u32],
   protected: AddressRange,
@@ -126,7 +126,7 @@ internal spec fn refusal_of(
   require words.size >= memory_start
 
   address = right_of(instruction, words)
-  if fault_of(instruction, words) is some(reason) { return reason }
+  if fault_with_no_range(instruction, words) is some(reason) { return reason }
   if instruction.opcode is :store and protected.covers(memory_start + address) {
     return FaultReason.protected_address(address)
   }
@@ -135,7 +135,7 @@ internal spec fn refusal_of(
 }
 
 internal spec fn Point.stepped(self, instruction: Instruction) -> Point {
-  require fault_of(instruction, @words) is none
+  require fault_with_no_range(instruction, @words) is none
 
   opcode = instruction.opcode
   left = @words[instruction.left]
@@ -152,7 +152,7 @@ internal spec fn Point.stepped(self, instruction: Instruction) -> Point {
 }
 
 internal spec fn accesses(instruction: Instruction, words: [u32]) -> List<Event> {
-  require words.size >= memory_start, fault_of(instruction, words) is none
+  require words.size >= memory_start, fault_with_no_range(instruction, words) is none
 
   location = memory_start + right_of(instruction, words)
   match instruction.opcode {

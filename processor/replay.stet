@@ -1,7 +1,9 @@
 // Why skipping works at all: a call's inputs decide all that it does. None of this is built.
 
 import ./instruction { Instruction, zero_slot }
-import ./plain { Ending, PlainCore, Point, accesses, fault_of, refusal_of, right_of }
+import ./plain {
+  Ending, PlainCore, Point, accesses, fault_with_no_range, fault_with_range, right_of,
+}
 import ./state { AddressRange, locals_of, memory_start }
 import ./trace { Event, is_shared, stays_out_of, use_in }
 
@@ -23,7 +25,7 @@ internal spec fn accounts_for(trace: [Event], before: [u32], after: [u32]) -> Bo
 }
 
 proof fn step_is_accounted_for(point: Point, instruction: Instruction) {
-  require fault_of(instruction, point.words) is none
+  require fault_with_no_range(instruction, point.words) is none
   claim accounts_for(
     accesses(instruction, point.words),
     point.words,
@@ -46,7 +48,7 @@ internal proof fn run_is_accounted_for(core: PlainCore, point: Point) {
         core.run(start).back_to(point.at + 1, locals_of(point.words), point.depth),
       )
     } else {
-      if refusal_of(instruction, point.words, core.protected) is not none { return }
+      if fault_with_range(instruction, point.words, core.protected) is not none { return }
       step_is_accounted_for(point, instruction)
       run_is_accounted_for(core, point.stepped(instruction))
     }
@@ -76,7 +78,7 @@ internal proof fn spare_cycles_are_unused(core: PlainCore, point: Point, spare: 
       if core.run(start).stop != :returned { return }
       back = core.run(start).back_to(point.at + 1, locals_of(point.words), point.depth)
       spare_cycles_are_unused(core, back, spare)
-    } else if refusal_of(instruction, point.words, core.protected) is none {
+    } else if fault_with_range(instruction, point.words, core.protected) is none {
       spare_cycles_are_unused(core, point.stepped(instruction), spare)
     }
   }
@@ -98,7 +100,6 @@ internal proof fn range_only_stops_stores(core: PlainCore, point: Point, range: 
     cycles_left = point.cycles_left - instruction.opcode.cycles
     start = core.entered(instruction.target, point.words, cycles_left, point.depth + 1)
     back = core.run(start).back_to(point.at + 1, locals_of(point.words), point.depth)
-    prove ending.trace == core.run(start).trace + core.run(back).trace
     range_only_stops_stores(core, start, range)
     range_only_stops_stores(core, back, range)
   } else {
@@ -227,9 +228,9 @@ proof fn in_sequence(
 }
 
 proof fn step_repeats(instruction: Instruction, first: Point, second: Point) {
-  require fault_of(instruction, first.words) is none, first.at == second.at
+  require fault_with_no_range(instruction, first.words) is none, first.at == second.at
   require agree(accesses(instruction, first.words), first.words, second.words)
-  claim fault_of(instruction, second.words) is none
+  claim fault_with_no_range(instruction, second.words) is none
   claim accesses(instruction, second.words) == accesses(instruction, first.words)
   claim second.stepped(instruction).at == first.stepped(instruction).at
   claim has_writes_of(
