@@ -93,8 +93,7 @@ fn Machine.try_to_skip(edit self, routine: u32, cycles_left: Int) -> Int? {
   if @protected.has_any(outputs) { return none }
 
   spec start = @entered(routine, cycles_left)
-  spec longest = @meter.longest.cycles
-  proof match_is_described(@unprotected(), @tree.stored[id], start, @recorder.capacity, longest)
+  proof match_is_described(@bounds(), @tree.stored[id], start)
   proof range_only_stops_stores(@unprotected(), start, @protected)
   proof run_is_accounted_for(@plain(), start)
 
@@ -110,14 +109,7 @@ fn Machine.try_to_skip(edit self, routine: u32, cycles_left: Int) -> Int? {
   counts.skipped_cycles = counts.skipped_cycles.saturating_add(capped(answer.cycles))
 
   // A skip doubles the bound on how long a call can be, which the stored calls still meet.
-  proof stay_genuine(
-    @unprotected(),
-    @tree.stored,
-    @state.words.size,
-    @recorder.capacity,
-    longest,
-    longest * 2,
-  )
+  proof stay_genuine(@bounds(), @tree.stored, @meter.longest.cycles * 2)
   exact: ProofOnly<Total> = proof_only(Total { cycles: cycles_of(@plain(), start) })
   left = @meter.skip(answer.cycles, cycles_left, exact)
   @tree.note_reuse(id)
@@ -241,13 +233,7 @@ fn Machine.remember(edit self, frame: Frame, cycles_left: Int) {
     @recorder.finish(@state, @meter.now(cycles_left), edit @scratch)
     proof run_is_accounted_for(@plain(), frame.start)
     proof range_only_stops_stores(@plain(), frame.start, AddressRange {})
-    prove is_genuine(
-      @unprotected(),
-      Stored { routine: frame.routine, call: @scratch },
-      @state.words.size,
-      @recorder.capacity,
-      @meter.longest.cycles,
-    )
+    prove is_genuine(@bounds(), Stored { routine: frame.routine, call: @scratch })
     if @tree.store(frame.routine, @scratch) { counts.recorded += 1 } else { counts.overflowed += 1 }
   } else if @device_uses > frame.earlier_device_uses {
     counts.touched_device += 1

@@ -14,7 +14,7 @@ import ./instruction { Instruction, local_count, shared_count, zero_slot }
 import ./interpreter { Pause, Progress, interpret, pause_of }
 import ./meter { Cycles, Meter, Total, capped }
 import ./options { Depth, Options }
-import ./past { cycles_of, is_entry, is_genuine, match_is_described, stay_genuine }
+import ./past { Bounds, cycles_of, is_entry, is_genuine, match_is_described, stay_genuine }
 import ./plain { Ending, PlainCore, Point }
 import ./profiler { Miss, Profiler, adds_up }
 import ./program { Program, Subroutine }
@@ -46,15 +46,7 @@ pub type Machine {
   claim memory_start + @protected.first + @protected.size <= @state.words.size
   // The tree has only calls that really happened. None of them touched a device or overflowed, but
   // one may have stored to a word that's protected now.
-  claim every stored in @tree.stored {
-    is_genuine(
-      PlainCore { program: @program, max_depth: @max_depth, protected: AddressRange {} },
-      stored,
-      @state.words.size,
-      @recorder.capacity,
-      @meter.longest.cycles,
-    )
-  }
+  claim every stored in @tree.stored { is_genuine(@bounds(), stored) }
   claim every method except [registers, memory] {
     @unprotected() == (old self).unprotected()
       and @state.words.size == old @state.words.size
@@ -69,10 +61,9 @@ pub type Machine {
 pub fn Machine.new(take program: Program, options: Options) -> Machine {
   claim result.tree.capacity == options.tree_size
   claim result.recorder.capacity == options.recording_size
-  claim result.plain()
-    == PlainCore { program, max_depth: options.max_depth, protected: AddressRange {} }
+  claim result.program == program and result.max_depth == options.max_depth
   claim result.state.words.size == memory_start + options.memory_size
-  claim result.protected.size == 0
+  claim result.protected == AddressRange { first: 0, size: 0 }
 
   Machine {
     max_depth: options.max_depth,

@@ -32,63 +32,48 @@ internal spec fn describes(plain: PlainCore, call: PastCall, start: Point, capac
     and call.nesting == ending.deepest - start.depth
 }
 
-// Whether a call really happened, and took at most `longest` cycles.
-internal spec fn is_genuine(
+// The processor that stored calls are measured against, and the bounds that they keep to.
+internal spec data Bounds {
   plain: PlainCore,
-  stored: Stored,
-  size: Int,
-  capacity: Int,
-  longest: Int,
-) -> Bool {
-  opaque
-
-  any start: Point {
-    is_entry(plain, start, stored.routine, size)
-      and describes(plain, stored.call, start, capacity)
-      and cycles_of(plain, start) <= longest
-  }
+  size: Int,      // How many locations there are.
+  capacity: Int,  // How many of them a call may touch.
+  longest: Int,   // How many cycles it may take.
 }
 
-internal proof fn stay_genuine(
-  plain: PlainCore,
-  calls: [Stored],
-  size: Int,
-  capacity: Int,
-  longest: Int,
-  longer: Int,
-) {
-  require longest <= longer
-  require every stored in calls { is_genuine(plain, stored, size, capacity, longest) }
-  claim every stored in calls { is_genuine(plain, stored, size, capacity, longer) }
+// Whether a stored call describes the one that begins at `start`, which keeps to the bounds.
+spec fn happens_from(bounds: Bounds, stored: Stored, start: Point) -> Bool {
+  is_entry(bounds.plain, start, stored.routine, bounds.size)
+    and describes(bounds.plain, stored.call, start, bounds.capacity)
+    and cycles_of(bounds.plain, start) <= bounds.longest
+}
+
+// Whether a call really happened, within the bounds.
+internal spec fn is_genuine(bounds: Bounds, stored: Stored) -> Bool {
+  opaque
+
+  any start: Point { happens_from(bounds, stored, start) }
+}
+
+internal proof fn stay_genuine(bounds: Bounds, calls: [Stored], longer: Int) {
+  require bounds.longest <= longer
+  require every stored in calls { is_genuine(bounds, stored) }
+  claim every stored in calls { is_genuine(Bounds { ..bounds, longest: longer }, stored) }
 }
 
 // A genuine call describes any later one that has its inputs, and the cycles and depth to finish.
-internal proof fn match_is_described(
-  plain: PlainCore,
-  stored: Stored,
-  start: Point,
-  capacity: Int,
-  longest: Int,
-) {
-  spec size = start.words.size
-  spec is_described =
-    describes(plain, stored.call, start, capacity) and cycles_of(plain, start) <= longest
+internal proof fn match_is_described(bounds: Bounds, stored: Stored, start: Point) {
+  spec plain = bounds.plain
 
-  require is_genuine(plain, stored, size, capacity, longest),
-    is_entry(plain, start, stored.routine, size)
+  require is_genuine(bounds, stored), is_entry(plain, start, stored.routine, bounds.size)
   require has_values(start.words, stored.call.inputs)
   require start.cycles_left
-    >= if stored.call.cycles < too_many { Int(stored.call.cycles) } else { longest }
+    >= if stored.call.cycles < too_many { Int(stored.call.cycles) } else { bounds.longest }
   require start.depth + stored.call.nesting <= plain.max_depth
 
-  claim is_described
+  claim happens_from(bounds, stored, start)
 
   prove every first: Point {
-    if is_entry(plain, first, stored.routine, size)
-        and describes(plain, stored.call, first, capacity)
-        and cycles_of(plain, first) <= longest {
-      is_described
-    }
+    if happens_from(bounds, stored, first) { happens_from(bounds, stored, start) }
   } by {
     run_is_accounted_for(plain, first)
     inputs_decide(plain, first, start)

@@ -6,8 +6,20 @@ spec fn Machine.plain(self) -> PlainCore {
   PlainCore { program: @program, max_depth: @max_depth, protected: @protected }
 }
 
+// The plain processor with no range.
 spec fn Machine.unprotected(self) -> PlainCore {
   PlainCore { ..@plain(), protected: AddressRange {} }
+}
+
+// What the stored calls are measured against. It has no range, since they outlast any change to
+// that.
+spec fn Machine.bounds(self) -> Bounds {
+  Bounds {
+    plain: @unprotected(),
+    size: @state.words.size,
+    capacity: @recorder.capacity,
+    longest: @meter.longest.cycles,
+  }
 }
 
 // Where the plain processor would be.
