@@ -12,7 +12,7 @@ fn Machine.call(edit self, edit profiler: Profiler?, routine: u32, after: Progre
   proved require @suits(profiler)
   claim @suits(profiler) and (profiler is none) == (old profiler is none)
   claim @is_watching(@ahead(result)) and @is_timed(result.cycles_left)
-  claim @meter.limit == old @meter.limit and @meter.budget == old @meter.budget
+  claim @meter.has_limits_of(old @meter)
   claim @outcome(@ahead(result)) == (old self).outcome((old self).after_calling(routine, after))
 
   spec watch = @recorder.watch()
@@ -44,7 +44,7 @@ fn Machine.try_to_skip(edit self, routine: u32, cycles_left: Int) -> Int? {
   spec ending = (old self).plain_call(routine, cycles_left)
   proved require @is_timed(cycles_left)
   claim @frames == old @frames and @is_timed(result else cycles_left)
-  claim @meter.limit == old @meter.limit and @meter.budget == old @meter.budget
+  claim @meter.has_limits_of(old @meter)
   claim if result is none {
     @state == old @state and @meter == old @meter and @recorder.watch() == (old @recorder).watch()
   }
@@ -65,7 +65,7 @@ fn Machine.try_to_skip(edit self, routine: u32, cycles_left: Int) -> Int? {
   // It would leave these very registers and memory, and this many cycles.
   claim if result is some(left) {
     @state.words == with_locals(ending.words, locals_of(old @state.words))
-      and left + @meter.spare.cycles == ending.cycles_left
+      and left + @meter.budget.spare == ending.cycles_left
   }
 
   // With no limit, it uses up none of the cycles that the instructions are paid for out of.
@@ -109,8 +109,8 @@ fn Machine.try_to_skip(edit self, routine: u32, cycles_left: Int) -> Int? {
   counts.skipped_cycles = counts.skipped_cycles.saturating_add(capped(answer.cycles))
 
   // A skip doubles the bound on how long a call can be, which the stored calls still meet.
-  proof stay_genuine(@bounds(), @tree.stored, @meter.longest.cycles * 2)
-  exact: ProofOnly<Total> = proof_only(Total { cycles: cycles_of(@plain(), start) })
+  proof stay_genuine(@bounds(), @tree.stored, @meter.budget.longest * 2)
+  exact: ProofOnly<SpecCycles> = proof_only(SpecCycles { cycles: cycles_of(@plain(), start) })
   left = @meter.skip(answer.cycles, cycles_left, exact)
   @tree.note_reuse(id)
   left
@@ -140,7 +140,7 @@ inline fn Machine.start(edit self, routine: u32, after: Progress) -> Progress {
   is_marked = @marks[routine]
   depth = @frames.size + 1
   if is_marked {
-    @recorder.begin(depth, @meter.now(after.cycles_left))
+    @recorder.begin(depth, @meter.reading(after.cycles_left))
   } else {
     @recorder.note_depth(depth)
     prove called.after([], depth) == called
@@ -155,7 +155,7 @@ inline fn Machine.start(edit self, routine: u32, after: Progress) -> Progress {
     earlier_device_uses: @device_uses,
     caller_locals: @state.swap_locals([0; local_count]),
     start: proof_only(start),
-    began: proof_only(Total { cycles: @meter.time(after.cycles_left) }),
+    began: proof_only(SpecCycles { cycles: @meter.spec_reading(after.cycles_left) }),
   })
 
   prove @frames[..@frames.size - 1] == old @frames
@@ -214,7 +214,7 @@ fn Machine.remember(edit self, frame: Frame, cycles_left: Int) {
       and whole.stop == :returned
       and whole.trace == watch.trace
       and whole.deepest == watch.deepest
-      and whole.cycles_left == cycles_left + @meter.spare.cycles
+      and whole.cycles_left == cycles_left + @meter.budget.spare
       and frame.start.depth == watch.depth
       and cycles_left >= 0
       and @meter.measures(watch.began, frame.start.cycles_left, cycles_left)
@@ -230,7 +230,7 @@ fn Machine.remember(edit self, frame: Frame, cycles_left: Int) {
 
   edit counts = @counts[frame.routine]
   if @recorder.is_recording_at(@frames.size + 1) {
-    @recorder.finish(@state, @meter.now(cycles_left), edit @scratch)
+    @recorder.finish(@state, @meter.reading(cycles_left), edit @scratch)
     proof run_is_accounted_for(@plain(), frame.start)
     proof range_only_stops_stores(@plain(), frame.start, AddressRange {})
     prove is_genuine(@bounds(), Stored { routine: frame.routine, call: @scratch })

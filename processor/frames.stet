@@ -1,7 +1,7 @@
 // The calls that are under way, and what the claims know about the work that they have left.
 
 import ./instruction { local_count }
-import ./meter { Total }
+import ./meter { SpecCycles }
 import ./past { is_entry }
 import ./plain { Ending, PlainCore, Point }
 import ./recorder { Watch, has_noted }
@@ -15,7 +15,7 @@ internal data Frame {
   earlier_device_uses: Int,
   caller_locals: Locals,
   start: ProofOnly<Point>,
-  began: ProofOnly<Total>,  // The meter's reading at its start.
+  began: ProofOnly<SpecCycles>,  // The meter's reading at its start.
 }
 
 // How the running call will end. At a depth of 0 there's none, and the run is over.

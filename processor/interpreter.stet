@@ -1,7 +1,7 @@
 // The hot loop, which runs the instructions between one call, return or device and the next.
 
 import ./instruction { Instruction, zero_slot }
-import ./meter { Total }
+import ./meter { SpecCycles }
 import ./plain { PlainCore, Point, accesses, fault_with_range }
 import ./recorder { Recorder, has_noted }
 import ./report { FaultReason }
@@ -51,7 +51,7 @@ internal fn interpret(
   edit progress: Progress,
   plain: ProofOnly<PlainCore>,
   depth: ProofOnly<Int>,
-  spare: ProofOnly<Total>,
+  spare: ProofOnly<SpecCycles>,
   edit trace: ProofOnly<List<Event>>,
 ) -> Pause {
   proved require code == plain.program.code and state.words.size == recorder.location_count()
@@ -120,7 +120,7 @@ inline fn run_loop(
   edit progress: Progress,
   plain: ProofOnly<PlainCore>,
   depth: ProofOnly<Int>,
-  spare: ProofOnly<Total>,
+  spare: ProofOnly<SpecCycles>,
   edit trace: ProofOnly<List<Event>>,
   is_watched: Bool,
 ) -> Pause {

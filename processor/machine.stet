@@ -12,7 +12,7 @@ import ./frames {
 }
 import ./instruction { Instruction, local_count, shared_count, zero_slot }
 import ./interpreter { Pause, Progress, interpret, pause_of }
-import ./meter { Cycles, Meter, Total, capped }
+import ./meter { Cycles, Meter, SpecCycles, capped }
 import ./options { Depth, Options }
 import ./past { Bounds, cycles_of, is_entry, is_genuine, match_is_described, stay_genuine }
 import ./plain { Ending, PlainCore, Point }

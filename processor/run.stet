@@ -10,7 +10,7 @@ pub fn Machine.run(
   max_cycles: Cycles?,
   profiled: Bool,
 ) -> Report fails Fault {
-  spec budget = (old @meter).budget_for(max_cycles)
+  spec budget = (old @meter).budget.for_run(max_cycles).total
   spec ending = (old self).plain_run(subroutine, arguments, budget)
   spec cycles = budget - ending.cycles_left
   require arguments.size <= shared_count
@@ -56,7 +56,7 @@ pub fn Machine.run(
 
   var profiler: Profiler? = if profiled { Profiler.new(@marks, @tree) } else { none }
   (progress, fault) = @execute(edit devices, edit profiler, subroutine.number, @meter.allowance())
-  plain_cycles = @meter.now(progress.cycles_left)
+  plain_cycles = @meter.reading(progress.cycles_left)
   var report = Report {
     result: @state.words[0],
     plain_cycles: capped(plain_cycles),
@@ -88,7 +88,7 @@ fn Machine.execute(
   proved require @frames.is_empty() and @recorder.watch() is none and @device_uses == 0
   proved require @suits(profiler)
   claim @suits(profiler) and (profiler is none) == (old profiler is none)
-  claim @is_timed(result.0.cycles_left) and @meter.budget == old @meter.budget
+  claim @is_timed(result.0.cycles_left) and @meter.budget.total == old @meter.budget.total
   claim result.1 is not some(:out_of_cycles) or old @meter.limit is not none
   claim result.1 is not some(:protected_address(address))
     or @protected.covers(memory_start + address)
@@ -103,7 +103,7 @@ fn Machine.execute(
     invariant @plain() == (old self).plain() and @state.words.size == old @state.words.size
     invariant @recorder.capacity == old @recorder.capacity and @tree.capacity == old @tree.capacity
     invariant @protected.is_intact(old @state.words, @state.words)
-    invariant @meter.limit == old @meter.limit and @meter.budget == old @meter.budget
+    invariant @meter.has_limits_of(old @meter)
     invariant @suits(profiler) and (profiler is none) == (old profiler is none)
     invariant @is_timed(progress.cycles_left) and @is_watching(@ahead(progress))
     invariant @is_heading_for(goal, progress)
@@ -161,7 +161,7 @@ inline fn Machine.run_to_pause(edit self, edit progress: Progress) -> Pause {
     edit progress,
     proof_only(@plain()),
     proof_only(@frames.size),
-    @meter.spare,
+    proof_only(SpecCycles { cycles: @meter.budget.spare }),
     edit trace,
   )
 

@@ -18,13 +18,13 @@ spec fn Machine.bounds(self) -> Bounds {
     plain: @unprotected(),
     size: @state.words.size,
     capacity: @recorder.capacity,
-    longest: @meter.longest.cycles,
+    longest: @meter.budget.longest,
   }
 }
 
 // Where the plain processor would be.
 spec fn Machine.point(self, progress: Progress) -> Point {
-  progress.point(@state.words, @frames.size, @meter.spare.cycles)
+  progress.point(@state.words, @frames.size, @meter.budget.spare)
 }
 
 // How the running call would end from here, if nothing more were skipped.
@@ -32,7 +32,7 @@ spec fn Machine.ahead(self, progress: Progress) -> Ending { ahead(@plain(), @poi
 
 // Where a call would start, if it were made now.
 spec fn Machine.entered(self, routine: u32, cycles_left: Int) -> Point {
-  @plain().entered(routine, @state.words, cycles_left + @meter.spare.cycles, @frames.size + 1)
+  @plain().entered(routine, @state.words, cycles_left + @meter.budget.spare, @frames.size + 1)
 }
 
 // How it would end, if it were run.
@@ -86,7 +86,7 @@ spec fn Machine.has_stopped_like(
   fault: FaultReason?,
 ) -> Bool {
   @is_like(ending)
-    and progress.cycles_left + @meter.spare.cycles == ending.cycles_left
+    and progress.cycles_left + @meter.budget.spare == ending.cycles_left
     and if fault is some(reason) {
       ending.stop == :fault(reason)
         and progress.at == ending.at
@@ -111,7 +111,7 @@ spec fn Machine.is_watching(self, ending: Ending) -> Bool {
 // Whether the meter can tell how long the run has taken, and each call that's under way.
 spec fn Machine.is_timed(self, cycles_left: Int) -> Bool {
   cycles_left >= 0
-    and @meter.measures(0, @meter.budget.cycles, cycles_left)
+    and @meter.measures(0, @meter.budget.total, cycles_left)
     and every frame in @frames {
       @meter.measures(frame.began.cycles, frame.start.cycles_left, cycles_left)
     }
