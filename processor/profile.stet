@@ -57,14 +57,14 @@ pub fn Profile.figures(self, subroutine: Subroutine) -> Figures {
 // It has a row for each subroutine that was called, or that holds or lost entries.
 pub Profile is Shown {
   fn text(self) -> Text {
-    var numbers = List.filled_by(@by_subroutine.size, number => number)
-    numbers.retain(number => @by_subroutine[number].is_worth_showing())
+    var routines = List.filled_by(@by_subroutine.size, routine => routine)
+    routines.retain(routine => @by_subroutine[routine].is_worth_showing())
 
     // The sort is stable, so ties stay in the order of declaring.
-    numbers.sort_by(number => -@by_subroutine[number].inclusive_cycles)
+    routines.sort_by(routine => -@by_subroutine[routine].inclusive_cycles)
     var rows: List<List<Text>> = [Column.all.map(column => Text(column.title))]
-    for number in numbers {
-      rows.push(Column.all.map(column => cell(column, @names[number], @by_subroutine[number])))
+    for routine in routines {
+      rows.push(Column.all.map(column => cell(column, @names[routine], @by_subroutine[routine])))
     }
 
     unicode.format_table(rows, Column.all.map(column => column.align)).trim_end()

@@ -12,9 +12,9 @@ import ./tree { Tree }
 
 internal type Profiler {
   figures: List<Figures>,  // For each subroutine.
-  open_calls: List<Int>,  // For each subroutine, how many of its calls are under way.
+  open_counts: List<Int>,  // For each subroutine, how many of its calls are under way.
   earlier_evictions: List<Int>,  // For each subroutine, in the runs before this one.
-  under_way: List<OpenCall> = [],  // The outermost is first.
+  open_calls: List<OpenCall> = [],  // The outermost is first.
   differences: Map<(u32, Location), Int> = Map(),  // A count for each subroutine and location.
   clock: Int = 0,  // When it was last told of something.
 }
@@ -62,7 +62,7 @@ internal fn Profiler.new(marks: [Bool], tree: Tree) -> Profiler {
 
   Profiler {
     figures: marks.map(is_marked => Figures { is_marked }),
-    open_calls: List.filled(marks.size, 0),
+    open_counts: List.filled(marks.size, 0),
     earlier_evictions: tree.evicted,
   }
 }
@@ -91,23 +91,23 @@ internal fn Profiler.note_start(edit self, routine: u32, miss: Miss?, now: Int) 
     }
   }
 
-  @open_calls[routine] += 1
-  @under_way.push(OpenCall { routine, began: now })
+  @open_counts[routine] += 1
+  @open_calls.push(OpenCall { routine, began: now })
 }
 
 internal fn Profiler.note_return(edit self, now: Int) {
   @advance(now)
-  OpenCall { routine, began } = @under_way.pop() else panic("only a running call can return")
-  @open_calls[routine] -= 1
+  OpenCall { routine, began } = @open_calls.pop() else panic("only a running call can return")
+  @open_counts[routine] -= 1
 
   // In a recursion, the outermost call covers all the others.
-  if @open_calls[routine] == 0 { @figures[routine].inclusive_cycles += now - began }
+  if @open_counts[routine] == 0 { @figures[routine].inclusive_cycles += now - began }
 }
 
 // Charges the running call for the cycles up to now.
 fn Profiler.advance(edit self, now: Int) {
   if now == @clock { return }
-  running = @under_way.last() else panic("only a running call takes cycles")
+  running = @open_calls.last() else panic("only a running call takes cycles")
   @figures[running.routine].own_cycles += now - @clock
   @clock = now
 }
@@ -119,7 +119,7 @@ internal fn Profiler.finish(edit self, report: Report, tree: Tree) -> Profile {
   @advance(report.executed_cycles)
 
   // The calls that a fault cut off count up to there.
-  while not @under_way.is_empty() {
+  while not @open_calls.is_empty() {
     invariant @clock == report.executed_cycles and @marks() == (old self).marks()
 
     @note_return(report.executed_cycles)

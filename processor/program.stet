@@ -5,6 +5,7 @@ import ./instruction { Instruction, Opcode, slot_of, zero_slot }
 
 // Names a subroutine. Use it only with the Builder that declared it, and that builder's Program.
 // Any other refuses it, unless that has a subroutine of the same name in the same place.
+// Inside the package, its number is called `routine`.
 pub type Subroutine { internal readonly number: u32, name: Text }
 
 // Whether it's one of the subroutines that were declared with these names, in this order.
@@ -122,8 +123,8 @@ spec fn is_self_contained(code: [Instruction], entry: Int) -> Bool {
 
 pub fn Builder.finish(self) -> Program fails BuildError {
   var routines = List<Routine>()
-  for number, declaration in @declarations {
-    entry = declaration.entry else fail :never_defined(@names[number])
+  for routine, declaration in @declarations {
+    entry = declaration.entry else fail :never_defined(@names[routine])
     routines.push(Routine { starts_marked: declaration.is_marked, entry })
   }
 

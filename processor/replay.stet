@@ -33,80 +33,80 @@ proof fn step_is_accounted_for(point: Point, instruction: Instruction) {
   )
 }
 
-internal proof fn run_is_accounted_for(core: PlainCore, point: Point) {
+internal proof fn run_is_accounted_for(plain: PlainCore, point: Point) {
   decreases max(point.cycles_left, 0)
-  claim accounts_for(core.run(point).trace, point.words, core.run(point).words)
+  claim accounts_for(plain.run(point).trace, point.words, plain.run(point).words)
 
-  if core.program.code.get(point.at) is some(instruction) {
+  if plain.program.code.get(point.at) is some(instruction) {
     cycles_left = point.cycles_left - instruction.opcode.cycles
     if cycles_left < 0 or instruction.opcode is :input | :output | :leave { return }
     if instruction.opcode is :call {
-      start = core.entered(instruction.target, point.words, cycles_left, point.depth + 1)
-      run_is_accounted_for(core, start)
+      start = plain.entered(instruction.target, point.words, cycles_left, point.depth + 1)
+      run_is_accounted_for(plain, start)
       run_is_accounted_for(
-        core,
-        core.run(start).back_to(point.at + 1, locals_of(point.words), point.depth),
+        plain,
+        plain.run(start).back_to(point.at + 1, locals_of(point.words), point.depth),
       )
     } else {
-      if fault_with_range(instruction, point.words, core.protected) is not none { return }
+      if fault_with_range(instruction, point.words, plain.protected) is not none { return }
       step_is_accounted_for(point, instruction)
-      run_is_accounted_for(core, point.stepped(instruction))
+      run_is_accounted_for(plain, point.stepped(instruction))
     }
   }
 }
 
 // A run that doesn't run out of cycles ends the same way with any number more. So it makes no
 // difference which such budget stands for no limit.
-internal proof fn spare_cycles_are_unused(core: PlainCore, point: Point, spare: Int) {
-  spec ending = core.run(point)
+internal proof fn spare_cycles_are_unused(plain: PlainCore, point: Point, spare: Int) {
+  spec ending = plain.run(point)
   spec richer = Point { ..point, cycles_left: point.cycles_left + spare }
 
   require spare >= 0, ending.stop != :fault(:out_of_cycles)
   decreases max(point.cycles_left, 0)
 
-  claim core.run(richer) == Ending { ..ending, cycles_left: ending.cycles_left + spare }
+  claim plain.run(richer) == Ending { ..ending, cycles_left: ending.cycles_left + spare }
 
-  unfold core.run(point)
-  unfold core.run(richer)
-  if core.program.code.get(point.at) is some(instruction) {
+  unfold plain.run(point)
+  unfold plain.run(richer)
+  if plain.program.code.get(point.at) is some(instruction) {
     if instruction.opcode is :input | :output | :leave { return }
     if instruction.opcode is :call {
-      if point.depth >= core.max_depth { return }
+      if point.depth >= plain.max_depth { return }
       cycles_left = point.cycles_left - instruction.opcode.cycles
-      start = core.entered(instruction.target, point.words, cycles_left, point.depth + 1)
-      spare_cycles_are_unused(core, start, spare)
-      if core.run(start).stop != :returned { return }
-      back = core.run(start).back_to(point.at + 1, locals_of(point.words), point.depth)
-      spare_cycles_are_unused(core, back, spare)
-    } else if fault_with_range(instruction, point.words, core.protected) is none {
-      spare_cycles_are_unused(core, point.stepped(instruction), spare)
+      start = plain.entered(instruction.target, point.words, cycles_left, point.depth + 1)
+      spare_cycles_are_unused(plain, start, spare)
+      if plain.run(start).stop != :returned { return }
+      back = plain.run(start).back_to(point.at + 1, locals_of(point.words), point.depth)
+      spare_cycles_are_unused(plain, back, spare)
+    } else if fault_with_range(instruction, point.words, plain.protected) is none {
+      spare_cycles_are_unused(plain, point.stepped(instruction), spare)
     }
   }
 }
 
 // A call that returns goes just the same way under any other range that it doesn't store to.
-internal proof fn range_only_stops_stores(core: PlainCore, point: Point, range: AddressRange) {
-  spec ending = core.run(point)
-  spec other = PlainCore { ..core, protected: range }
+internal proof fn range_only_stops_stores(plain: PlainCore, point: Point, range: AddressRange) {
+  spec ending = plain.run(point)
+  spec other = PlainCore { ..plain, protected: range }
 
   require ending.stop == :returned, stays_out_of(ending.trace, range)
   decreases max(point.cycles_left, 0)
 
   claim other.run(point) == ending
 
-  instruction = core.program.code[point.at]
+  instruction = plain.program.code[point.at]
   if instruction.opcode is :leave { return }
   if instruction.opcode is :call {
     cycles_left = point.cycles_left - instruction.opcode.cycles
-    start = core.entered(instruction.target, point.words, cycles_left, point.depth + 1)
-    back = core.run(start).back_to(point.at + 1, locals_of(point.words), point.depth)
-    range_only_stops_stores(core, start, range)
-    range_only_stops_stores(core, back, range)
+    start = plain.entered(instruction.target, point.words, cycles_left, point.depth + 1)
+    back = plain.run(start).back_to(point.at + 1, locals_of(point.words), point.depth)
+    range_only_stops_stores(plain, start, range)
+    range_only_stops_stores(plain, back, range)
   } else {
     trace = accesses(instruction, point.words)
     next = point.stepped(instruction)
-    prove ending.trace == trace + core.run(next).trace
-    range_only_stops_stores(core, next, range)
+    prove ending.trace == trace + plain.run(next).trace
+    range_only_stops_stores(plain, next, range)
   }
 }
 
@@ -132,18 +132,18 @@ internal spec fn has_writes_of(trace: [Event], model: [u32], before: [u32], afte
 }
 
 // Whether a call that's at `second` has all that it needs to do what it does from `first`.
-internal spec fn can_repeat(core: PlainCore, first: Point, second: Point) -> Bool {
-  ending = core.run(first)
+internal spec fn can_repeat(plain: PlainCore, first: Point, second: Point) -> Bool {
+  ending = plain.run(first)
   ending.stop == :returned
     and first.at == second.at
     and agree(ending.trace, first.words, second.words)
     and second.cycles_left >= first.cycles_left - ending.cycles_left
-    and second.depth + ending.deepest - first.depth <= core.max_depth
+    and second.depth + ending.deepest - first.depth <= plain.max_depth
 }
 
-internal spec fn repeats(core: PlainCore, first: Point, second: Point) -> Bool {
-  ending = core.run(first)
-  again = core.run(second)
+internal spec fn repeats(plain: PlainCore, first: Point, second: Point) -> Bool {
+  ending = plain.run(first)
+  again = plain.run(second)
   again.stop == :returned
     and again.trace == ending.trace
     and second.cycles_left - again.cycles_left == first.cycles_left - ending.cycles_left
@@ -151,28 +151,29 @@ internal spec fn repeats(core: PlainCore, first: Point, second: Point) -> Bool {
     and has_writes_of(ending.trace, ending.words, second.words, again.words)
 }
 
-internal proof fn inputs_decide(core: PlainCore, first: Point, second: Point) {
-  require can_repeat(core, first, second)
+internal proof fn inputs_decide(plain: PlainCore, first: Point, second: Point) {
+  require can_repeat(plain, first, second)
   decreases max(first.cycles_left, 0)
-  claim repeats(core, first, second)
+  claim repeats(plain, first, second)
 
-  unfold core.run(first)
-  unfold core.run(second)
-  instruction = core.program.code[first.at]
+  unfold plain.run(first)
+  unfold plain.run(second)
+  instruction = plain.program.code[first.at]
   cost = instruction.opcode.cycles
   if instruction.opcode is :leave { return }
   if instruction.opcode is :call {
-    start = core.entered(instruction.target, first.words, first.cycles_left - cost, first.depth + 1)
+    start =
+      plain.entered(instruction.target, first.words, first.cycles_left - cost, first.depth + 1)
     restart =
-      core.entered(instruction.target, second.words, second.cycles_left - cost, second.depth + 1)
-    inner = core.run(start)
+      plain.entered(instruction.target, second.words, second.cycles_left - cost, second.depth + 1)
+    inner = plain.run(start)
     back = inner.back_to(first.at + 1, locals_of(first.words), first.depth)
-    back_again = core.run(restart).back_to(first.at + 1, locals_of(second.words), second.depth)
-    prove core.run(first) == core.run(back).after(inner.trace, inner.deepest)
+    back_again = plain.run(restart).back_to(first.at + 1, locals_of(second.words), second.depth)
+    prove plain.run(first) == plain.run(back).after(inner.trace, inner.deepest)
     prove agree(inner.trace, first.words, second.words)
-    inputs_decide(core, start, restart)
-    run_is_accounted_for(core, start)
-    run_is_accounted_for(core, back)
+    inputs_decide(plain, start, restart)
+    run_is_accounted_for(plain, start)
+    run_is_accounted_for(plain, back)
     prove accounts_for(inner.trace, first.words, back.words)
     prove has_writes_of(inner.trace, back.words, second.words, back_again.words)
     in_sequence(
@@ -181,18 +182,18 @@ internal proof fn inputs_decide(core: PlainCore, first: Point, second: Point) {
       second.words,
       back.words,
       back_again.words,
-      core.run(back),
-      core.run(back_again),
+      plain.run(back),
+      plain.run(back_again),
     )
-    inputs_decide(core, back, back_again)
-    prove core.run(second) == core.run(back_again).after(inner.trace, core.run(restart).deepest)
+    inputs_decide(plain, back, back_again)
+    prove plain.run(second) == plain.run(back_again).after(inner.trace, plain.run(restart).deepest)
   } else {
     trace = accesses(instruction, first.words)
     next = first.stepped(instruction)
-    prove core.run(first) == core.run(next).after(trace, first.depth)
+    prove plain.run(first) == plain.run(next).after(trace, first.depth)
     step_repeats(instruction, first, second)
     step_is_accounted_for(first, instruction)
-    run_is_accounted_for(core, next)
+    run_is_accounted_for(plain, next)
     next_again = second.stepped(instruction)
     in_sequence(
       trace,
@@ -200,11 +201,11 @@ internal proof fn inputs_decide(core: PlainCore, first: Point, second: Point) {
       second.words,
       next.words,
       next_again.words,
-      core.run(next),
-      core.run(next_again),
+      plain.run(next),
+      plain.run(next_again),
     )
-    inputs_decide(core, next, next_again)
-    prove core.run(second) == core.run(next_again).after(trace, second.depth)
+    inputs_decide(plain, next, next_again)
+    prove plain.run(second) == plain.run(next_again).after(trace, second.depth)
   }
 }
 

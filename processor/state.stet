@@ -51,6 +51,7 @@ internal spec fn has_values(words: [u32], accesses: [Access]) -> Bool {
 }
 
 // All that's needed to tell whether a call repeats this one, and to do what it would.
+// The top of tree.stet says how it differs from a Stored and an Answer.
 internal data PastCall {
   inputs: List<Access> = [],   // What it read before writing it, in the order of the first reads.
   outputs: List<Access> = [],  // The final value of each location that it wrote.

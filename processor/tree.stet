@@ -4,6 +4,12 @@
 // calls form a tree that forks only on values. Each answer is a branch of that tree. It holds the
 // inputs from where it leaves its parent to its end, side by side, and so a search is a linear scan
 // with one hash lookup for each fork that it takes.
+//
+// A call has three forms:
+// - A `PastCall` is what the recorder saw: all of its inputs and outputs, its cycles and nesting.
+// - A `Stored` is a PastCall with its subroutine. The claims see the tree as a list of these.
+// - An `Answer` is how the tree really holds one. It points to cells for its outputs and its own
+//   inputs, and to a parent for the inputs that it shares.
 
 import ./state { Access, Location, PastCall, State, has_values }
 

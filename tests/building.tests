@@ -2,7 +2,7 @@
 
 import ../recall { Builder, Counts, Label, Subroutine }
 import ../registers { r0 }
-import ./helpers { MixUp, mix_up, panics, plain, refusal, small_core }
+import ./helpers { MixUp, mix_up, panics, refusal, small_core, unmarked }
 
 test "a core doesn't run its own subroutine in place of another builder's" {
   MixUp { builder, foreign_double, .. } = mix_up()
@@ -15,15 +15,15 @@ test "a core doesn't run its own subroutine in place of another builder's" {
 test "a call of another builder's subroutine is refused" {
   MixUp { builder, foreign_double, .. } = mix_up()
   var calling = copy builder
-  expect plain(edit calling, "caller", (edit code) => {
+  expect unmarked(edit calling, "caller", (edit code) => {
     code.call(foreign_double)
   }) fails :foreign_subroutine("double")
 }
 
 test "a label from another builder is refused" {
   var first = Builder.new(), second = Builder.new(), labels = List<Label>()
-  _ = plain(edit first, "f", (edit code) => labels.push(code.label()))
-  expect plain(edit second, "g", (edit code) => {
+  _ = unmarked(edit first, "f", (edit code) => labels.push(code.label()))
+  expect unmarked(edit second, "g", (edit code) => {
     code.place(code.label())
     code.jump(labels[0])
   }) fails :foreign_label("g")
@@ -37,7 +37,7 @@ type Written { builder: Builder, subroutines: List<Subroutine>, labels: List<Lab
 fn write_all(kinds: [Kind]) -> Written {
   var builder = Builder.new(), subroutines = List<Subroutine>(), labels = List<Label>()
   for kind in kinds {
-    subroutines.push(plain(edit builder, kind.name, (edit code) => {
+    subroutines.push(unmarked(edit builder, kind.name, (edit code) => {
       labels.push(code.label())
       code.move(r0, Int(kind))
     }))
@@ -71,7 +71,7 @@ test "whichever builder a subroutine or a label came from, it's never taken for 
     }
 
     var calling = copy here.builder
-    caller: Subroutine? = plain(
+    caller: Subroutine? = unmarked(
       edit calling,
       "caller",
       (edit code) => code.call(subroutine),

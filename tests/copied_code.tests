@@ -2,13 +2,13 @@
 
 import ../recall { Builder, Code, Label, Subroutine }
 import ../registers { r0, t0 }
-import ./helpers { plain, refusal, small_core }
+import ./helpers { refusal, small_core, unmarked }
 
 const copied_labels = "g has labels in code copied from another subroutine"
 
 test "a subroutine can begin with a copy of another's code" {
   var builder = Builder.new(), beginnings = List<Code>()
-  add_one = plain(edit builder, "add_one", (edit code) => {
+  add_one = unmarked(edit builder, "add_one", (edit code) => {
     // r0 becomes its absolute value, with no label.
     code.shift_right_signed(t0, r0, 31)
     code.bit_xor(r0, r0, t0)
@@ -17,7 +17,7 @@ test "a subroutine can begin with a copy of another's code" {
     code.add(r0, r0, 1)
   })
 
-  scale = plain(edit builder, "scale", (edit code) => {
+  scale = unmarked(edit builder, "scale", (edit code) => {
     code = copy beginnings[0]
     code.multiply(r0, r0, 100)
   })
@@ -30,8 +30,8 @@ test "a subroutine can begin with a copy of another's code" {
 
 test "a mistake in copied code is blamed on the subroutine that's being defined" {
   var builder = Builder.new(), beginnings = List<Code>()
-  _ = plain(edit builder, "first", (edit code) => beginnings.push(code))
-  expect plain(edit builder, "second", (edit code) => {
+  _ = unmarked(edit builder, "first", (edit code) => beginnings.push(code))
+  expect unmarked(edit builder, "second", (edit code) => {
     code = copy beginnings[0]
     code.jump(code.label())
   }) fails :label_never_placed("second")
@@ -39,7 +39,7 @@ test "a mistake in copied code is blamed on the subroutine that's being defined"
 
 test "a label that was made after a copy isn't taken for one of the copy's" {
   var home = Builder.new(), copies = List<Code>(), labels = List<Label>()
-  _ = plain(edit home, "f", (edit code) => {
+  _ = unmarked(edit home, "f", (edit code) => {
     copies.push(code)
     labels.push(code.label())
     code.place(labels[0])
@@ -64,7 +64,7 @@ test "a label that was made after a copy isn't taken for one of the copy's" {
 test "another subroutine's code is refused with any label, even one that's never used" {
   var builder = Builder.new(), copies = List<Code>()
   is_made_before = each(true, false)
-  _ = plain(edit builder, "f", (edit code) => {
+  _ = unmarked(edit builder, "f", (edit code) => {
     if is_made_before { code.place(code.label()) }
     copies.push(code)
   })
@@ -77,12 +77,12 @@ test "another subroutine's code is refused with any label, even one that's never
 
 test "a subroutine of the same name in another place is another subroutine" {
   var builder = Builder.new(), copies = List<Code>()
-  _ = plain(edit builder, "g", (edit code) => {
+  _ = unmarked(edit builder, "g", (edit code) => {
     code.place(code.label())
     copies.push(code)
   })
 
-  expect plain(edit builder, "g", (edit code) => { code = copy copies[0] }) fails :copied_labels(
+  expect unmarked(edit builder, "g", (edit code) => { code = copy copies[0] }) fails :copied_labels(
     "g"
   )
 }
@@ -90,7 +90,7 @@ test "a subroutine of the same name in another place is another subroutine" {
 test "any other mistake is reported before labels in copied code" {
   var builder = Builder.new(), other = Builder.new(), copies = List<Code>(), labels = List<Label>()
   stranger = other.declare("stranger")
-  f = plain(edit builder, "f", (edit code) => {
+  f = unmarked(edit builder, "f", (edit code) => {
     copies.push(code)
     labels.push(code.label())
     code.place(labels[0])
@@ -125,13 +125,13 @@ test "any other mistake is reported before labels in copied code" {
 
 test "a copy with no labels works, even if the original goes on to make one" {
   var builder = Builder.new(), copies = List<Code>()
-  f = plain(edit builder, "f", (edit code) => {
+  f = unmarked(edit builder, "f", (edit code) => {
     code.add(r0, r0, 1)
     copies.push(code)
     code.place(code.label())
   })
 
-  g = plain(edit builder, "g", (edit code) => {
+  g = unmarked(edit builder, "g", (edit code) => {
     code = copy copies[0]
     code.multiply(r0, r0, 100)
   })
@@ -142,7 +142,7 @@ test "a copy with no labels works, even if the original goes on to make one" {
 
 test "a subroutine can go back to a copy of its own code, with its labels" {
   var builder = Builder.new()
-  g = plain(edit builder, "g", (edit code) => {
+  g = unmarked(edit builder, "g", (edit code) => {
     end = code.label()
     code.jump(end)
     earlier = copy code

@@ -2,7 +2,7 @@
 
 import ../recall { Builder }
 import ../registers { Register, r0, t0 }
-import ./helpers { marked, plain, small_core }
+import ./helpers { marked, small_core, unmarked }
 
 test "each constant names its own register" {
   expect Register.all == [
@@ -82,7 +82,7 @@ test "each of a call's own registers starts at 0, and keeps its value across a c
     code.move(own, 9)
   })
 
-  caller = plain(edit builder, "caller", (edit code) => {
+  caller = unmarked(edit builder, "caller", (edit code) => {
     code.move(own, 1)
     code.call(callee)
     code.move(r0, own)

@@ -5,8 +5,8 @@ import ../recall { Builder, Code, Core, Fault, Figures, Options, Profile, Report
 import ../registers { r0 }
 import ./model { Stopped }
 
-// Declares and defines a subroutine that doesn't call itself.
-pub fn plain(edit builder: Builder, name: Str, write: fn(edit Code)) -> Subroutine {
+// These two declare and define a subroutine that doesn't call itself.
+pub fn unmarked(edit builder: Builder, name: Str, write: fn(edit Code)) -> Subroutine {
   subroutine = builder.declare(name)
   builder.define(subroutine, write)
   subroutine

@@ -1,10 +1,10 @@
 import ../recall { Builder, Code, Condition, Core, Fault, Options, Report }
 import ../registers { r0, r1, r15, t0, t7 }
-import ./helpers { Counter, fault_of, panics, plain, small_core }
+import ./helpers { Counter, fault_of, panics, small_core, unmarked }
 
 fn run(arguments: [u32], write: fn(edit Code)) -> Report {
   var builder = Builder.new()
-  f = plain(edit builder, "f", write)
+  f = unmarked(edit builder, "f", write)
   var core = small_core(builder)
   core.run(f, arguments)
 }
@@ -58,7 +58,7 @@ test taken {
 
 test "the host and the program share registers and memory, from one run to the next" {
   var builder = Builder.new()
-  f = plain(edit builder, "f", (edit code) => {
+  f = unmarked(edit builder, "f", (edit code) => {
     code.load(t0, r0, -1)
     code.add(r15, r15, t0)
     code.store(r15, 60, 3)
@@ -74,7 +74,7 @@ test "the host and the program share registers and memory, from one run to the n
 
 test "a run takes up to 16 arguments, and leaves the registers after them alone" {
   var builder = Builder.new()
-  last = plain(edit builder, "last", (edit code) => code.move(r0, r15))
+  last = unmarked(edit builder, "last", (edit code) => code.move(r0, r15))
   var core = Core.new(builder.finish())
   numbers = List.filled_by(17, n => u32(n + 1))
   expect core.run(last, numbers[..16]).result == 16
@@ -87,13 +87,13 @@ test "a run takes up to 16 arguments, and leaves the registers after them alone"
 
 test "a call's own registers start at 0, and survive the calls that it makes" {
   var builder = Builder.new()
-  inner = plain(edit builder, "inner", (edit code) => {
+  inner = unmarked(edit builder, "inner", (edit code) => {
     code.add(r1, t0, t7)
     code.move(t0, 100)
     code.move(t7, 100)
   })
 
-  outer = plain(edit builder, "outer", (edit code) => {
+  outer = unmarked(edit builder, "outer", (edit code) => {
     code.add(t0, t0, 1)
     code.add(t7, t7, 2)
     code.call(inner)
@@ -122,13 +122,13 @@ test "a fault says what went wrong, and where" {
   expect run([], (edit code) => code.store(r0, 64)) fails Fault { reason: :bad_address(64), .. }
 
   var builder = Builder.new()
-  _ = plain(edit builder, "first", (edit code) => code.move(r0, 1))
-  peek = plain(edit builder, "peek", (edit code) => {
+  _ = unmarked(edit builder, "first", (edit code) => code.move(r0, 1))
+  peek = unmarked(edit builder, "peek", (edit code) => {
     code.move(r1, 7)
     code.load(r0, r0)
   })
 
-  top = plain(edit builder, "top", (edit code) => code.call(peek))
+  top = unmarked(edit builder, "top", (edit code) => code.call(peek))
   var core = small_core(builder)
   fault = fault_of(edit core, top, [64], profiled: false)
   expect "{fault}" == "address 64 is outside memory_size, at instruction 1 of peek"
@@ -138,12 +138,12 @@ test "a fault says what went wrong, and where" {
 
 test "a fault's text gives its reason, and its report the cycles before it" {
   var builder = Builder.new()
-  f = plain(edit builder, "f", (edit code) => {
+  f = unmarked(edit builder, "f", (edit code) => {
     code.move(r1, 0)
     code.divide(r0, r0, r1)
   })
 
-  g = plain(edit builder, "g", (edit code) => code.input(r0, 3))
+  g = unmarked(edit builder, "g", (edit code) => code.input(r0, 3))
   h = builder.declare("h")
   builder.define(h, (edit code) => code.call(h))
 
@@ -172,7 +172,7 @@ test "endless recursion stops at max_depth" {
 
 test "an endless loop stops at max_cycles" {
   var builder = Builder.new()
-  f = plain(edit builder, "f", (edit code) => {
+  f = unmarked(edit builder, "f", (edit code) => {
     top = code.label()
     code.place(top)
     code.add(r0, r0, 1)
@@ -186,7 +186,7 @@ test "an endless loop stops at max_cycles" {
 
 test "a program reads and writes its host's devices" {
   var builder = Builder.new(), device = Counter {}
-  echo = plain(edit builder, "echo", (edit code) => {
+  echo = unmarked(edit builder, "echo", (edit code) => {
     code.input(r1, r0)
     code.input(r1, 0)
     code.output(r1, r0)

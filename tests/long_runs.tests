@@ -2,7 +2,7 @@
 
 import ../recall { Builder, Core, Fault, Report }
 import ../registers { r0, r1 }
-import ./helpers { fault_of, plain }
+import ./helpers { fault_of, unmarked }
 import ./recursions { binomial, fibonacci }
 
 const largest = Int.max_value()
@@ -56,7 +56,7 @@ test "a capped report's figures are exact where they fit, and a fault's report c
   var builder = Builder.new()
   a = fibonacci(edit builder, "a")
   b = fibonacci(edit builder, "b")
-  both = plain(edit builder, "both", (edit code) => {
+  both = unmarked(edit builder, "both", (edit code) => {
     for copy_of_fib in [a, b] {
       code.move(r0, 85)
       code.call(copy_of_fib)

@@ -2,14 +2,14 @@
 
 import ../recall { Builder, Code, Core, Counts, Fault, Options, Subroutine }
 import ../registers { r0, r1, t0, t1 }
-import ./helpers { Counter, marked, plain, small_core }
+import ./helpers { Counter, marked, small_core, unmarked }
 
 test "a device spoils each call around it, and no other" {
   var builder = Builder.new(), counter = Counter {}
   seven = marked(edit builder, "seven", (edit code) => code.move(r1, 7))
   eight = marked(edit builder, "eight", (edit code) => code.move(r1, 8))
   is_input = each(false, true)
-  device = plain(edit builder, "device", (edit code) => {
+  device = unmarked(edit builder, "device", (edit code) => {
     if is_input { code.input(t0, 0) } else { code.output(t0, 0) }
   })
 
@@ -126,7 +126,7 @@ test "skipping doesn't hide calls that are nested too deep" {
   var builder = Builder.new()
   leaf = marked(edit builder, "leaf", (edit code) => code.move(r0, 1))
   middle = marked(edit builder, "middle", (edit code) => code.call(leaf))
-  top = plain(edit builder, "top", (edit code) => code.call(middle))
+  top = unmarked(edit builder, "top", (edit code) => code.call(middle))
   var core = Core.new(builder.finish(), Options { max_depth: 2 })
   if each(false, true) { _ = core.run(leaf) }
   _ = core.run(middle)
@@ -136,9 +136,9 @@ test "skipping doesn't hide calls that are nested too deep" {
 
 test "a call that outlives a full tree still knows how deep it goes" {
   var builder = Builder.new()
-  leaf = plain(edit builder, "leaf", (edit code) => code.move(r0, 1))
+  leaf = unmarked(edit builder, "leaf", (edit code) => code.move(r0, 1))
   middle = marked(edit builder, "middle", (edit code) => code.call(leaf))
-  top = plain(edit builder, "top", (edit code) => code.call(middle))
+  top = unmarked(edit builder, "top", (edit code) => code.call(middle))
   filler = marked(edit builder, "filler", (edit code) => code.move(t0, r0))
   var core = Core.new(builder.finish(), Options { max_depth: 2, tree_size: 8 })
   for value in 0..4 {

@@ -2,7 +2,7 @@
 
 import ../recall { Builder, Core, Options, Report }
 import ../registers { r0, r1, r2, t0 }
-import ./helpers { fault_of, marked, plain, profile_of }
+import ./helpers { fault_of, marked, profile_of, unmarked }
 import ./recursions { fibonacci }
 
 fn table_of(report: Report) -> Text { "{profile_of(report)}" }
@@ -12,9 +12,9 @@ test "the table has those that were called or hold or lost entries, the costlies
   _ = marked(edit builder, "idle", (edit code) => code.move(r0, 0))
   loser = marked(edit builder, "loser", (edit code) => code.add(r0, r0, 1))
   holder = marked(edit builder, "holder", (edit code) => code.add(r0, r0, 2))
-  second = plain(edit builder, "second", (edit code) => code.add(r0, r0, 3))
+  second = unmarked(edit builder, "second", (edit code) => code.add(r0, r0, 3))
   first = marked(edit builder, "first", (edit code) => code.add(r0, r0, 4))
-  top = plain(edit builder, "top", (edit code) => {
+  top = unmarked(edit builder, "top", (edit code) => {
     code.call(first)
     code.call(second)
   })
@@ -38,7 +38,7 @@ test "the table has only the three commonest places" {
     for register in [r2, r1, r0] { code.add(t0, t0, register) }
   })
 
-  top = plain(edit builder, "top", (edit code) => {
+  top = unmarked(edit builder, "top", (edit code) => {
     code.call(f)
     for register in [r0, r1, r2] {
       code.move(register, 1)
@@ -66,7 +66,7 @@ test "only a saving that's capped is shown as an at least" {
   var builder = Builder.new()
   long = fibonacci(edit builder, "long")
   short = fibonacci(edit builder, "short")
-  both = plain(edit builder, "both", (edit code) => {
+  both = unmarked(edit builder, "both", (edit code) => {
     code.call(long)
     code.move(r0, 10)
     code.call(short)

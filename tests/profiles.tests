@@ -3,8 +3,8 @@
 import ../recall { Builder, Code, Core, Difference, Fault, Figures, Options, Report, Subroutine }
 import ../registers { Register, r0, r1, r2, r3, r4, r9, t0, t7 }
 import ./helpers {
-  Counter, MixUp, add_double, add_square, fault_of, figures_of, marked, mix_up, panics, plain,
-  small_core,
+  Counter, MixUp, add_double, add_square, fault_of, figures_of, marked, mix_up, panics, small_core,
+  unmarked,
 }
 import ./recursions { fibonacci }
 
@@ -18,10 +18,10 @@ test "fib is profiled unmarked, then marked, and then in a capped run" {
   var builder = Builder.new()
   fib = fibonacci(edit builder, marked: false)
   var core = Core.new(builder.finish())
-  unmarked = core.run(fib, [10], profiled: true)
+  before = core.run(fib, [10], profiled: true)
 
   core.set_marked(fib, true)
-  expect figures_of(unmarked, fib)
+  expect figures_of(before, fib)
     == Figures { is_marked: false, calls: 177, own_cycles: 1323, inclusive_cycles: 1323 }
   expect figures_of(core.run(fib, [10], profiled: true), fib) == Figures {
     is_marked: true,
@@ -57,7 +57,7 @@ test "fib is profiled unmarked, then marked, and then in a capped run" {
 fn profile_loop(write_f: fn(edit Code)) -> (Figures, Figures) {
   var builder = Builder.new()
   f = marked(edit builder, "f", write_f)
-  top = plain(edit builder, "loop", (edit code) => {
+  top = unmarked(edit builder, "loop", (edit code) => {
     again = code.label()
     code.place(again)
     code.move(r4, t0)
@@ -114,7 +114,7 @@ test "in a tie, registers come before memory, and then lower numbers first" {
     code.add(r0, t0, r3)
   })
 
-  top = plain(edit builder, "top", (edit code) => {
+  top = unmarked(edit builder, "top", (edit code) => {
     code.call(f)
     code.move(r9, 1)
     code.call(f)
@@ -154,7 +154,7 @@ test "a match that would pass max_cycles has the limit as its reason" {
 test "so has a match that would pass max_depth" {
   var builder = Builder.new()
   fib = fibonacci(edit builder)
-  top = plain(edit builder, "top", (edit code) => code.call(fib))
+  top = unmarked(edit builder, "top", (edit code) => code.call(fib))
   var core = Core.new(builder.finish(), Options { max_depth: 3 })
   _ = core.run(fib, [3])
   fault = fault_of(edit core, top, [3])
@@ -247,7 +247,7 @@ test "unmarking isn't an eviction, and the subroutine's callers are still reused
 test "each cycle of a mutual recursion counts once, and a fault cuts its calls off" {
   var builder = Builder.new()
   a = builder.declare("a")
-  b = plain(edit builder, "b", (edit code) => {
+  b = unmarked(edit builder, "b", (edit code) => {
     code.multiply(r2, r2, 3)
     code.call(a)
   })
@@ -280,7 +280,7 @@ test "each cycle of a mutual recursion counts once, and a fault cuts its calls o
 test "a call counts once its call instruction has run" {
   var builder = Builder.new()
   inner = marked(edit builder, "inner", (edit code) => code.move(r0, 1))
-  outer = plain(edit builder, "outer", (edit code) => code.call(inner))
+  outer = unmarked(edit builder, "outer", (edit code) => code.call(inner))
   var core = small_core(builder), shallow = Core.new(builder.finish(), Options { max_depth: 1 })
   expect figures_of(fault_of(edit shallow, outer, []).report, inner).calls == 0
 

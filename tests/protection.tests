@@ -2,7 +2,7 @@
 
 import ../recall { AddressRange, Builder, Code, Core, Counts, Fault, Figures, Options }
 import ../registers { r0, r1, t0, t1 }
-import ./helpers { Counter, add_square, fault_of, figures_of, marked, panics, plain }
+import ./helpers { Counter, add_square, fault_of, figures_of, marked, panics, unmarked }
 
 fn store_r1_at_r0(edit code: Code) { code.store(r1, r0) }
 
@@ -61,7 +61,7 @@ test "a core with no memory accepts only a range of no words" {
 
 test "a store beside the table is as it was" {
   var builder = Builder.new()
-  poke = plain(edit builder, "poke", store_r1_at_r0)
+  poke = unmarked(edit builder, "poke", store_r1_at_r0)
   var core = core_with_table(builder)
   address = u32(each(99, 104))
   expect core.run(poke, [address, 7]).plain_cycles == 3 and core.memory()[address] == 7
@@ -70,7 +70,7 @@ test "a store beside the table is as it was" {
 
 test "a store to the table fails, even of the value that's there" {
   var builder = Builder.new()
-  poke = plain(edit builder, "poke", store_r1_at_r0)
+  poke = unmarked(edit builder, "poke", store_r1_at_r0)
   var core = core_with_table(builder)
   address = u32(each(100, 103))
   fault = fault_of(edit core, poke, [address, u32(each(7, 0))])
@@ -81,7 +81,7 @@ test "a store to the table fails, even of the value that's there" {
 
 test "a loop that goes too far stops at the table, unless it's out of cycles by then" {
   var builder = Builder.new()
-  fill = plain(edit builder, "fill", (edit code) => {
+  fill = unmarked(edit builder, "fill", (edit code) => {
     again = code.label()
     code.move(t1, 7)
     code.place(again)
@@ -106,7 +106,7 @@ test "a loop that goes too far stops at the table, unless it's out of cycles by 
 test "a marked call that stores to the table is profiled up to there, and isn't recorded" {
   var builder = Builder.new()
   put = marked(edit builder, "put", store_r1_at_r0)
-  outer = plain(edit builder, "outer", (edit code) => {
+  outer = unmarked(edit builder, "outer", (edit code) => {
     code.move(r0, 101)
     code.move(r1, 5)
     code.call(put)
@@ -140,7 +140,7 @@ test "calls that only read the table are still reused, and the host can still ch
 
 test "only a core's own latest range stops its stores" {
   var builder = Builder.new()
-  poke = plain(edit builder, "poke", store_r1_at_r0)
+  poke = unmarked(edit builder, "poke", store_r1_at_r0)
   var core = core_with_table(builder), other = Core.new(builder.finish())
   core.set_protected(200, 1)
   _ = core.run(poke, [100, 7])
@@ -155,7 +155,7 @@ test "only a core's own latest range stops its stores" {
 
 test "all of memory can be protected, and registers are still written" {
   var builder = Builder.new()
-  poke = plain(edit builder, "poke", store_r1_at_r0)
+  poke = unmarked(edit builder, "poke", store_r1_at_r0)
   square = add_square(edit builder)
   var core = Core.new(builder.finish())
   core.set_protected(0, 65_536)
@@ -166,7 +166,7 @@ test "all of memory can be protected, and registers are still written" {
 
 test "an address that wraps into the table is protected" {
   var builder = Builder.new()
-  far = plain(edit builder, "far", (edit code) => code.store(r1, r0, 101))
+  far = unmarked(edit builder, "far", (edit code) => code.store(r1, r0, 101))
   var core = core_with_table(builder)
   expect core.run(far, [4_294_967_295]) fails Fault { reason: :protected_address(100), .. }
 }

@@ -1,6 +1,6 @@
 import ../recall { Builder, Core, Counts, Fault, Options }
 import ../registers { r0, r1, r2, t0 }
-import ./helpers { add_square, marked, plain, small_core }
+import ./helpers { add_square, marked, small_core, unmarked }
 import ./recursions { fibonacci }
 
 test "a repeated call is skipped, and its writes are applied" {
@@ -78,7 +78,7 @@ test "a nested call's reads and writes count, whether it ran or was skipped" {
 
 test "an unmarked subroutine always runs, and costs nothing extra" {
   var builder = Builder.new()
-  f = plain(edit builder, "f", (edit code) => code.move(r2, 1))
+  f = unmarked(edit builder, "f", (edit code) => code.move(r2, 1))
   var core = small_core(builder)
   for _ in 0..2 { expect core.run(f).total() == Counts {} }
 }

@@ -1,7 +1,7 @@
 // Cores that come from one core, or from one builder, share nothing.
 
 import ../recall { Builder, Core, Report }
-import ./helpers { add_square, panics, plain }
+import ./helpers { add_square, panics, unmarked }
 
 fn is_reused(report: Report) -> Bool { report.total().reused == 1 and report.cycles() == 3 }
 
@@ -23,7 +23,7 @@ test "a builder can be added to after it's finished, and an earlier core doesn't
   var builder = Builder.new()
   square = add_square(edit builder)
   var first = Core.new(builder.finish())
-  fourth = plain(edit builder, "fourth", (edit code) => {
+  fourth = unmarked(edit builder, "fourth", (edit code) => {
     code.call(square)
     code.call(square)
   })
