@@ -1,10 +1,24 @@
 # recall
-A simulated 32-bit processor that remembers answers. While a *marked* subroutine runs, the core
-records the registers and memory that it reads, in order, and what it leaves written. It keeps those
-in a bounded tree. A later call follows the tree, checking the current values, and on a complete
-match it's skipped and the saved writes are applied.
+recall is a Stet package that simulates a 32-bit processor which remembers answers. Many programs
+repeat expensive calls without their authors noticing. You can use this processor to run such a
+program with the repeats skipped, and to see which of its subroutines are worth remembering.
 
-Add it to your program with `stet add PATH_TO_THIS_FOLDER cpu/recall`.
+You choose which subroutines are *marked*. While one runs, the core records the registers and memory
+that it reads, in order, and what it leaves written. It keeps those in a bounded tree. A later call
+follows the tree, checking the current values. On a complete match the call is skipped and the saved
+writes are applied, which leaves the same registers and memory as running it would.
+
+## Running a program
+You build a program with a `Builder`, give it to a `Core`, and run one of its subroutines. This
+example marks a recursive fib, so that each different call runs only once. Make a project for it:
+
+```sh
+stet new fib tool empty
+cd fib
+stet add PATH_TO_THIS_FOLDER cpu/recall
+```
+
+Put this in src/main.stet, and run it with `stet run`.
 
 ```stet
 import cpu/recall { Builder, Core }
@@ -40,8 +54,15 @@ fib(40) = 102334155, with 38 calls reused
 demo/main.stet is a longer example, with memory and devices. Build it with
 `stet build demo/main.stet -o tmp/demo`, and run `tmp/demo`.
 
-## The processor
+## Building a program
+`builder.declare` names a subroutine, so that code can call it before it's defined. `builder.define`
+passes your function a `Code` to add instructions to, and `builder.finish` returns the program. A
+mistake makes `define` or `finish` fail with a `BuildError`, such as "f places a label twice". A
+`define` that fails leaves the builder as it was.
+
+A program has these to work with:
 - **r0 to r15** are shared by all calls. `run` puts its arguments in r0, r1 and so on, and reports r0.
+  It panics if it's given more than 16.
 - **t0 to t7** belong to one call. They start at 0, survive nested calls and are never recorded.
   Prefer them to a stack in memory, whose pointer would be an input that differs at each depth.
 - **Memory** is an array of words. Code and return addresses are kept apart from it.
@@ -66,6 +87,24 @@ In these methods of `Code`, `x` is a register or a constant.
 Arithmetic is unsigned and wraps. The conditions are `:equal`, `:not_equal`, `:less`, `:at_most`,
 `:greater`, `:at_least`, `:signed_less` and `:signed_at_least`.
 
+### Limits on labels, copied code and other builders
+**Use a `Label` only in the definition that made it.** `code.label()` makes one, and `code.place`
+makes it stand for the next instruction. `define` refuses another subroutine's label, but a label that
+was kept from another definition of the same subroutine isn't noticed.
+
+**Code that's copied from another subroutine can't have labels,** whether they were made before the
+copy or after. A definition may begin with such a copy. If it has a label, and no other mistake,
+`define` fails with `:copied_labels`: "g has labels in code copied from another subroutine". To share
+code that branches, write a function that adds it to each `Code`.
+
+**If you go back to a copy of a subroutine's own code, drop the labels that you made since.** Such a
+copy may have labels, but using one that was made after it isn't always noticed.
+
+**Use a `Subroutine` only with the builder that declared it.** A `Subroutine` or a `Label` from another
+`Builder` is refused: `define` fails, and `run`, `counts`, `figures`, `is_marked` and `set_marked`
+panic. But a subroutine is known by its name and its place in the order of declaring, so two builders
+that agree on both accept each other's.
+
 ## Reports and faults
 `report.counts(subroutine)` and `report.total()` say how many marked `calls` a run made, and how
 many were `reused`, `recorded`, `touched_device` or `overflowed`. The last two kinds are never
@@ -87,7 +126,10 @@ and a net saving from them is an "at least" too. Each figure that fits is exact.
 counts of calls, the overhead, and `cycles()`, which is the overhead plus the `executed_cycles` of
 the instructions that really ran.
 
-| Field of `Options`, for `Core.new` | Default | Limits |
+## Sizes and limits
+To change any of these, pass `Core.new` some `Options`.
+
+| Field of `Options` | Default | Limits |
 |-|-:|-|
 | `memory_size` | 65,536 | Words of memory. Each takes 8 bytes of the host's. |
 | `max_depth` | 10,000 | Calls under way |
@@ -99,7 +141,7 @@ tree whose half can't hold what a recursion is about to repeat will do badly, as
 than 12 entries. Each call is measured as if it shared no inputs, so calls that read a lot need a
 large tree.
 
-## Choosing the sizes for a recursion
+### Choosing the sizes for a recursion
 **A recursion that outgrows either `recording_size` or `tree_size` may in effect never finish,** since
 it goes back to repeating its calls. Raising one doesn't make up for the other. A recursive edit
 distance of two 140-letter words is stuck at the defaults, and still is with a `tree_size` of 100
@@ -238,98 +280,75 @@ stored calls and frees their entries, which isn't an eviction. Every other call 
 of use, even one that called that subroutine. Marking drops nothing, and setting a mark as it already
 is changes nothing.
 
-## What's proved, and what's tested
-The proofs compare the core with a *plain processor*, which never skips a call (processor/plain.stet).
-It ignores marks, and obeys the protected range. The proofs hold for every built program and all
-options, with a profile or without, whatever you change between runs.
+## What's proved, and what's only tested
+It's proved that skipping a call leaves the same registers and memory as running it. It's only tested
+that calls do get skipped, and that the counts and savings in a report are right.
 
-**Proved, of each call that's skipped in any run** (`Machine.try_to_skip`):
-- Every value that it would read before writing it, in its nested calls too, matches a call in the
-  tree.
-- Skipping leaves exactly the registers and memory that running would, and uses as much of
-  `max_cycles`.
-- Running it wouldn't have used a device, faulted, or touched more than `recording_size` shared
-  registers and words. A call that does any of those is never stored either (the claims on `Machine`).
+The proofs compare the core with a *plain processor* (processor/plain.stet), which obeys the protected
+range but never skips a call. They hold for every built program and all options, with a profile or
+without, whatever you change between runs. The names in brackets say where the claims are.
 
-**Proved, of a whole run** (`Machine.run`):
-- With no `max_cycles`, it never fails with `:out_of_cycles`, however much it skips.
-- It reaches an `input` or an `output` if, and only if, the plain processor would.
-- If it reaches neither, it ends with the plain processor's shared registers, memory and result. If
-  the plain processor would fault, so does the run, for the same reason and at the same instruction
-  of the same subroutine.
-- Such a run's `plain_cycles` are the plain processor's. If those are more than the largest Int, and
-  only then, the report is capped and gives the largest Int.
+### Proved
+- **A call is skipped only if that's safe** (`Machine.try_to_skip`). Every value that it would read
+  before writing it, in its nested calls too, matches a call in the tree. Skipping leaves exactly the
+  registers and memory that running would, and uses as much of `max_cycles`.
+- **A call that uses a device, faults or overflows is never stored** (`Machine`), and one that would
+  do so is never skipped (`Machine.try_to_skip`). Here, to overflow is to touch more than
+  `recording_size` shared registers and words.
+- **A run that uses no device ends as the plain processor's does** (`Machine.run`). It has the same
+  shared registers, memory and result, and any fault has the same reason, subroutine and instruction.
+  Its `plain_cycles` are the same too, and are capped just when they're more than the largest Int. A
+  run reaches an `input` or an `output` if, and only if, the plain processor would.
+- **A run with no `max_cycles` never fails with `:out_of_cycles`** (`Machine.run`).
+- **No run changes a protected word or the range,** even if it uses a device or faults (`Machine`). A
+  run fails with `:protected_address` only for an address in the range. A new core protects nothing,
+  and setting a range changes nothing else.
+- **Changing a mark changes only that mark and the tree** (`Machine.set_marked`). Unmarking a marked
+  subroutine leaves just the others' stored calls, and any other change leaves the tree as it was.
+- **The sizes are kept to** (`Tree` and `Recorder.finish`). The tree never holds more than `tree_size`
+  entries, and a finished recording has at most `recording_size` inputs, and at most that many outputs.
+- **A profile adds up** (`Machine.run`). A run has one if, and only if, it asked, even after a fault,
+  and it shows the core's marks. Its own cycles add up to the report's `executed_cycles`, and its
+  entries to what the tree holds. A marked subroutine's reused calls and reasons add up to its calls,
+  and an unmarked one has neither.
+- **A definition can't branch or run on into another subroutine's code** (`Builder.define`). It leaves
+  earlier code alone, and if it fails it changes nothing.
 
-**Proved, of a profile** (`Machine.run`): a run has one if, and only if, it asked, even after a fault.
-It shows the core's marks. Its own cycles add up to the report's `executed_cycles`, and its entries to
-what the tree holds. A marked subroutine's reused calls and reasons add up to its calls, and an
-unmarked one has neither. That's only that the figures add up, and not that each is right.
+### Only tested
+- **That calls are reused.** A core that never skipped one would pass the proofs. Tests check that a
+  repeat is skipped, even beside a protected range, and that inputs are kept in the order they were
+  read. They also check which calls a full tree keeps, and the order of use after unmarking.
+- **That each figure is right,** apart from `plain_cycles`. That means the counts of calls, the other
+  figures of cycles, and a profile's figures, reasons, places and table. It's also only tested that
+  asking for a profile changes no other figure, nor what the tree keeps.
+- **How a run goes on after it uses a device.** Each skip is still proved, but the plain processor
+  isn't followed past a device. So the traffic and the ending of such a run are only tested, as is
+  that marks don't change them.
+- **That the program is the one that you wrote.** The plain processor starts from the built
+  instructions, and takes its cycle prices from the same table as the core. Tests cover those prices,
+  what the `Builder` accepts, refuses and builds, and that `Builder.finish` starts each subroutine in
+  the right place.
+- **That `Core` passes its arguments on to `Machine`.** Which protected ranges are refused is only
+  tested too, as is the wording of faults and build errors.
+- **That a subroutine with no stored calls costs the tree no time,** when it's unmarked or when the
+  tree makes room (test/idle_subroutines.stet).
 
-**Proved, of changing a mark** (`Machine.set_marked`): it changes only that mark and the tree.
-Unmarking a marked subroutine leaves just the others' stored calls. Marking, or setting a mark as it
-already is, leaves the tree as it was.
+Example tests cover each rule, each register and the default limits. Random programs run beside a
+second plain model, with limits so small that they overflow and evict, while the marks and the range
+are changed (tests/against_model.tests). Every run's state, fault, traffic, counts and cycles are
+compared, and so are the profiles of a twin core. Random programs that take about the largest Int of
+cycles, or far more, are compared with exact sums (tests/against_sums.tests). Random definitions pass
+code and labels around, to check that no label stands for another subroutine's
+(tests/copied_code.tests).
 
-**Proved, of the protected range** (the claims on `Machine`): no run changes a protected word or the
-range, even one that uses a device or faults. A run only fails with `:protected_address` for an
-address in the range. A new core protects nothing, and setting a range changes nothing else.
+### Checked at run time
+The proofs say nothing about a run that panics, and don't rule one out. Indexes and sums that aren't
+proved safe are checked as they run. Storing a call panics if it repeats one in the tree, or if it
+read a different location from an earlier call after the same values. Either would be a bug in the
+core. A run with no `max_cycles` would panic if it really executed more cycles than an Int holds,
+which takes centuries.
 
-**Proved, of the bounds:** the tree never holds more than `tree_size` entries, and a finished
-recording never has more than `recording_size` inputs, or more than that many outputs.
-
-**Proved, of `Builder.define`:** the code that it adds can't branch or run on into another
-subroutine's, earlier code is left alone, and a failure changes nothing. It's only tested that
-`Builder.finish` then puts that code in the program, with each subroutine starting in the right place.
-
-**Where the proofs stop:**
-- They don't say that any call *is* skipped. A core that never reused one would pass them.
-- They don't say that the `Builder` accepts a program, or builds the instructions that you asked
-  for. The plain processor starts from the built instructions, and takes its cycle prices from the
-  same table as the core.
-- The plain processor isn't followed past a device. After one, each skip is still proved, but the
-  run as a whole isn't.
-- They say nothing about a run that panics, and don't rule one out.
-
-**Only tested:**
-- Reuse: that a call which repeats one in the tree is skipped, that inputs are kept in the order they
-  were read, and which calls a full tree keeps.
-- Reports: the counts of calls, and every figure of cycles but `plain_cycles`. Those are
-  `executed_cycles`, `skipped_cycles`, the overhead, the net saving and `cycles()`.
-- Devices: their traffic, and how a run that uses one ends, even at a store to a protected word.
-- Profiles: each subroutine's figures, each call's reason, the places and the table. Also that asking
-  for one changes no other figure, nor what the tree keeps.
-- Marks: the order of use after unmarking, and that marks don't change a run with devices.
-- Protection: which ranges are refused, the fault's wording, and that calls which don't store to the
-  range are still reused.
-- The rest of the `Builder`, including which labels and copies of code it refuses.
-- The cycle prices, and that `Core` passes its arguments on to `Machine`.
-- Time: that a subroutine with no stored calls is quick to unmark, and doesn't slow down making room
-  (test/idle_subroutines.stet).
-
-Example tests cover each rule, each register, eviction and the default limits. Random programs over
-all 24 registers run beside a second plain model (tests/model.tests), with small limits so that they
-overflow and evict, and while the marks and the range are changed. Every run's state, fault, traffic,
-counts and cycles are compared, whatever the tree's size. They also run on a twin core that's
-profiled, whose reports have to equal the first core's, and its profiles the model's. Random programs
-that take about the largest Int of cycles, or far more, are compared with exact sums
-(tests/against_sums.tests). Random definitions pass code and labels around, to check that no label
-stands for another subroutine's (tests/copied_code.tests).
-
-**Checked at run time:** indexes and sums that aren't proved safe. Storing a call panics if it
-repeats one in the tree, or if it read a different location from an earlier call after the same
-values. Either would be a bug in the core. Passing `run` more than 16 arguments panics. A run with no
-`max_cycles` would panic if it really executed more cycles than an Int holds, which takes centuries.
-
-A `Subroutine` or a `Label` from another `Builder` is refused: `define` fails, and `run`, `counts`,
-`figures`, `is_marked` and `set_marked` panic. A subroutine is known by its name and its place in the
-order of declaring, so two builders that agree on both accept each other's. A `Label` that was kept
-from another definition of the same subroutine isn't noticed.
-
-A definition may begin with a copy of another subroutine's `Code`, but then it can't have any labels,
-whether they were made before the copy or after. If it has one, and no other mistake, `define` fails
-with `:copied_labels`: "g has labels in code copied from another subroutine". To share code that
-branches, write a function that adds it to each `Code`. A copy of a subroutine's own code may have
-labels. If you go back to one, drop the labels that you made since, as using them isn't always
-noticed.
+To check all of this yourself, run `stet prove` and `stet test --scripts` in this folder.
 
 ## Speed
 bench/main.stet times long runs. On one core of a modest server, an instruction takes about 2 ns, or

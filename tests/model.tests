@@ -2,7 +2,7 @@
 //
 // It also says what the core should have counted and profiled. For that it tells each call under
 // way of every access and every cycle, and keeps the past calls in a flat list, which it thins out
-// by the rules in NOTES.md.
+// by the rules in README.md and NOTES.md.
 
 import ../recall { Condition, Counts, Difference, FaultReason, Figures }
 import ../registers { Register }

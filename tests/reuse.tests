@@ -98,6 +98,15 @@ test "recursive Fibonacci runs each different call once" {
   expect core.run(fib, [200], Int.max_value()) fails Fault { reason: :out_of_cycles, .. }
 }
 
+test "fib gives the figures that README.md shows" {
+  var builder = Builder.new()
+  fib = fibonacci(edit builder)
+  var core = Core.new(builder.finish())
+  report = core.run(fib, [40])
+  expect report.result == 102_334_155 and report.counts(fib).reused == 38
+  expect report.cycles() == 629 and report.net_cycles_saved() == 2_483_701_474
+}
+
 test "calls that never repeat don't push out one that does" {
   var builder = Builder.new()
   square = add_square(edit builder)
