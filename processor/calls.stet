@@ -16,14 +16,12 @@ fn Machine.call(edit self, edit profiler: Profiler?, routine: u32, after: Progre
   claim @outcome(@ahead(result)) == (old self).outcome((old self).after_calling(routine, after))
 
   spec watch = @recorder.watch()
-  spec called = @after_calling(routine, after)
   spec ending = @plain_call(routine, after.cycles_left)
 
   if @marks[routine] and @try_to_skip(routine, after.cycles_left) is some(cycles_left) {
     next = Progress { ..after, cycles_left }
     proof {
       rest = @ahead(next)
-      prove called == rest.after(ending.trace, ending.deepest)
       advance(@plain(), @frames, rest, ending.trace, ending.deepest, watch, @recorder.watch())
       outcome_ignores_past(@plain(), @frames, rest, ending.trace, ending.deepest)
     }
@@ -143,9 +141,7 @@ inline fn Machine.start(edit self, routine: u32, after: Progress) -> Progress {
     @recorder.begin(depth, @meter.reading(after.cycles_left))
   } else {
     @recorder.note_depth(depth)
-    prove called.after([], depth) == called
     proof advance(@plain(), @frames, called, [], depth, watch, @recorder.watch())
-    proof unfold is_watching(@plain(), @frames, called, watch)
   }
 
   @frames.push(Frame {
@@ -161,10 +157,7 @@ inline fn Machine.start(edit self, routine: u32, after: Progress) -> Progress {
   prove @frames[..@frames.size - 1] == old @frames
   prove popped(@plain(), @frames, ending) == called
   prove @ahead(Progress { ..after, at: entry }) == ending
-  proof unfold outcome(@plain(), @frames, ending)
-  prove @is_watching(ending) by {
-    unfold is_watching(@plain(), @frames, ending, @recorder.watch())
-  }
+  prove @is_watching(ending)
 
   Progress { ..after, at: entry }
 }

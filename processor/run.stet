@@ -169,7 +169,6 @@ inline fn Machine.run_to_pause(edit self, edit progress: Progress) -> Pause {
     rest = @ahead(progress)
     outcome_ignores_past(@plain(), @frames, rest, trace, @frames.size)
     if pause is :call | :leave {
-      prove rest.after(trace, @frames.size) == rest.after(trace, 0)
       advance(@plain(), @frames, rest, trace, 0, watch, @recorder.watch())
     }
   }
